@@ -1,0 +1,21 @@
+import ./market { Firm, Market }
+
+// The totals are 500 and 625. Alder's sales rise by a half, and its share goes from 20% to 24%,
+// which is four points and a fifth.
+pub fn cement() -> Market {
+  Market {
+    product: "cement",
+    earlier_year: 2024,
+    firms: [
+      Firm { name: "Alder", earlier: 100, later: 150 },
+      Firm { name: "Brandt", earlier: 60, later: 45 },
+      Firm { name: "Corvo", earlier: 173, later: 221 },
+      Firm { name: "Dunmore", earlier: 130, later: 141 },
+      Firm { name: "Elbe", earlier: 37, later: 68 },
+    ],
+  }
+}
+
+test "the sample's totals are the sums of its columns" {
+  expect cement().at(:total(:earlier)) == 500 and cement().at(:total(:later)) == 625
+}
