@@ -57,7 +57,9 @@ pub fn Fraction.times(self, other: Fraction) -> Fraction {
 pub fn Fraction.over(self, divisor: Fraction) -> Fraction? {
   claim (result is none) == (divisor.top() == 0)
   claim if result is some(quotient) {
-    quotient.top() * divisor.top() * @bottom() == @top() * divisor.bottom() * quotient.bottom()
+    (top, bottom) = (@top() * divisor.bottom(), @bottom() * divisor.top())
+    (quotient.top(), quotient.bottom())
+      == if divisor.top() > 0 { (top, bottom) } else { (-top, -bottom) }
   }
 
   if divisor.is_zero() { return none }

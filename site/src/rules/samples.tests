@@ -1,4 +1,5 @@
 import ./market { Firm, Market }
+import ./question { Measure, Question }
 
 // The totals are 500 and 625. Alder's sales rise by a half, and its share goes from 20% to 24%,
 // which is four points and a fifth.
@@ -15,6 +16,9 @@ pub fn cement() -> Market {
     ],
   }
 }
+
+// The other firm is Brandt.
+pub fn about_alder(measure: Measure) -> Question { Question { measure, firm: 0, other: 1 } }
 
 test "the sample's totals are the sums of its columns" {
   expect cement().at(:total(:earlier)) == 500 and cement().at(:total(:later)) == 625
