@@ -1,4 +1,4 @@
-import ./market { Firm, Market }
+import ./market { Cell, Firm, Market }
 import ./question { Measure, Question }
 
 // The totals are 500 and 625. Alder's sales rise by a half, and its share goes from 20% to 24%,
@@ -16,6 +16,15 @@ pub fn cement() -> Market {
     ],
   }
 }
+
+pub const alder_2024 = Cell.sales(0, :earlier)
+pub const alder_2025 = Cell.sales(0, :later)
+pub const brandt_2024 = Cell.sales(1, :earlier)
+pub const brandt_2025 = Cell.sales(1, :later)
+pub const corvo_2024 = Cell.sales(2, :earlier)
+pub const corvo_2025 = Cell.sales(2, :later)
+pub const total_2024 = Cell.total(:earlier)
+pub const total_2025 = Cell.total(:later)
 
 // The other firm is Brandt.
 pub fn about_alder(measure: Measure) -> Question { Question { measure, firm: 0, other: 1 } }

@@ -1,0 +1,90 @@
+// The cells that someone clicked, and whether they're the ones that a question needs.
+import ./calculation { Calculation }
+import ./market { Cell, Year, firm_cells }
+import ./question { Question }
+
+pub data Picks { base: List<Cell> = [], others: List<Cell> = [] }
+
+pub fn Picks.all(self) -> List<Cell> { @base + @others }
+
+// The most direct way to the answer, which is the one that's shown afterwards.
+pub fn needed_picks(question: Question) -> Picks {
+  Question { firm, other, year, .. } = question
+  (own, own_before) = (Cell.sales(firm, year), Cell.sales(firm, :earlier))
+  (theirs, theirs_before) = (Cell.sales(other, year), Cell.sales(other, :earlier))
+  (total, total_before) = (Cell.total(year), Cell.total(:earlier))
+  match question.measure {
+    :share => Picks { base: [total], others: [own] }
+    :combined_share => Picks { base: [total], others: [own, theirs] }
+    :growth => Picks { base: [own_before], others: [own] }
+    :combined_growth => Picks { base: [own_before, theirs_before], others: [own, theirs] }
+    :share_points => Picks { base: [total_before, total], others: [own_before, own] }
+    :share_growth => Picks { base: [own_before, total_before], others: [own, total] }
+    :comparison => Picks { base: [theirs], others: [own] }
+    :takeover => Picks { base: [own], others: [theirs] }
+  }
+}
+
+// Two firms in one year can be compared by their shares as well as by their sales, and a total can
+// be added up from its column.
+fn sound_picks(question: Question) -> List<Picks> {
+  direct = needed_picks(question)
+  base = direct.base.flat_map(added_up)
+  others = direct.others.flat_map(added_up).filter(cell => not base.has(cell))
+  var ways: List<Picks> = [direct, Picks { base, others }]
+  if question.measure is :comparison | :takeover {
+    ways.push(Picks { ..direct, base: direct.base + [Cell.total(question.year)] })
+  }
+
+  ways
+}
+
+fn added_up(cell: Cell) -> List<Cell> {
+  if cell is :total(year) { firm_cells(year) } else { [cell] }
+}
+
+fn are_same(these: [Cell], those: [Cell]) -> Bool {
+  these.all(cell => those.has(cell)) and those.all(cell => these.has(cell))
+}
+
+pub type Choice = right | wrong_base | wrong_others
+
+pub fn Picks.choice_for(self, question: Question) -> Choice {
+  ways = sound_picks(question).filter(way => are_same(way.base, @base))
+  if ways.is_empty() { return :wrong_base }
+  if ways.any(way => are_same(way.others, @others)) { :right } else { :wrong_others }
+}
+
+// The question's own kind of calculation, done on these cells in the roles they were given. This
+// lets good arithmetic earn its mark when the cells were wrong. It's none if they don't fit.
+pub fn Picks.followed_through(self, question: Question) -> Calculation? {
+  if @base.is_empty() or @others.is_empty() { return none }
+  (base, compared) = (amount(@base), amount(@others))
+  match question.measure {
+    :share | :combined_share | :takeover => :percent(compared, base)
+    :share_points => :minus(try @share_in(:later), try @share_in(:earlier))
+    :growth | :combined_growth | :share_growth | :comparison => {
+      // The sentence's subject decides the direction, even if it was taken for the base.
+      subject_is_base = @base.has(:sales(question.firm, question.year))
+      :percent(if subject_is_base { :minus(base, compared) } else { :minus(compared, base) }, base)
+    }
+  }
+}
+
+// Firms together with a total stand for their share, and any other cells for their sum.
+fn amount(cells: [Cell]) -> Calculation {
+  firms = cells.filter(cell => cell is :sales(_, _))
+  totals = cells.filter(cell => cell is :total(_))
+  if firms.is_empty() or totals.size != 1 { return Calculation.sum_of_cells(cells) }
+  :percent(Calculation.sum_of_cells(firms), :cell(totals[0]))
+}
+
+fn Picks.share_in(self, year: Year) -> Calculation? {
+  part = @others.filter(cell => cell.year() == year)
+  if part.is_empty() { return none }
+  own_base = @base.filter(cell => cell.year() == year)
+  :percent(
+    Calculation.sum_of_cells(part),
+    Calculation.sum_of_cells(if own_base.is_empty() { @base } else { own_base }),
+  )
+}

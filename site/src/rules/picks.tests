@@ -1,0 +1,49 @@
+import ./market { Market }
+import ./method { right_calculation }
+import ./samples {
+  about_alder, alder_2024, alder_2025, brandt_2025, cement, total_2024, total_2025,
+}
+
+test "the needed cells are right, and are just those in the working" (question: Question) {
+  needed = needed_picks(question)
+  expect needed.choice_for(question) == :right
+  expect are_same(needed.all(), right_calculation(question).cells())
+}
+
+test "following the needed cells through gives the answer" (market: Market, question: Question) {
+  value = needed_picks(question).followed_through(question)?.value(market) else panic("no value")
+  expect value.minus(question.answer(market)).is_zero()
+}
+
+test "the right cells in the wrong roles have the wrong base" {
+  expect Picks { base: [alder_2025], others: [alder_2024] }.choice_for(about_alder(:growth))
+    == :wrong_base
+}
+
+test "a cell too many or too few is wrong" {
+  question = about_alder(:combined_share)
+  expect Picks { base: [total_2025], others: [alder_2025] }.choice_for(question) == :wrong_others
+  expect Picks { base: [total_2025], others: firm_cells(:later) }.choice_for(question)
+    == :wrong_others
+  expect Picks { base: [total_2025], others: [brandt_2025, alder_2025] }.choice_for(question)
+    == :right
+}
+
+test "a longer way round is right too" {
+  expect Picks { base: firm_cells(:later) }.choice_for(about_alder(:share)) == :right
+  by_shares = Picks { base: [brandt_2025, total_2025], others: [alder_2025] }
+  expect by_shares.choice_for(about_alder(:comparison)) == :right
+}
+
+test "wrong cells are followed through as they were picked" {
+  from_the_end = Picks { base: [alder_2025], others: [alder_2024] }
+  expect from_the_end.followed_through(about_alder(:growth))?.steps(cement())
+    == some(["(150 − 100) ÷ 150 × 100 = 33.333…"])
+
+  one_total = Picks { base: [total_2024], others: [alder_2024, alder_2025] }
+  expect one_total.followed_through(about_alder(:share_points))?.steps(cement())
+    == some(["150 ÷ 500 × 100 = 30", "100 ÷ 500 × 100 = 20", "30 − 20 = 10"])
+
+  one_year = Picks { base: [total_2025], others: [alder_2025] }
+  expect one_year.followed_through(about_alder(:share_points)) is none
+}
