@@ -37,7 +37,7 @@ fn Method.partners(self) -> List<Row> {
   if @has(:partner_left_out) { [@question.firm] } else { [@question.firm, @question.other] }
 }
 
-fn Method.percent(self, part: Calculation, base: Calculation) -> Calculation {
+fn Method.percent(self, take part: Calculation, take base: Calculation) -> Calculation {
   if @has(:unscaled) { :quotient(part, base) } else { :percent(part, base) }
 }
 
@@ -47,7 +47,8 @@ fn Method.difference(self, from: Calculation, to: Calculation) -> Calculation {
 
 fn Method.percent_change(self, from: Calculation, to: Calculation) -> Calculation {
   if @has(:money_for_percent) { return @difference(from, to) }
-  (base, compared) = if @has(:wrong_end) { (to, from) } else { (from, to) }
+  base = if @has(:wrong_end) { to } else { from }
+  compared = if @has(:wrong_end) { from } else { to }
   part = if @has(:ratio_for_change) { compared } else { @difference(from, to) }
   @percent(part, if @has(:market_as_base) { :cell(:total(:earlier)) } else { base })
 }

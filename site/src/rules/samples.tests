@@ -1,3 +1,5 @@
+import big { Integer }
+import ./figure { Figure }
 import ./market { Cell, Firm, Market }
 import ./question { Measure, Question }
 
@@ -25,6 +27,8 @@ pub const corvo_2024 = Cell.sales(2, :earlier)
 pub const corvo_2025 = Cell.sales(2, :later)
 pub const total_2024 = Cell.total(:earlier)
 pub const total_2025 = Cell.total(:later)
+
+pub fn tenths(units: Int) -> Figure { Figure { units: Integer.from_int(units), places: 1 } }
 
 // The other firm is Brandt.
 pub fn about_alder(measure: Measure) -> Question { Question { measure, firm: 0, other: 1 } }

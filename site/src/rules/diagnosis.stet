@@ -1,0 +1,117 @@
+// Searches short wrong calculations for one that gives the figure that someone typed.
+import ./calculation { Calculation }
+import ./figure { Figure, is_nearest }
+import ./market { Cell, Market }
+import ./method { calculation_with }
+import ./picks { Picks }
+import ./question { Question }
+import ./slip { Slip, slips_for }
+
+// `slips` is empty if the calculation is one that has no name.
+pub data Diagnosis { calculation: Calculation, slips: List<Slip> = [] }
+
+spec fn reproduces(calculation: Calculation, market: Market, figure: Figure) -> Bool {
+  calculation.value(market) is some(exact) and is_nearest(figure, exact)
+}
+
+pub fn diagnose(market: Market, question: Question, picks: Picks, figure: Figure) -> Diagnosis? {
+  // A wrong method is named only if it reproduces the typed figure.
+  claim if result is some(found) { reproduces(found.calculation, market, figure) }
+  claim if result is some(found) and not found.slips.is_empty() {
+    reproduces(calculation_with(question, found.slips), market, figure)
+  }
+
+  // Nobody with the right figure is accused of anything.
+  claim if is_nearest(figure, question.answer(market)) { result is none }
+
+  if figure.is_rounding_of(question.answer(market)) { return none }
+  suspects(question, picks).first_where(suspect => {
+    suspect.calculation.value(market) is some(exact)
+      and figure.is_rounding_of(exact)
+      and is_believable(suspect, figure)
+  })
+}
+
+// Nearly any fraction rounds to 0 or 1, and nobody who meant a fraction would round it so far.
+fn is_believable(suspect: Diagnosis, figure: Figure) -> Bool {
+  figure.places > 0 or not suspect.slips.has(:unscaled)
+}
+
+// The likeliest come first. The more calculations there are, the likelier it is that one fits by
+// chance, so the far-fetched ones have to keep to the cells that were clicked.
+fn suspects(question: Question, picks: Picks) -> List<Diagnosis> {
+  claim every suspect in result {
+    suspect.slips.is_empty()
+      or identical(suspect.calculation, calculation_with(question, suspect.slips))
+  }
+
+  slips = slips_for(question.measure)
+  singles = slips.map(slip => with_slips(question, [slip]))
+  var found = singles.filter(suspect => keeps_to(suspect, picks))
+  if picks.followed_through(question) is some(calculation) { found.push(Diagnosis { calculation }) }
+  found.append(singles.filter(suspect => not keeps_to(suspect, picks)))
+  doubles = pairs(slips).map(pair => with_slips(question, pair))
+  found.append(doubles.filter(suspect => keeps_to(suspect, picks)))
+  found.append(arrangements(picks.all()).map(calculation => Diagnosis { calculation }))
+  found
+}
+
+fn with_slips(question: Question, slips: [Slip]) -> Diagnosis {
+  Diagnosis { calculation: calculation_with(question, slips), slips }
+}
+
+fn keeps_to(suspect: Diagnosis, picks: Picks) -> Bool {
+  suspect.calculation.cells().all(cell => picks.base.has(cell) or picks.others.has(cell))
+}
+
+fn pairs(slips: [Slip]) -> List<List<Slip>> {
+  var found = List<List<Slip>>()
+  for i, first in slips {
+    for second in slips[i + 1..] { found.push([first, second]) }
+  }
+
+  found
+}
+
+// The short calculations that use every one of these cells.
+fn arrangements(cells: [Cell]) -> List<Calculation> {
+  if cells.size > 4 { return [] }
+  orderings(cells.map(cell => Calculation.cell(cell))).flat_map(terms => shapes(terms))
+}
+
+fn orderings(terms: [Calculation]) -> List<List<Calculation>> {
+  if terms.is_empty() { return [[]] }
+  var found = List<List<Calculation>>()
+  for i, last in terms {
+    for rest in orderings(terms[..i] + terms[i + 1..]) { found.push(rest + [last]) }
+  }
+
+  found
+}
+
+fn shapes(terms: [Calculation]) -> List<Calculation> {
+  match terms {
+    [a, b] => [
+      :percent(a, b),
+      :percent(:minus(a, b), a),
+      :percent(:minus(a, b), b),
+      :percent(a, :plus(a, b)),
+      :percent(:minus(a, b), :plus(a, b)),
+      :percent(:minus(a, b), :half(:plus(a, b))),
+      :minus(a, b),
+    ]
+    [a, b, c] => [
+      :percent(:plus(a, b), c),
+      :percent(:minus(a, b), c),
+      :percent(a, :plus(b, c)),
+      :percent(a, :minus(b, c)),
+    ]
+    [a, b, c, d] => [
+      :minus(:percent(a, b), :percent(c, d)),
+      :plus(:percent(a, b), :percent(c, d)),
+      :percent(:minus(a, b), :minus(c, d)),
+      :percent(:plus(a, b), :plus(c, d)),
+    ]
+    else => []
+  }
+}

@@ -1,0 +1,46 @@
+import ./picks { needed_picks }
+import ./samples { about_alder, alder_2024, alder_2025, cement, corvo_2024, corvo_2025, tenths }
+
+fn with_right_cells(measure: question.Measure, figure: Figure) -> Diagnosis? {
+  diagnose(cement(), about_alder(measure), needed_picks(about_alder(measure)), figure)
+}
+
+test "the usual confusions are named" {
+  expect with_right_cells(:share_growth, Figure.whole(4))?.slips == some([:points_for_percent])
+  expect with_right_cells(:share_growth, tenths(167))?.slips == some([:wrong_end])
+  expect with_right_cells(:share_growth, Figure.whole(17))?.slips == some([:wrong_end])
+  expect with_right_cells(:share_points, Figure.whole(20))?.slips == some([:percent_for_points])
+  expect with_right_cells(:combined_share, tenths(156))?.slips == some([:averaged])
+}
+
+test "a figure that's only near a slip's isn't put down to it" {
+  expect with_right_cells(:share_growth, tenths(166)) is none
+  expect with_right_cells(:share_growth, tenths(170)) is none
+  expect with_right_cells(:share, Figure.whole(0)) is none
+}
+
+test "two slips together are found, but only on the cells that were clicked" {
+  expect with_right_cells(:growth, tenths(-333))?.slips == some([:wrong_end, :backwards])
+  elsewhere = Picks { base: [corvo_2024], others: [corvo_2025] }
+  expect diagnose(cement(), about_alder(:growth), elsewhere, tenths(-333)) is none
+}
+
+test "the right sum on the wrong row is found from the cells" {
+  wrong_row = Picks { base: [corvo_2024], others: [corvo_2025] }
+  found = diagnose(cement(), about_alder(:growth), wrong_row, tenths(277)) else panic("not found")
+  expect found.slips.is_empty()
+  expect found.calculation.steps(cement()) == ["(221 − 173) ÷ 173 × 100 = 27.745…"]
+}
+
+test "a calculation with no name is found too" {
+  found = with_right_cells(:growth, tenths(400)) else panic("not found")
+  expect found.calculation.steps(cement()) == ["(150 − 100) ÷ ((150 + 100) ÷ 2) × 100 = 40"]
+}
+
+test "any one slip that spoils the figure is explained" (market: Market, question: Question) {
+  for slip in slips_for(question.measure) {
+    figure = Figure.rounded(calculation_with(question, [slip]).value(market) else continue, 2)
+    if figure.is_rounding_of(question.answer(market)) { continue }
+    expect diagnose(market, question, needed_picks(question), figure)?.slips.size == 1
+  }
+}
