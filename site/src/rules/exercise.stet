@@ -1,0 +1,55 @@
+// One table with one sentence about it, and the marks for an attempt at that.
+import ./figure { Figure, is_nearest }
+import ./market { Market }
+import ./picks { Picks }
+import ./question { Question }
+
+// With a `draft`, the sentence already has that figure and is to be judged. Without one, it has a
+// blank to fill in.
+pub data Exercise { market: Market, question: Question, draft: Int? = none }
+
+pub type Verdict = stands | falls
+
+// A draft stands if it's right to the nearest whole number.
+pub fn Exercise.right_verdict(self) -> Verdict? {
+  if Figure.whole(try @draft).is_rounding_of(@question.answer(@market)) { :stands } else { :falls }
+}
+
+pub data Attempt { picks: Picks, figure: Figure, verdict: Verdict? = none }
+
+// `verdict` is none if there was no draft to judge.
+pub data Marks { cells: Bool, arithmetic: Bool, verdict: Bool? }
+
+pub fn Marks.are_full(self) -> Bool { @cells and @arithmetic and @verdict != false }
+
+pub fn Exercise.is_answered_by(self, figure: Figure) -> Bool {
+  figure.is_rounding_of(@question.answer(@market))
+}
+
+pub fn Exercise.mark(self, attempt: Attempt) -> Marks {
+  spec is_right_figure = is_nearest(attempt.figure, @question.answer(@market))
+
+  // The right figure earns the mark for arithmetic, whatever was clicked.
+  claim if is_right_figure { result.arithmetic }
+
+  // A wrong figure never gets full marks.
+  claim if result.are_full() { is_right_figure }
+
+  cells = attempt.picks.choice_for(@question) == :right
+  Marks {
+    cells,
+    arithmetic: @is_answered_by(attempt.figure) or (not cells and @follows_from_cells(attempt)),
+    verdict: @right_verdict().map(right => attempt.verdict == right),
+  }
+}
+
+fn Exercise.follows_from_cells(self, attempt: Attempt) -> Bool {
+  exact = attempt.picks.followed_through(@question)?.value(@market) else return false
+  attempt.figure.is_rounding_of(exact)
+}
+
+pub proof fn cells_are_marked_alone(exercise: Exercise, one: Attempt, another: Attempt) {
+  claim if identical(one.picks, another.picks) {
+    exercise.mark(one).cells == exercise.mark(another).cells
+  }
+}
