@@ -1,0 +1,98 @@
+// Reads what's typed as a figure: a number, or a sum that's worked out exactly and rounded once.
+import big { Integer }
+import scan { Scanner }
+import ./figure { Figure, max_places }
+import ./fraction { Fraction }
+
+// This also keeps brackets from being nested too deeply to read.
+const max_length = 200
+
+const number_bytes = ascii_set("0123456789.,")
+
+// Units are dropped, since the sentence has its own.
+const respellings: List<(Text, Text)> = [
+  ("−", "-"), ("–", "-"), ("×", "*"), ("x", "*"), ("÷", "/"), ("%", " "), ("points", " "),
+  ("pp", " "),
+]
+
+pub table Misreading | message: Str {
+  unreadable         | "Type a number, or a sum made of + − × ÷ and brackets."
+  divided_by_zero    | "That divides by zero."
+  unclear_comma      | "That comma could mean thousands or decimals. Use a point, or leave it out."
+  too_long           | "That’s too long to read."
+}
+
+pub fn read_figure(typed: Str) -> Figure {
+  if typed.char_count() > max_length { fail Misreading.too_long }
+  text = respelled(typed)
+  var input = scan.new(text)
+  _ = input.eat_token("=")
+  exact = read_sum(edit input)
+  if input.skip_to_token() is not none { fail Misreading.unreadable }
+  Figure.rounded(exact, min(typed_places(text) else places_for(exact), max_places))
+}
+
+fn respelled(typed: Str) -> Text {
+  var text = typed.lower_ascii()
+  for (from, to) in respellings { text = text.replace(from, to) }
+  text
+}
+
+// Returns none if the text is a sum, and not a single number.
+fn typed_places(text: Str) -> Size? {
+  var input = scan.new(text)
+  input.skip_while(ascii_set(" =+-"))
+  number = input.eat_word(number_bytes).replace(",", ".")
+  if input.skip_to_token() is not none { return none }
+  number.cut('.').1?.size else 0
+}
+
+// A small result keeps more places, so that it can still be told from others.
+fn places_for(exact: Fraction) -> Size {
+  if exact.distance_to(Fraction(0)).is_below(Fraction(1)) { 3 } else { 1 }
+}
+
+fn read_sum(edit input: Scanner) -> Fraction fails Misreading {
+  var sum = read_product(edit input)
+  loop {
+    if input.eat_token("+") {
+      sum = sum.plus(read_product(edit input))
+    } else if input.eat_token("-") {
+      sum = sum.minus(read_product(edit input))
+    } else {
+      return sum
+    }
+  }
+}
+
+fn read_product(edit input: Scanner) -> Fraction fails Misreading {
+  var product = read_factor(edit input)
+  loop {
+    if input.eat_token("*") {
+      product = product.times(read_factor(edit input))
+    } else if input.eat_token("/") {
+      product = product.over(read_factor(edit input)) else fail Misreading.divided_by_zero
+    } else {
+      return product
+    }
+  }
+}
+
+fn read_factor(edit input: Scanner) -> Fraction fails Misreading {
+  if input.eat_token("-") { return read_factor(edit input).negated() }
+  if input.eat_token("+") { return read_factor(edit input) }
+  if not input.eat_token("(") { return read_number(input.eat_word(number_bytes)) }
+  inside = read_sum(edit input)
+  if not input.eat_token(")") { fail Misreading.unreadable }
+  inside
+}
+
+fn read_number(word: Str) -> Fraction {
+  (whole, after_mark) = word.cut(if word.has(',') { ',' } else { '.' })
+  decimals = after_mark else ""
+  if word.has(',') and decimals.size == 3 and whole != "0" { fail Misreading.unclear_comma }
+  digits = Integer.parse_decimal("{whole}{decimals}") else fail Misreading.unreadable
+  var number = Fraction.of(digits, 1)
+  for _ in 0..decimals.size { number = number.times(Fraction.of(Integer.from_int(1), 10)) }
+  number
+}

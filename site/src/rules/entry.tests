@@ -1,0 +1,38 @@
+fn as_read(typed: Str) -> Text { read_figure(typed).text() }
+
+test "a number keeps the places that it was typed with" {
+  expect as_read("17") == "17"
+  expect as_read(" 16.70 % ") == "16.70"
+  expect as_read("−4,5 points") == "−4.5"
+  expect as_read("+.5pp") == "0.5"
+  expect as_read("0,167") == "0.167"
+  expect as_read("16.666666666666668") == "16.6667"
+}
+
+test "a sum is rounded only at the end" {
+  expect as_read("(150-100)/150*100") == "33.3"
+  expect as_read("= (221÷625 − 173÷500) ÷ (173÷500) × 100") == "2.2"
+  expect as_read("1/3*3 - 1") == "0.000"
+  expect as_read("10 - 4 - 3 x 2 / 4") == "4.5"
+  expect as_read("24% - 20%") == "4.0"
+  expect as_read("50/150") == "0.333"
+}
+
+test "what can't be read is refused, with the reason" {
+  expect as_read(
+    each("", "-", ".", "a fifth", "1.2.3", "(1+2", "1+", "1 2", "1%2")
+  ) fails :unreadable
+  expect as_read("5/(2-2)") fails :divided_by_zero
+  expect as_read("150/1,250") fails :unclear_comma
+  expect as_read("(".repeat(200)) fails :unreadable
+  expect as_read("9".repeat(201)) fails :too_long
+}
+
+test "a figure reads back as it's written" (units: Int, places: figure.Places) {
+  written = Figure { units: Integer.from_int(units), places }
+  expect read_figure(written.text()) == written
+}
+
+test "no text makes it panic" (typed: Text) {
+  _ = read_figure(typed) catch _ { return }
+}
