@@ -1,11 +1,12 @@
 // A table of five firms' sales in two years.
 pub const firm_count = 5
+pub const max_sales = 9999
 
 pub type Row = Int where 0 <= it < firm_count
 pub type Year = earlier | later
 
 // In millions of euros. Every firm sells something, so any cell can be a base.
-pub type Sales = Int where 1 <= it <= 999
+pub type Sales = Int where 1 <= it <= max_sales
 
 pub data Firm { name: Text, earlier: Sales, later: Sales }
 
