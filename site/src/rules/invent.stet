@@ -43,9 +43,12 @@ pub fn invent_draft(edit rng: Rng, measure: Measure) -> Exercise {
 // A false draft comes from one of the commonest slips, so that it's tempting to agree with.
 fn drafting_slips(measure: Measure) -> List<Slip> { slips_for(measure)[..3] }
 
+pub fn whole_figure_with(market: Market, question: Question, slips: [Slip]) -> Int? {
+  Figure.rounded(try calculation_with(question, slips).value(market), 0).units.to_int()
+}
+
 fn draft_with(market: Market, question: Question, slips: [Slip]) -> Int? {
-  exact = try calculation_with(question, slips).value(market)
-  draft = try Figure.rounded(exact, 0).units.to_int()
+  draft = try whole_figure_with(market, question, slips)
   if not is_quotable(draft, question.measure) { return none }
   error = Fraction(draft).distance_to(question.answer(market))
   if slips.is_empty() {
@@ -70,9 +73,14 @@ fn tells_methods_apart(market: Market, question: Question) -> Bool {
   for slip in slips_for(question.measure) {
     if slip.is_rounding() { continue }
     value = calculation_with(question, [slip]).value(market) else return false
-    if not values.all(other => Fraction(1).is_below(value.distance_to(other))) { return false }
+    if not values.all(other => are_far_apart(value, other)) { return false }
     values.push(value)
   }
 
   true
+}
+
+// Values that are more than 1 apart can't round to the same figure.
+pub fn are_far_apart(one: Fraction, other: Fraction) -> Bool {
+  Fraction(1).is_below(one.distance_to(other))
 }
