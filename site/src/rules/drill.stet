@@ -1,0 +1,136 @@
+// The whole state of the drill. A step that comes at the wrong stage does nothing, so a double
+// click or a second tab can't skip an exercise or score one twice.
+import json { Json }
+import random { Rng }
+import ./exercise { Attempt, Exercise, Verdict }
+import ./figure { Figure }
+import ./habits { Habits }
+import ./invent { invent_blank, invent_draft }
+import ./market { Cell }
+import ./picks { Picks }
+import ./question { Measure }
+import ./score { Answered, Score }
+import ./slip { Slip }
+import ./trap { invent_trap, is_trap_for, measure_to_expose }
+
+pub const round_size = 10
+
+pub type Stage = choosing_base | calculating | marked | round_over
+
+pub type Drill {
+  seed: u32,
+  // How many exercises have been set, including this one.
+  pub readonly dealt: Size = 1,
+  pub readonly exercise: Exercise,
+  pub readonly stage: Stage = :choosing_base,
+  pub readonly picks: Picks = Picks {},
+  // This round's answers.
+  pub readonly answers: List<Answered> = [],
+  pub readonly earlier_rounds: List<Score> = [],
+  pub readonly habits: Habits = Habits {},
+  // The slip that this exercise was shaped for, which is kept back until it's answered.
+  trap: Slip? = none,
+  // The measures still to be asked before any is repeated.
+  deck: List<Measure>,
+}
+
+pub Drill is Json
+
+pub fn Drill.new(seed: u32) -> Drill {
+  var rng = random.stream(seed, 0)
+  Drill.starting_with(invent_blank(edit rng, :growth), seed)
+}
+
+pub fn Drill.starting_with(exercise: Exercise, seed: u32) -> Drill {
+  Drill {
+    seed,
+    exercise,
+    deck: Measure.all.filter(measure => measure != exercise.question.measure),
+  }
+}
+
+// Until the base is locked, a click chooses a cell of the base. After that, it chooses another.
+pub fn Drill.toggle(edit self, cell: Cell) {
+  claim if old @stage != :choosing_base { identical(@picks.base, old @picks.base) }
+
+  match @stage {
+    :choosing_base => toggle_in(edit @picks.base, cell)
+    :calculating if not @picks.base.has(cell) => toggle_in(edit @picks.others, cell)
+    else => {}
+  }
+}
+
+fn toggle_in(edit cells: List<Cell>, cell: Cell) {
+  if cells.has(cell) { cells.retain(other => other != cell) } else { cells.push(cell) }
+}
+
+pub fn Drill.lock_base(edit self) {
+  if @stage == :choosing_base and not @picks.base.is_empty() { @stage = :calculating }
+}
+
+// No question can be answered from a single cell.
+pub fn Drill.has_enough_cells(self) -> Bool { @picks.base.size + @picks.others.size >= 2 }
+
+pub fn Drill.submit(edit self, figure: Figure, verdict: Verdict?) {
+  // No figure is taken before the base is locked, and none is taken twice.
+  claim if old @stage != :calculating { identical(self, old self) }
+  claim if old @stage == :calculating and (old self).has_enough_cells() {
+    @stage == :marked and @answers.size == old @answers.size + 1
+  }
+
+  if @stage != :calculating or not @has_enough_cells() { return }
+  answer = Answered {
+    exercise: @exercise,
+    attempt: Attempt { picks: @picks, figure, verdict },
+    trap: @trap,
+  }
+
+  learn_from(edit @habits, answer)
+  @answers.push(answer)
+  @stage = :marked
+}
+
+fn learn_from(edit habits: Habits, answer: Answered) {
+  for slip in answer.slips() { habits.note_slip(slip, answer.exercise.question.measure) }
+  if answer.trap is some(slip) and answer.has_right_figure() { habits.note_trap_passed(slip) }
+}
+
+pub fn Drill.go_on(edit self) {
+  if @stage != :marked { return }
+  if @answers.size >= round_size { @stage = :round_over } else { @deal() }
+}
+
+pub fn Drill.start_next_round(edit self) {
+  if @stage != :round_over { return }
+  @earlier_rounds.push(Score.of(@answers))
+  @answers.clear()
+  @deal()
+}
+
+// While there's a habit to clear, every other table is a trap.
+fn Drill.deal(edit self) {
+  claim if @trap is some(slip) { is_trap_for(@exercise, slip) }
+
+  var rng = random.stream(@seed, @dealt)
+  @dealt += 1
+  @picks = Picks {}
+  @stage = :choosing_base
+  follows_trap = @trap.take() is not none
+  if not follows_trap { @try_trap(edit rng) }
+  if @trap is none { @exercise = draw_from(edit @deck, edit rng) }
+}
+
+fn Drill.try_trap(edit self, edit rng: Rng) {
+  habit = @habits.take_turn() else return
+  measure = measure_to_expose(habit.slip, habit.measure)
+  @exercise =
+    invent_trap(edit rng, habit.slip, measure, as_draft: habit.traps_passed > 0) else return
+  @trap = habit.slip
+}
+
+// Blanks and drafts alternate.
+fn draw_from(edit deck: List<Measure>, edit rng: Rng) -> Exercise {
+  if deck.is_empty() { deck = rng.sample(Measure.all, Measure.all.size) }
+  measure = deck.remove(0)
+  if deck.size % 2 == 1 { invent_draft(edit rng, measure) } else { invent_blank(edit rng, measure) }
+}

@@ -1,0 +1,88 @@
+import ./method { calculation_with }
+import ./picks { needed_picks }
+import ./samples { alder_2024, alder_2025, total_2024 }
+import ./score { Tally }
+
+// Picks the right cells, and gives the figure that these slips lead to.
+fn answer_with(edit drill: Drill, slips: [Slip]) {
+  exercise = copy drill.exercise
+  needed = needed_picks(exercise.question)
+  for cell in needed.base { drill.toggle(cell) }
+  drill.lock_base()
+  for cell in needed.others { drill.toggle(cell) }
+  exact = calculation_with(exercise.question, slips).value(exercise.market) else panic("no value")
+  drill.submit(Figure.rounded(exact, 1), exercise.right_verdict())
+}
+
+fn play(edit drill: Drill, slips: [Slip] = []) {
+  answer_with(edit drill, slips)
+  drill.go_on()
+}
+
+test "a clean round has every measure, no traps and full marks" (seed: u32) {
+  var drill = Drill(seed)
+  for _ in 0..round_size { play(edit drill) }
+  expect drill.stage == :round_over
+  expect Set.of(drill.answers.map(answer => answer.exercise.question.measure)).size == 8
+  expect drill.answers.all(answer => answer.trap is none and answer.marks().are_full())
+
+  drill.start_next_round()
+  drill.start_next_round()
+  expect drill.earlier_rounds.map(score => score.cells) == [Tally { right: 10, out_of: 10 }]
+  expect drill.answers.is_empty() and drill.stage == :choosing_base
+}
+
+test "a slip brings two traps, and passing both clears it" (seed: u32) {
+  var drill = Drill(seed)
+  play(edit drill, slips: [:wrong_end])
+  for _ in 0..6 { play(edit drill) }
+  expect drill.answers.map(answer => answer.trap == :wrong_end)
+    == [false, true, false, true, false, false, false]
+  expect drill.answers[1].exercise.draft is none
+  expect drill.answers[3].exercise.draft is some(draft) and draft < -100
+  expect drill.habits.queue.map(habit => habit.is_cleared()) == [true]
+}
+
+test "falling into a trap starts the count again" {
+  var drill = Drill(1)
+  play(edit drill, slips: [:wrong_end])
+  play(edit drill)
+  play(edit drill)
+  play(edit drill, slips: [:wrong_end])
+  expect drill.habits.queue.map(habit => (habit.times_made, habit.traps_passed)) == [(2, 0)]
+}
+
+test "two habits take turns, even if one keeps being repeated" {
+  var drill = Drill(1)
+  play(edit drill, slips: [:wrong_end, :backwards])
+  for _ in 0..6 {
+    play(edit drill, slips: if drill.trap is some(slip) { [slip] } else { [] })
+  }
+
+  expect drill.answers.filter_map(answer => answer.trap) == [:backwards, :wrong_end, :backwards]
+}
+
+test "the base can't be empty, and can't be changed once it's locked" {
+  var drill = Drill(1)
+  drill.lock_base()
+  for cell in [alder_2024, total_2024, total_2024] { drill.toggle(cell) }
+  drill.lock_base()
+  for cell in [alder_2024, alder_2025] { drill.toggle(cell) }
+  expect drill.picks == Picks { base: [alder_2024], others: [alder_2025] }
+}
+
+test "a step that's taken twice counts once" {
+  var drill = Drill(1)
+  answer_with(edit drill, [])
+  drill.submit(Figure.whole(1), none)
+  drill.go_on()
+  drill.go_on()
+  expect drill.answers.size == 1 and drill.dealt == 2
+}
+
+test "a drill that's saved comes back the same" {
+  var drill = Drill(1)
+  play(edit drill, slips: [:wrong_end])
+  answer_with(edit drill, [:wrong_end])
+  expect json.try_decode<Drill>(json.encode(drill)) == drill
+}

@@ -1,0 +1,34 @@
+// An exercise that has been answered, and the scores for a run of them.
+import ./diagnosis { Diagnosis, diagnose }
+import ./exercise { Attempt, Exercise, Marks }
+import ./slip { Slip }
+
+// `trap` is the slip that the table was shaped for, if it was.
+pub data Answered { exercise: Exercise, attempt: Attempt, trap: Slip? = none }
+
+pub fn Answered.marks(self) -> Marks { @exercise.mark(@attempt) }
+pub fn Answered.has_right_figure(self) -> Bool { @exercise.is_answered_by(@attempt.figure) }
+
+pub fn Answered.diagnosis(self) -> Diagnosis? {
+  diagnose(@exercise.market, @exercise.question, @attempt.picks, @attempt.figure)
+}
+
+pub fn Answered.slips(self) -> List<Slip> { @diagnosis()?.slips else [] }
+
+pub data Tally { right: Size, out_of: Size }
+
+// The three are never added together.
+pub data Score { cells: Tally, arithmetic: Tally, verdicts: Tally }
+
+pub fn Score.of(answers: [Answered]) -> Score {
+  marks = answers.map(answer => answer.marks())
+  Score {
+    cells: tally(marks.map(mark => mark.cells)),
+    arithmetic: tally(marks.map(mark => mark.arithmetic)),
+    verdicts: tally(marks.filter_map(mark => mark.verdict)),
+  }
+}
+
+fn tally(marks: [Bool]) -> Tally {
+  Tally { right: marks.count(is_right => is_right), out_of: marks.size }
+}
