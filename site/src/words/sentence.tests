@@ -1,0 +1,33 @@
+import ../rules/samples { about_alder, cement, tenths }
+
+fn about(measure: Measure, draft: Int? = none) -> Exercise {
+  Exercise { market: cement(), question: about_alder(measure), draft }
+}
+
+test "each measure has its sentence" {
+  expect Measure.all.map(measure => corrected(about(measure)).text()) == [
+    "Alder had 24.0% of the market in 2025.",
+    "Alder’s sales rose by 50.0% between 2024 and 2025.",
+    "Alder’s market share rose by 20.0% between 2024 and 2025.",
+    "Alder’s market share rose by 4.0 percentage points between 2024 and 2025.",
+    "Together, Alder and Brandt had 31.2% of the market in 2025.",
+    "The combined sales of Alder and Brandt rose by 21.9% between 2024 and 2025.",
+    "In 2025, Alder sold 233.3% more than Brandt.",
+    "On 2025 sales, buying Brandt would raise Alder’s share by 30.0%.",
+  ]
+}
+
+test "a blank doesn't give the direction away, and a minus sign makes it a fall" {
+  expect as_set(about(:growth)).text()
+    == "Alder’s sales rose or fell by ___% between 2024 and 2025."
+  expect with_figure(about(:comparison), tenths(-125)).text()
+    == "In 2025, Alder sold 12.5% less than Brandt."
+}
+
+test "a draft says a round percentage in words, but never points" {
+  expect as_set(about(:share_growth, draft: -20)).text()
+    == "Alder’s market share fell by a fifth between 2024 and 2025."
+  expect as_set(about(:share_growth, draft: 15)).amount == "15%"
+  expect as_set(about(:share_points, draft: 20)).amount == "20 percentage points"
+  expect as_set(about(:share_points, draft: -1)).amount == "1 percentage point"
+}
