@@ -1,0 +1,11 @@
+.claim-card { grid-column: 1 / -1; outline: none }
+
+.claim {
+  margin: 0.4rem 0 0;
+  font: clamp(1.35rem, 2.6vw, 1.95rem) / 1.3 var(--font-heading);
+}
+
+strong {
+  color: var(--primary-text);
+  overflow-wrap: anywhere;
+}

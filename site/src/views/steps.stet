@@ -1,0 +1,39 @@
+import icons { Icon }
+import ../rules/market { Cell }
+import ../session
+
+pub view Steps() {
+  <ol class="steps"><BaseStep/></ol>
+}
+
+view BaseStep() {
+  live base = session.drill.picks.base
+  live is_open = session.drill.stage == :choosing_base
+
+  <li class="base-step">
+    <h2>"Percent of what?"</h2>
+    if @is_open {
+      <p>
+        "Click the " <mark>"base"</mark> " in the table: what you’ll divide by. "
+        "That may be one cell, a sum of cells, the two cells of a share, or a cell for each year."
+      </p>
+    }
+    <CellList cells={@base} label="Your base"/>
+    if @is_open {
+      <button class="primary" disabled={@base.is_empty()} on.click={session.lock_base()}>
+        <Icon name={icons.lock}/>"Lock in the base"
+      </button>
+    }
+  </li>
+}
+
+view CellList(cells: List<Cell>, label: Str) {
+  live market = session.drill.exercise.market
+
+  <ul class="chips" aria-label={label}>
+    for i, cell in cells key i {
+      <li>"{@market.cell_name(cell)} " <b>"{@market.at(cell)}"</b></li>
+    }
+    if cells.is_empty() { <li class="none-yet">"No cells yet"</li> }
+  </ul>
+}
