@@ -1,6 +1,7 @@
 import site
 import ./session
 import ./views/claim_card { ClaimCard }
+import ./views/feedback { Feedback }
 import ./views/sales_table { SalesTable }
 import ./views/steps { Steps }
 
@@ -9,7 +10,7 @@ const config = site.Config { base: "./" }
 view Page() {
   <div class="page">
     <h1>"Percent of " <mark>"what?"</mark></h1>
-    <Desk key={session.drill.dealt}/>
+    <Desk key={(session.drill.seed, session.drill.dealt)}/>
   </div>
 }
 
@@ -17,6 +18,10 @@ view Desk() {
   <main class="desk">
     <ClaimCard exercise={session.drill.exercise}/>
     <div class="evidence"><SalesTable/></div>
-    <Steps/>
+    if session.drill.marked_answer() is some(answer) {
+      <Feedback answer={answer}/>
+    } else {
+      <Steps/>
+    }
   </main>
 }

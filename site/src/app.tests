@@ -1,5 +1,5 @@
 import test_tabs { css, open_tab }
-import ./driving { open_on }
+import ./driving { check, marks_shown, open_on, pick, pick_for_growth, pick_for_share_growth }
 
 with test_tabs
 
@@ -26,4 +26,72 @@ test "the base can be changed until it's locked" {
   tab.reload()
   expect not tab.is_visible("Lock in the base")
   expect tab.texts(css(".base-step li")) == ["Alder 2024 100"]
+}
+
+test "there's nowhere to calculate until the base is locked" {
+  tab = open_on(:growth)
+  expect not tab.is_visible("Your figure")
+  pick_for_growth(tab)
+  expect tab.is_visible("Your figure") and tab.is_disabled("Alder 2024: 100")
+}
+
+test "the cells and the arithmetic get separate marks" {
+  slipped_sum = open_on(:growth)
+  pick_for_growth(slipped_sum)
+  check(slipped_sum, "55")
+  expect marks_shown(slipped_sum) == ["Cells: right", "Arithmetic: wrong"]
+
+  wrong_base = open_on(:growth)
+  pick(wrong_base, ["Alder 2025: 150"], ["Alder 2024: 100"])
+  check(wrong_base, "33.3")
+  expect marks_shown(wrong_base) == ["Cells: wrong", "Arithmetic: right"]
+}
+
+test "a sum can be keyed in, and is read back as a sentence" {
+  tab = open_on(:growth)
+  pick_for_growth(tab)
+  for key in "( 100 − 150 ) ÷ 150".split(' ') { tab.click(css(".keypad button", text: key)) }
+  tab.click("× 100")
+  expect tab.texts(css("form q")) == ["Alder’s sales fell by 33.3% between 2024 and 2025."]
+}
+
+test "a half-filled answer isn't marked, and says what it lacks" {
+  tab = open_on(:growth, draft: 50)
+  pick(tab, ["Alder 2024: 100"], [])
+  check(tab, "50")
+  expect tab.texts(css("form [role=alert]")) == ["Click the other cells that you used."]
+  tab.click("Alder 2025: 150")
+  for (typed, complaint) in [
+    ("", "Type your figure."),
+    ("5/0", "That divides by zero."),
+    ("50", "Say whether the draft is right."),
+  ] {
+    check(tab, typed)
+    expect tab.texts(css("form [role=alert]")) == [complaint]
+  }
+
+  tab.click("The draft is wrong")
+  tab.click("The draft is right")
+  tab.click("Check")
+  expect marks_shown(tab) == ["Cells: right", "Arithmetic: right", "Verdict: right"]
+}
+
+test "a second Enter doesn't skip the marks, and a reload doesn't undo them" {
+  tab = open_on(:share_growth)
+  pick_for_share_growth(tab)
+  tab.type("Your figure", "4")
+  tab.press("enter")
+  tab.press("enter")
+  tab.reload()
+  expect marks_shown(tab) == ["Cells: right", "Arithmetic: wrong"]
+}
+
+test "the next exercise starts clean" {
+  tab = open_on(:growth)
+  pick_for_growth(tab)
+  check(tab, "50")
+  tab.click("Next")
+  expect tab.count(css(".cell[aria-pressed=true]")) == 0
+  pick(tab, [css("tr:last-child td:last-child .cell")], [])
+  expect tab.value("Your figure") == ""
 }

@@ -1,6 +1,6 @@
 // Helpers for the page's tests.
 import json
-import test_tabs { BrowserTab, open_tab }
+import test_tabs { BrowserTab, css, open_tab }
 import ./rules/drill { Drill }
 import ./rules/exercise { Exercise }
 import ./rules/question { Measure }
@@ -13,4 +13,31 @@ pub fn open_on(measure: Measure, draft: Int? = none) -> BrowserTab {
   tab.store(:local, "drill", json.encode(Drill.starting_with(exercise, 7)))
   tab.reload()
   tab
+}
+
+pub fn pick(tab: BrowserTab, base: [Str], others: [Str]) {
+  for cell in base { tab.click(cell) }
+  tab.click("Lock in the base")
+  for cell in others { tab.click(cell) }
+}
+
+pub fn pick_for_growth(tab: BrowserTab) { pick(tab, ["Alder 2024: 100"], ["Alder 2025: 150"]) }
+
+pub fn pick_for_share_growth(tab: BrowserTab) {
+  pick(
+    tab,
+    ["Alder 2024: 100", "Market total 2024: 500"],
+    ["Alder 2025: 150", "Market total 2025: 625"],
+  )
+}
+
+pub fn check(tab: BrowserTab, figure: Str) {
+  tab.type("Your figure", figure)
+  tab.click("Check")
+}
+
+pub fn marks_shown(tab: BrowserTab) -> List<Text> {
+  List.filled_by(tab.count(css(".marks li")), i => {
+    tab.name_of(css(".marks li:nth-child({i + 1}) .tick"))
+  })
 }

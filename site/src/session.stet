@@ -2,6 +2,8 @@
 // the base.
 import storage
 import ./rules/drill { Drill }
+import ./rules/exercise { Verdict }
+import ./rules/figure { Figure }
 import ./rules/market { Cell }
 
 var first_drill = new_drill()
@@ -13,3 +15,6 @@ fn new_drill() -> Drill { Drill(u32(Random.below(1 << 32))) }
 
 pub fn toggle(cell: Cell) { @saved.change(it => it.toggle(cell)) }
 pub fn lock_base() { @saved.change(it => it.lock_base()) }
+
+pub fn submit(figure: Figure, verdict: Verdict?) { @saved.change(it => it.submit(figure, verdict)) }
+pub fn go_on() { @saved.change(it => it.go_on()) }

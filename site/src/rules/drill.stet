@@ -18,7 +18,7 @@ pub const round_size = 10
 pub type Stage = choosing_base | calculating | marked | round_over
 
 pub type Drill {
-  seed: u32,
+  pub readonly seed: u32,
   // How many exercises have been set, including this one.
   pub readonly dealt: Size = 1,
   pub readonly exercise: Exercise,
@@ -49,18 +49,16 @@ pub fn Drill.starting_with(exercise: Exercise, seed: u32) -> Drill {
   }
 }
 
+pub fn Drill.can_toggle(self, cell: Cell) -> Bool {
+  @stage == :choosing_base or (@stage == :calculating and not @picks.base.has(cell))
+}
+
 // Until the base is locked, a click chooses a cell of the base. After that, it chooses another.
 pub fn Drill.toggle(edit self, cell: Cell) {
   claim if old @stage != :choosing_base { identical(@picks.base, old @picks.base) }
 
-  match @stage {
-    :choosing_base => toggle_in(edit @picks.base, cell)
-    :calculating if not @picks.base.has(cell) => toggle_in(edit @picks.others, cell)
-    else => {}
-  }
-}
-
-fn toggle_in(edit cells: List<Cell>, cell: Cell) {
+  if not @can_toggle(cell) { return }
+  edit cells = if @stage == :choosing_base { @picks.base } else { @picks.others }
   if cells.has(cell) { cells.retain(other => other != cell) } else { cells.push(cell) }
 }
 
@@ -93,6 +91,11 @@ pub fn Drill.submit(edit self, figure: Figure, verdict: Verdict?) {
 fn learn_from(edit habits: Habits, answer: Answered) {
   for slip in answer.slips() { habits.note_slip(slip, answer.exercise.question.measure) }
   if answer.trap is some(slip) and answer.has_right_figure() { habits.note_trap_passed(slip) }
+}
+
+// The answer to the exercise that's showing, once there is one.
+pub fn Drill.marked_answer(self) -> Answered? {
+  if @stage == :marked { @answers.last() } else { none }
 }
 
 pub fn Drill.go_on(edit self) {

@@ -36,3 +36,4 @@
 }
 
 .role-base { background: var(--base); border-color: var(--base-edge); color: var(--on-base) }
+.role-used { background: var(--part); border-color: var(--part-edge) }

@@ -44,16 +44,19 @@ pub view SalesTable() {
 view CellButton(cell: Cell) {
   live market = session.drill.exercise.market
   live is_base = session.drill.picks.base.has(cell)
+  live is_used = session.drill.picks.others.has(cell)
 
   <button
     class="plain cell"
     class.role-base={@is_base}
+    class.role-used={@is_used}
     aria-label="{@market.cell_name(cell)}: {@market.at(cell)}"
-    aria-pressed={@is_base}
+    aria-pressed={@is_base or @is_used}
+    disabled={not session.drill.can_toggle(cell)}
     on.click={session.toggle(cell)}
   >
     <small>
-      if @is_base { "base" }
+      if @is_base { "base" } else if @is_used { "used" }
     </small>
     <span>"{@market.at(cell)}"</span>
   </button>

@@ -25,7 +25,10 @@
 }
 
 .base-step { --step-color: var(--base); --on-step: var(--on-base) }
+.others-step { --step-color: var(--part); --on-step: var(--foreground) }
+.waiting { --step-color: var(--border); --on-step: var(--muted-foreground); color: var(--muted-foreground) }
 
+h2 { color: inherit; outline: none }
 p { margin: 0; color: var(--muted-foreground) }
 button { justify-self: start }
 

@@ -1,9 +1,24 @@
 import icons { Icon }
 import ../rules/market { Cell }
 import ../session
+import ./figure_form { FigureForm }
 
 pub view Steps() {
-  <ol class="steps"><BaseStep/></ol>
+  live is_locked = session.drill.stage != :choosing_base
+
+  <ol class="steps">
+    <BaseStep/>
+    <li class="others-step" class.waiting={not @is_locked}>
+      <h2 tabindex="-1" autofocus={@is_locked}>"Click the other cells you use"</h2>
+      if @is_locked {
+        <CellList cells={session.drill.picks.others} label="Your other cells"/>
+      }
+    </li>
+    <li class.waiting={not @is_locked}>
+      <h2>"Work out the true figure"</h2>
+      if @is_locked { <FigureForm/> } else { <p>"No sums until the base is locked."</p> }
+    </li>
+  </ol>
 }
 
 view BaseStep() {

@@ -1,0 +1,24 @@
+form { display: grid; grid-template-columns: minmax(0, 1fr); gap: 0.6rem }
+form > input { width: 100%; max-width: none; height: 2.8rem; background: var(--paper); font-size: 1.15rem }
+p { margin: 0; color: var(--muted-foreground); overflow-wrap: anywhere }
+q { color: var(--foreground) }
+[role="alert"] { color: var(--wrong) }
+
+.keypad { display: flex; flex-wrap: wrap; gap: 0.3rem }
+.keypad button { min-width: 2.4rem; padding-inline: 0.55rem }
+.base-key { background: var(--base); color: var(--on-base) }
+.part-key { background: var(--part) }
+
+.verdicts { display: grid; grid-template-columns: 1fr 1fr; gap: 0.3rem 0.5rem }
+.verdicts small { grid-column: 1 / -1; color: var(--muted-foreground) }
+
+.verdicts label {
+  width: auto;
+  padding: 0.55rem 0.7rem;
+  border: 1px solid var(--input);
+  border-radius: 0.4rem;
+  background: var(--paper);
+  cursor: pointer;
+}
+
+.verdicts label:has(:checked) { outline: 2px solid var(--foreground); outline-offset: -1px }

@@ -1,0 +1,98 @@
+import ../rules/entry { read_figure }
+import ../rules/exercise { Verdict }
+import ../rules/figure { Figure }
+import ../session
+import ../words/sentence
+
+const operators: List<Text> = ["+", "−", "÷", "(", ")", "× 100"]
+
+pub view FigureForm() {
+  var typed = ""
+  var verdict: Verdict? = none
+
+  // Half a sum isn't a mistake, so nothing is complained of until they ask for a check.
+  var has_tried = false
+
+  live exercise = session.drill.exercise
+  live figure: Figure? = read_figure(@typed) catch _ { none }
+  live problem =
+    find_problem(@typed, lacks_verdict: @exercise.draft is not none and @verdict is none)
+
+  fn check() {
+    @has_tried = true
+    if @figure is some(figure) and @problem is none { session.submit(figure, @verdict) }
+  }
+
+  <form on.submit={check()}>
+    <input
+      aria-label="Your figure"
+      aria-describedby="reading"
+      placeholder="A figure, or the sum that gives it"
+      autocomplete="off"
+      value={edit @typed}
+      on.input={@has_tried = false}
+    />
+    <Keypad
+      on.press={
+        @typed = "{@typed} {value}".trim()
+        @has_tried = false
+      }
+    />
+    <p id="reading">
+      if @figure is some(figure) {
+        "That says: " <q>{sentence.with_figure(@exercise, figure).text()}</q>
+      } else {
+        "One decimal place is plenty. Use a minus sign for a fall, or for less."
+      }
+    </p>
+    if @exercise.draft is not none { <VerdictChoice verdict={edit @verdict}/> }
+    <div class="row">
+      <button class="primary">"Check"</button>
+      if @has_tried and @problem is some(problem) { <p role="alert">{problem}</p> }
+    </div>
+  </form>
+}
+
+fn find_problem(typed: Str, lacks_verdict: Bool) -> Text? {
+  if not session.drill.has_enough_cells() { return "Click the other cells that you used." }
+  if typed.is_blank() { return "Type your figure." }
+  _ = read_figure(typed) catch misreading { return misreading.message }
+  if lacks_verdict { "Say whether the draft is right." } else { none }
+}
+
+view Keypad(on.press: Text) {
+  live drill = session.drill
+
+  <div class="keypad" role="group" aria-label="Keypad">
+    for i, cell in @drill.picks.all() key i {
+      number = "{@drill.exercise.market.at(cell)}"
+      <button
+        type="button"
+        class={if @drill.picks.base.has(cell) { "base-key" } else { "part-key" }}
+        on.click={on.press(number)}
+      >
+        {number}
+      </button>
+    }
+    for operator in operators {
+      <button type="button" on.click={on.press(operator)}>{operator}</button>
+    }
+  </div>
+}
+
+view VerdictChoice(edit verdict: Verdict?) {
+  <div class="verdicts" role="radiogroup" aria-label="Your verdict">
+    for choice in Verdict.all {
+      <label>
+        <input
+          type="radio"
+          name="verdict"
+          checked={@verdict == choice}
+          on.change={@verdict = choice}
+        />
+        if choice == :stands { "The draft is right" } else { "The draft is wrong" }
+      </label>
+    }
+    <small>"A draft is right if it’s right to the nearest whole number."</small>
+  </div>
+}
