@@ -15,10 +15,12 @@ view Page() {
 }
 
 view Desk() {
+  live answer = session.drill.marked_answer()
+
   <main class="desk">
-    <ClaimCard exercise={session.drill.exercise}/>
+    <ClaimCard exercise={session.drill.exercise} answer={@answer}/>
     <div class="evidence"><SalesTable/></div>
-    if session.drill.marked_answer() is some(answer) {
+    if @answer is some(answer) {
       <Feedback answer={answer}/>
     } else {
       <Steps/>

@@ -8,8 +8,6 @@ import ./question { Question }
 // blank to fill in.
 pub data Exercise { market: Market, question: Question, draft: Int? = none }
 
-pub fn Exercise.right_figure(self) -> Figure { Figure.rounded(@question.answer(@market), 1) }
-
 pub type Verdict = stands | falls
 
 // A draft stands if it's right to the nearest whole number.

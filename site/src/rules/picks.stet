@@ -7,6 +7,12 @@ pub data Picks { base: List<Cell> = [], others: List<Cell> = [] }
 
 pub fn Picks.all(self) -> List<Cell> { @base + @others }
 
+pub type Role = base | used | unused
+
+pub fn Picks.role_of(self, cell: Cell) -> Role {
+  if @base.has(cell) { :base } else if @others.has(cell) { :used } else { :unused }
+}
+
 // The most direct way to the answer, which is the one that's shown afterwards.
 pub fn needed_picks(question: Question) -> Picks {
   Question { firm, other, year, .. } = question
@@ -47,12 +53,17 @@ fn are_same(these: [Cell], those: [Cell]) -> Bool {
   these.all(cell => those.has(cell)) and those.all(cell => these.has(cell))
 }
 
+// The sound picks that these are marked against: those with the same base, if there are any.
+pub fn Picks.corrected(self, question: Question) -> Picks {
+  sound_picks(question).first_where(way => are_same(way.base, @base)) else needed_picks(question)
+}
+
 pub type Choice = right | wrong_base | wrong_others
 
 pub fn Picks.choice_for(self, question: Question) -> Choice {
-  ways = sound_picks(question).filter(way => are_same(way.base, @base))
-  if ways.is_empty() { return :wrong_base }
-  if ways.any(way => are_same(way.others, @others)) { :right } else { :wrong_others }
+  sound = @corrected(question)
+  if not are_same(sound.base, @base) { return :wrong_base }
+  if are_same(sound.others, @others) { :right } else { :wrong_others }
 }
 
 // The question's own kind of calculation, done on these cells in the roles they were given. This

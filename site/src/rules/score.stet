@@ -1,6 +1,7 @@
 // An exercise that has been answered, and the scores for a run of them.
 import ./diagnosis { Diagnosis, diagnose }
 import ./exercise { Attempt, Exercise, Marks }
+import ./figure { Figure }
 import ./slip { Slip }
 
 // `trap` is the slip that the table was shaped for, if it was.
@@ -8,6 +9,11 @@ pub data Answered { exercise: Exercise, attempt: Attempt, trap: Slip? = none }
 
 pub fn Answered.marks(self) -> Marks { @exercise.mark(@attempt) }
 pub fn Answered.has_right_figure(self) -> Bool { @exercise.is_answered_by(@attempt.figure) }
+
+// It has at least as many places as were typed, so that a wrong figure is seen to differ from it.
+pub fn Answered.right_figure(self) -> Figure {
+  Figure.rounded(@exercise.question.answer(@exercise.market), max(1, @attempt.figure.places))
+}
 
 pub fn Answered.diagnosis(self) -> Diagnosis? {
   diagnose(@exercise.market, @exercise.question, @attempt.picks, @attempt.figure)

@@ -9,3 +9,8 @@ strong {
   color: var(--primary-text);
   overflow-wrap: anywhere;
 }
+
+.corrected { color: var(--right) }
+.corrected strong { color: inherit }
+del { color: var(--muted-foreground); text-decoration: line-through 2px var(--wrong) }
+del strong { color: var(--wrong) }

@@ -2,7 +2,9 @@
 import icons { Icon }
 import ../rules/score { Answered }
 import ../session
+import ../words/advice
 import ./tick { Tick }
+import ./working { RightWorking, WrongWorking }
 
 pub view Feedback(answer: Answered) {
   live marks = answer.marks()
@@ -16,10 +18,14 @@ pub view Feedback(answer: Answered) {
       </button>
     </header>
     <ul class="marks">
-      <Mark title="Cells" is_right={@marks.cells}/>
-      <Mark title="Arithmetic" is_right={@marks.arithmetic}/>
-      if @marks.verdict is some(is_right) { <Mark title="Verdict" is_right={is_right}/> }
+      <Mark title="Cells" is_right={@marks.cells} note={advice.about_cells(answer)}/>
+      <Mark title="Arithmetic" is_right={@marks.arithmetic} note={advice.about_arithmetic(answer)}/>
+      if @marks.verdict is some(is_right) {
+        <Mark title="Verdict" is_right={is_right} note={advice.about_verdict(answer)}/>
+      }
     </ul>
+    if not answer.has_right_figure() { <WrongWorking answer={answer}/> }
+    <RightWorking answer={answer}/>
   </section>
 }
 
@@ -32,6 +38,6 @@ fn headline(answer: Answered) -> Text {
   }
 }
 
-view Mark(title: Str, is_right: Bool) {
-  <li><Tick is_right={is_right} label={title}/><b>{title}</b></li>
+view Mark(title: Str, is_right: Bool, note: Str) {
+  <li><Tick is_right={is_right} label={title}/><span><b>"{title}."</b>" {note}"</span></li>
 }

@@ -37,3 +37,5 @@
 
 .role-base { background: var(--base); border-color: var(--base-edge); color: var(--on-base) }
 .role-used { background: var(--part); border-color: var(--part-edge) }
+.mistaken { border: 2px dashed var(--wrong) }
+.mistaken:not(.role-base) small { color: var(--wrong) }

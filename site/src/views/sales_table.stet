@@ -1,6 +1,7 @@
 import fields
 import extra/data_table
 import ../rules/market { Cell, Market, Row, Year, firm_count }
+import ../rules/picks { Role }
 import ../session
 
 // The last line of the table has no row, and is the market's total.
@@ -41,23 +42,38 @@ pub view SalesTable() {
   </section>
 }
 
+table cell_note(picked: Role, needed: Role) -> Str {
+  :base   | :base   => "base"
+  _       | :base   => "true base"
+  :base   | _       => "your base"
+  :used   | :used   => "used"
+  :unused | :used   => "missed"
+  :used   | :unused => "not needed"
+  :unused | :unused => ""
+}
+
 view CellButton(cell: Cell) {
-  live market = session.drill.exercise.market
-  live is_base = session.drill.picks.base.has(cell)
-  live is_used = session.drill.picks.others.has(cell)
+  live drill = session.drill
+  live market = @drill.exercise.market
+  live picked = @drill.picks.role_of(cell)
+
+  // Until the answer is marked, the table mustn't give away which cells are needed.
+  live shown = if @drill.stage == :marked {
+    @drill.picks.corrected(@drill.exercise.question).role_of(cell)
+  } else {
+    @picked
+  }
 
   <button
-    class="plain cell"
-    class.role-base={@is_base}
-    class.role-used={@is_used}
+    class="plain cell role-{@shown.name}"
+    class.mistaken={@picked != @shown}
     aria-label="{@market.cell_name(cell)}: {@market.at(cell)}"
-    aria-pressed={@is_base or @is_used}
-    disabled={not session.drill.can_toggle(cell)}
+    aria-description={cell_note(@picked, @shown)}
+    aria-pressed={@picked != :unused}
+    disabled={not @drill.can_toggle(cell)}
     on.click={session.toggle(cell)}
   >
-    <small>
-      if @is_base { "base" } else if @is_used { "used" }
-    </small>
+    <small>{cell_note(@picked, @shown)}</small>
     <span>"{@market.at(cell)}"</span>
   </button>
 }

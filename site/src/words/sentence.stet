@@ -28,8 +28,6 @@ pub fn with_figure(exercise: Exercise, figure: Figure) -> Sentence {
   sentence(exercise, if figure.units.negative { :down } else { :up }, with_unit(number, measure))
 }
 
-pub fn corrected(exercise: Exercise) -> Sentence { with_figure(exercise, exercise.right_figure()) }
-
 fn with_unit(number: Str, measure: Measure) -> Text {
   if measure != :share_points { return "{number}%" }
   if number == "1" { "1 percentage point" } else { "{number} percentage points" }

@@ -4,6 +4,10 @@ fn about(measure: Measure, draft: Int? = none) -> Exercise {
   Exercise { market: cement(), question: about_alder(measure), draft }
 }
 
+fn corrected(exercise: Exercise) -> Sentence {
+  with_figure(exercise, Figure.rounded(exercise.question.answer(exercise.market), 1))
+}
+
 test "each measure has its sentence" {
   expect Measure.all.map(measure => corrected(about(measure)).text()) == [
     "Alder had 24.0% of the market in 2025.",

@@ -1,0 +1,70 @@
+import test_tabs { css }
+import ../driving { check, marks_shown, open_on, pick, pick_for_growth, pick_for_share_growth }
+
+with test_tabs
+
+test "points given as a percentage are named, reproduced and corrected" {
+  tab = open_on(:share_growth)
+  pick_for_share_growth(tab)
+  check(tab, "4")
+  expect tab.texts(css(".claim del")) == ["Alder’s market share rose by 4% between 2024 and 2025."]
+  expect tab.texts(css(".corrected"))
+    == ["Alder’s market share rose by 20.0% between 2024 and 2025."]
+  expect tab.texts(css(".wrong-working strong")) == ["Points given as a percentage."]
+  expect tab.texts(css(".wrong-working li"))
+    == ["150 ÷ 625 × 100 = 24", "100 ÷ 500 × 100 = 20", "24 − 20 = 4"]
+  expect tab.texts(css(".right-working li")).last() == "(24 − 20) ÷ 20 × 100 = 20"
+  expect tab.texts(css(".lines b")) == ["→ 4%", "→ 20.0%"]
+}
+
+test "no method is named for a figure that none reproduces" {
+  tab = open_on(:share_growth)
+  pick_for_share_growth(tab)
+  check(tab, "4.1")
+  expect tab.count(css(".wrong-working :is(strong, li)")) == 0
+  expect tab.has_text(
+    css(".wrong-working"),
+    "None of the short calculations that were tried gives 4.1%.",
+  )
+}
+
+test "a right answer has no correction" {
+  tab = open_on(:growth)
+  pick_for_growth(tab)
+  check(tab, "(150-100)/100*100")
+  expect tab.is_visible("Ready to publish")
+  expect tab.count(css("del, .wrong-working, .mistaken")) == 0
+}
+
+test "the table shows which cells were wrong, but only afterwards" {
+  tab = open_on(:combined_share)
+  pick(tab, ["Market total 2024: 500"], ["Alder 2025: 150", "Corvo 2025: 221"])
+  expect tab.texts(css(".role-base span")) == ["500"] and tab.count(css(".mistaken")) == 0
+  check(tab, "74.2")
+  expect tab.texts(css(".mistaken span")) == ["45", "221", "500", "625"]
+  expect tab.texts(css(".mistaken small")) == ["missed", "not needed", "your base", "true base"]
+  expect tab.texts(css(".marks li")) == [
+    "Cells. That wasn’t the base.",
+    "Arithmetic. 74.2% follows from the cells you chose, but the answer is 31.2%.",
+  ]
+  expect tab.texts(css(".wrong-working li")) == ["(150 + 221) ÷ 500 × 100 = 74.2"]
+}
+
+test "a false draft is struck out, even if it was passed" {
+  tab = open_on(:share_growth, draft: 50)
+  pick_for_share_growth(tab)
+  tab.click("The draft is right")
+  check(tab, "20")
+  expect marks_shown(tab) == ["Cells: right", "Arithmetic: right", "Verdict: wrong"]
+  expect tab.texts(css(".claim strong")) == ["half", "20.0%"]
+  expect tab.has_text(css(".marks"), "The draft is wrong, though you said it wasn’t.")
+}
+
+test "a true draft stands, even if it was failed" {
+  tab = open_on(:share_growth, draft: 20)
+  pick_for_share_growth(tab)
+  tab.click("The draft is wrong")
+  check(tab, "4")
+  expect tab.texts(css(".claim")) == ["Alder’s market share rose by a fifth between 2024 and 2025."]
+  expect tab.has_text(css(".marks"), "The draft is right, though you said it wasn’t.")
+}
