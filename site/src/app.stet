@@ -4,6 +4,7 @@ import ./views/claim_card { ClaimCard }
 import ./views/feedback { Feedback }
 import ./views/sales_table { SalesTable }
 import ./views/steps { Steps }
+import ./views/watch_list { WatchList }
 
 const config = site.Config { base: "./" }
 
@@ -11,6 +12,7 @@ view Page() {
   <div class="page">
     <h1>"Percent of " <mark>"what?"</mark></h1>
     <Desk key={(session.drill.seed, session.drill.dealt)}/>
+    <WatchList/>
   </div>
 }
 

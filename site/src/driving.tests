@@ -3,8 +3,12 @@ import json
 import test_tabs { BrowserTab, css, open_tab }
 import ./rules/drill { Drill }
 import ./rules/exercise { Exercise }
+import ./rules/figure { Figure }
+import ./rules/method { calculation_with }
+import ./rules/picks { needed_picks }
 import ./rules/question { Measure }
 import ./rules/samples { about_alder, cement }
+import ./rules/slip { Slip }
 
 // Opens the page on a question about the sample table.
 pub fn open_on(measure: Measure, draft: Int? = none) -> BrowserTab {
@@ -40,4 +44,26 @@ pub fn marks_shown(tab: BrowserTab) -> List<Text> {
   List.filled_by(tab.count(css(".marks li")), i => {
     tab.name_of(css(".marks li:nth-child({i + 1}) .tick"))
   })
+}
+
+// Answers whatever is showing with the right cells and verdict, and the figure that these slips
+// give.
+pub fn answer_with(tab: BrowserTab, slips: [Slip]) {
+  exercise = json.decode<Drill>(tab.stored(:local, "drill") else "").exercise
+  Exercise { market, question, .. } = exercise
+  needed = needed_picks(question)
+  for cell in needed.base { tab.click("{market.cell_name(cell)}: {market.at(cell)}") }
+  tab.click("Lock in the base")
+  for cell in needed.others { tab.click("{market.cell_name(cell)}: {market.at(cell)}") }
+  if exercise.right_verdict() is some(verdict) {
+    tab.click(if verdict == :stands { "The draft is right" } else { "The draft is wrong" })
+  }
+
+  exact = calculation_with(question, slips).value(market) else panic("it has no value")
+  check(tab, Figure.rounded(exact, 1).text())
+}
+
+pub fn play(tab: BrowserTab, slips: [Slip] = []) {
+  answer_with(tab, slips)
+  tab.click("Next")
 }

@@ -2,6 +2,7 @@
 // figure and the answer lie well apart, on opposite sides of a line that anyone can see.
 import random { Rng }
 import ./exercise { Exercise }
+import ./figure { Figure }
 import ./fraction { Fraction }
 import ./invent { are_far_apart, invent_question, whole_figure_with }
 import ./invent_market { invent_market, stormy }
@@ -107,4 +108,17 @@ fn is_conclusive(market: Market, question: Question, slip: Slip) -> Bool {
     value = calculation_with(question, [other]).value(market) else return true
     are_far_apart(value, slipped) and (other.is_rounding() or are_far_apart(value, answer))
   })
+}
+
+// Where a slip leads: its figure, and which side of the line that's on.
+pub data Outcome { figure: Figure, line: Line, is_above: Bool }
+
+pub fn outcome_of(slip: Slip, exercise: Exercise) -> Outcome? {
+  slipped = try calculation_with(exercise.question, [slip]).value(exercise.market)
+  line = line_for(slip, exercise.question.measure)
+  Outcome {
+    figure: Figure.rounded(slipped, 1),
+    line,
+    is_above: Fraction(line.percent).is_below(slipped),
+  }
 }

@@ -4,6 +4,7 @@ import ../rules/score { Answered }
 import ../session
 import ../words/advice
 import ./tick { Tick }
+import ./trap_note { TrapNote }
 import ./working { RightWorking, WrongWorking }
 
 pub view Feedback(answer: Answered) {
@@ -24,13 +25,21 @@ pub view Feedback(answer: Answered) {
         <Mark title="Verdict" is_right={is_right} note={advice.about_verdict(answer)}/>
       }
     </ul>
+    if answer.trap is some(slip) { <TrapNote answer={answer} slip={slip}/> }
     if not answer.has_right_figure() { <WrongWorking answer={answer}/> }
     <RightWorking answer={answer}/>
   </section>
 }
 
 fn headline(answer: Answered) -> Text {
-  if answer.marks().are_full() { return "Ready to publish" }
+  if answer.marks().are_full() {
+    return if answer.exercise.right_verdict() == :falls {
+      "Well caught"
+    } else {
+      "Ready to publish"
+    }
+  }
+
   if answer.has_right_figure() {
     "The right figure, but look again"
   } else {

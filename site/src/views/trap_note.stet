@@ -1,0 +1,28 @@
+// Owns up, once it's answered, that a table was shaped for a slip. The slip isn't named here, since
+// it may not be what gave this figure.
+import icons { Icon }
+import ../rules/score { Answered }
+import ../rules/slip { Slip }
+import ../rules/trap { outcome_of }
+import ../words/conclusion { conclusion }
+import ../words/sentence { short_text }
+
+pub view TrapNote(answer: Answered, slip: Slip) {
+  exercise = answer.exercise
+  outcome = outcome_of(slip, exercise) else return
+
+  <section class="trap-note">
+    <h3 class="eyebrow">
+      <Icon name={icons.crosshair}/>" This table was shaped around a slip of yours"
+    </h3>
+    <p>
+      if answer.slips().has(slip) {
+        "It caught you again. Your figure tells the reader that"
+      } else {
+        "You didn’t repeat it. It gives {short_text(outcome.figure, exercise.question.measure)}, which tells the reader that"
+      }
+    </p>
+    <blockquote>"{conclusion(exercise, outcome.line, outcome.is_above)}."</blockquote>
+    <p>"In fact, {conclusion(exercise, outcome.line, not outcome.is_above)}."</p>
+  </section>
+}

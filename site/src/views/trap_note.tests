@@ -1,0 +1,43 @@
+import test_tabs { css }
+import ../driving { answer_with, open_on, play }
+
+with test_tabs
+
+test "the table after a slip turns it into nonsense, and says so only afterwards" {
+  tab = open_on(:growth)
+  play(tab, slips: [:wrong_end])
+  expect tab.count(css(".trap-note, .just-tried")) == 0
+  answer_with(tab, [:wrong_end])
+  expect tab.has_text(css(".trap-note"), "It caught you again.")
+  expect tab.has_text(css("blockquote"), "sales fell to less than nothing.")
+  expect tab.texts(css(".just-tried small")) == ["Made 2 times · 0 of 2 shaped tables passed"]
+
+  [before, after] = tab.texts(css(".cell[aria-pressed=true] span"))
+      .filter_map(text => text.to_int())
+    else panic("two cells were used")
+  expect before - after > after
+}
+
+test "passing two shaped tables clears a slip" {
+  tab = open_on(:share)
+  play(tab, slips: [:rivals_only])
+  answer_with(tab, [])
+  expect tab.has_text(css(".trap-note"), "You didn’t repeat it.")
+  expect tab.has_text(css("blockquote"), "sold more than the whole market.")
+  expect tab.has_text(css(".trap-note p:last-child"), "had only part of the market.")
+  expect tab.texts(css(".watch-list small")) == ["Made once · 1 of 2 shaped tables passed"]
+
+  tab.click("Next")
+  play(tab)
+  answer_with(tab, [])
+  expect tab.is_visible("Well caught")
+  expect tab.texts(css(".watch-list li > *"))
+    == ["Divided by the rivals alone", "Made once · cleared"]
+}
+
+test "a shaped table isn't passed by getting it wrong in another way" {
+  tab = open_on(:share)
+  play(tab, slips: [:rivals_only])
+  answer_with(tab, [:wrong_year])
+  expect tab.texts(css(".just-tried small")) == ["Made once · 0 of 2 shaped tables passed"]
+}
