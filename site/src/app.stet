@@ -1,5 +1,6 @@
 import site
 import ./session
+import ./views/base_chart { BaseChart }
 import ./views/claim_card { ClaimCard }
 import ./views/feedback { Feedback }
 import ./views/sales_table { SalesTable }
@@ -21,7 +22,10 @@ view Desk() {
 
   <main class="desk">
     <ClaimCard exercise={session.drill.exercise} answer={@answer}/>
-    <div class="evidence"><SalesTable/></div>
+    <div class="evidence">
+      <SalesTable/>
+      if @answer is some(answer) { <BaseChart answer={answer}/> }
+    </div>
     if @answer is some(answer) {
       <Feedback answer={answer}/>
     } else {
