@@ -3,6 +3,8 @@ import ./session
 import ./views/base_chart { BaseChart }
 import ./views/claim_card { ClaimCard }
 import ./views/feedback { Feedback }
+import ./views/masthead { Masthead }
+import ./views/report { Report }
 import ./views/sales_table { SalesTable }
 import ./views/steps { Steps }
 import ./views/watch_list { WatchList }
@@ -11,8 +13,12 @@ const config = site.Config { base: "./" }
 
 view Page() {
   <div class="page">
-    <h1>"Percent of " <mark>"what?"</mark></h1>
-    <Desk key={(session.drill.seed, session.drill.dealt)}/>
+    <Masthead/>
+    if session.drill.stage == :round_over {
+      <Report/>
+    } else {
+      <Desk key={(session.drill.seed, session.drill.dealt)}/>
+    }
     <WatchList/>
   </div>
 }

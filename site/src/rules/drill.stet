@@ -49,6 +49,12 @@ pub fn Drill.starting_with(exercise: Exercise, seed: u32) -> Drill {
   }
 }
 
+pub fn Drill.round_number(self) -> Int { @earlier_rounds.size + 1 }
+
+pub fn Drill.table_number(self) -> Int {
+  if @stage is :marked | :round_over { @answers.size } else { @answers.size + 1 }
+}
+
 pub fn Drill.can_toggle(self, cell: Cell) -> Bool {
   @stage == :choosing_base or (@stage == :calculating and not @picks.base.has(cell))
 }

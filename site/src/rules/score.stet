@@ -38,3 +38,11 @@ pub fn Score.of(answers: [Answered]) -> Score {
 fn tally(marks: [Bool]) -> Tally {
   Tally { right: marks.count(is_right => is_right), out_of: marks.size }
 }
+
+pub fn Tally.text(self) -> Text {
+  if @out_of == 0 { "–" } else { "{@right} of {@out_of}" }
+}
+
+pub fn Score.by_name(self) -> List<(Text, Tally)> {
+  [("Cells", @cells), ("Arithmetic", @arithmetic), ("Verdicts", @verdicts)]
+}
