@@ -1,4 +1,5 @@
 import site
+import widgets/dialog
 import ./session
 import ./views/base_chart { BaseChart }
 import ./views/claim_card { ClaimCard }
@@ -10,6 +11,8 @@ import ./views/steps { Steps }
 import ./views/watch_list { WatchList }
 
 const config = site.Config { base: "./" }
+
+claim before session.start_over() { dialog.confirm returned true }
 
 view Page() {
   <div class="page">

@@ -1,5 +1,7 @@
 import test_tabs { css, open_tab }
-import ./driving { check, marks_shown, open_on, pick, pick_for_growth, pick_for_share_growth }
+import ./driving {
+  answer_with, check, marks_shown, open_on, pick, pick_for_growth, pick_for_share_growth, play,
+}
 
 with test_tabs
 
@@ -94,4 +96,26 @@ test "the next exercise starts clean" {
   expect tab.count(css(".cell[aria-pressed=true]")) == 0
   pick(tab, [css("tr:last-child td:last-child .cell")], [])
   expect tab.value("Your figure") == ""
+}
+
+test "opening the guide keeps what was typed" {
+  tab = open_on(:growth)
+  pick_for_growth(tab)
+  tab.type("Your figure", "(150-")
+  tab.click("Guide")
+  expect tab.is_visible("One change, three true sentences")
+  tab.click("Back to the drill")
+  expect tab.value("Your figure") == "(150-"
+}
+
+test "starting over asks first, and then forgets the scores and the slips" {
+  tab = open_on(:growth)
+  play(tab, slips: [:wrong_end])
+  tab.click("Start over")
+  tab.click("Cancel")
+  expect tab.is_visible("Measured from the wrong end")
+  tab.click("Start over")
+  tab.click("Forget them")
+  expect tab.is_visible("Round 1 · Table 1 of 10")
+    and not tab.is_visible("Measured from the wrong end")
 }

@@ -19,3 +19,4 @@ pub fn lock_base() { @saved.change(it => it.lock_base()) }
 pub fn submit(figure: Figure, verdict: Verdict?) { @saved.change(it => it.submit(figure, verdict)) }
 pub fn go_on() { @saved.change(it => it.go_on()) }
 pub fn start_next_round() { @saved.change(it => it.start_next_round()) }
+pub fn start_over() { @saved.set(new_drill()) }

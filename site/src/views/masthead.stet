@@ -1,6 +1,7 @@
 import ../rules/drill { round_size }
 import ../rules/score { Score }
 import ../session
+import ./help { HelpButtons }
 
 pub view Masthead() {
   live score = Score.of(session.drill.answers)
@@ -13,6 +14,7 @@ pub view Masthead() {
         <div><dt>{name}</dt><dd>{tally.text()}</dd></div>
       }
     </dl>
+    <HelpButtons/>
   </header>
 }
 

@@ -1,0 +1,60 @@
+import icons { Icon }
+import widgets/dialog
+import ../session
+
+action ask_to_start_over() {
+  skip if running
+
+  detail = "This forgets your scores and your slips."
+  if await dialog.confirm("Start over?", detail, accept: "Forget them", is_destructive: true) {
+    session.start_over()
+  }
+}
+
+pub view HelpButtons() {
+  var is_open = false
+
+  <div class="tools">
+    <button
+      class="ghost icon"
+      aria-label="Start over"
+      title="Start over"
+      on.click={ask_to_start_over()}
+    >
+      <Icon name={icons.rotate_ccw}/>
+    </button>
+    <button class="ghost" on.click={@is_open = true}><Icon name={icons.book_open}/>"Guide"</button>
+  </div>
+  if @is_open {
+    <dialog.Dialog class="guide" aria-label="Guide" on.close={@is_open = false}>
+      <Guide/>
+      <button class="primary" on.click={@is_open = false}>"Back to the drill"</button>
+    </dialog.Dialog>
+  }
+  <dialog.ConfirmDialog/>
+}
+
+view Guide() {
+  <article>
+    <h2 tabindex="-1" autofocus>"One change, three true sentences"</h2>
+    <p>"A firm’s sales go from 100 to 150, while its market goes from 500 to 625."</p>
+    <dl>
+      <dt>"Its sales rose by half."</dt>
+      <dd>"Half of " <mark>"its earlier sales"</mark> ", which were 100."</dd>
+      <dt>"Its share rose by 4 points."</dt>
+      <dd>"From 20% to 24% of " <mark>"each year’s market"</mark> "."</dd>
+      <dt>"Its share rose by a fifth."</dt>
+      <dd>"A fifth of " <mark>"its earlier share"</mark> ", which was 100 out of 500."</dd>
+    </dl>
+    <p>"Only the base differs, which is why you lock it in before you calculate."</p>
+    <h2>"How it’s marked"</h2>
+    <p>
+      "Cells and arithmetic are scored apart, so the right sum on the wrong cells still earns "
+      "its mark. Round only at the end, or type the whole sum and the page will."
+    </p>
+    <p>
+      "If a known slip gives your figure, later tables are shaped so that it leads somewhere "
+      "plainly false. Get two of those right to clear it."
+    </p>
+  </article>
+}
