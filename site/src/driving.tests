@@ -12,7 +12,10 @@ import ./rules/slip { Slip }
 
 // Opens the page on a question about the sample table.
 pub fn open_on(measure: Measure, draft: Int? = none) -> BrowserTab {
-  exercise = Exercise { market: cement(), question: about_alder(measure), draft }
+  open_with(Exercise { market: cement(), question: about_alder(measure), draft })
+}
+
+pub fn open_with(exercise: Exercise) -> BrowserTab {
   tab = open_tab("/")
   tab.store(:local, "drill", json.encode(Drill.starting_with(exercise, 7)))
   tab.reload()
