@@ -96,7 +96,8 @@ pub fn Drill.submit(edit self, figure: Figure, verdict: Verdict?) {
 
 fn learn_from(edit habits: Habits, answer: Answered) {
   for slip in answer.slips() { habits.note_slip(slip, answer.exercise.question.measure) }
-  if answer.trap is some(slip) and answer.has_right_figure() { habits.note_trap_passed(slip) }
+  reached_the_truth = answer.has_right_figure() and answer.marks().verdict != false
+  if answer.trap is some(slip) and reached_the_truth { habits.note_trap_passed(slip) }
 }
 
 // The answer to the exercise that's showing, once there is one.

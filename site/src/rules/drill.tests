@@ -4,14 +4,17 @@ import ./samples { alder_2024, alder_2025, total_2024 }
 import ./score { Tally }
 
 // Picks the right cells, and gives the figure that these slips lead to.
-fn answer_with(edit drill: Drill, slips: [Slip]) {
+fn answer_with(edit drill: Drill, slips: [Slip], verdict: Verdict? = none) {
   exercise = copy drill.exercise
   needed = needed_picks(exercise.question)
   for cell in needed.base { drill.toggle(cell) }
   drill.lock_base()
   for cell in needed.others { drill.toggle(cell) }
   exact = calculation_with(exercise.question, slips).value(exercise.market) else panic("no value")
-  drill.submit(Figure.rounded(exact, 1), exercise.right_verdict())
+  drill.submit(
+    Figure.rounded(exact, 1),
+    if verdict is none { exercise.right_verdict() } else { verdict },
+  )
 }
 
 fn play(edit drill: Drill, slips: [Slip] = []) {
@@ -50,6 +53,15 @@ test "falling into a trap starts the count again" {
   play(edit drill)
   play(edit drill, slips: [:wrong_end])
   expect drill.habits.queue.map(habit => (habit.times_made, habit.traps_passed)) == [(2, 0)]
+}
+
+test "a trap isn't passed by agreeing with its false draft" {
+  var drill = Drill(1)
+  play(edit drill, slips: [:wrong_end])
+  play(edit drill)
+  play(edit drill)
+  answer_with(edit drill, [], verdict: :stands)
+  expect drill.habits.queue.map(habit => habit.traps_passed) == [1]
 }
 
 test "two habits take turns, even if one keeps being repeated" {

@@ -52,8 +52,8 @@ fn draft_with(market: Market, question: Question, slips: [Slip]) -> Int? {
   if not is_quotable(draft, question.measure) { return none }
   error = Fraction(draft).distance_to(question.answer(market))
   if slips.is_empty() {
-    // An exact half could be argued either way.
-    if error.plus(error).is_below(Fraction(1)) { draft } else { none }
+    // It's within 0.4, since a figure that came out as 20.5 could be argued either way.
+    if error.times(Fraction(10)).is_below(Fraction(4)) { draft } else { none }
   } else {
     if error.is_below(Fraction(least_draft_error)) { none } else { draft }
   }

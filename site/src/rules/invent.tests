@@ -26,3 +26,12 @@ test "some drafts stand, and the rest are well out" {
     }
   }
 }
+
+test "a true draft is never a close call" {
+  var rng = random.new(3)
+  for _ in 0..300 {
+    exercise = invent_draft(edit rng, :share_growth)
+    figure = Figure.rounded(exercise.question.answer(exercise.market), 1)
+    expect exercise.right_verdict() == :falls or not figure.text().ends_with(".5")
+  }
+}

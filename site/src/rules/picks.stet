@@ -58,11 +58,12 @@ pub fn Picks.corrected(self, question: Question) -> Picks {
   sound_picks(question).first_where(way => are_same(way.base, @base)) else needed_picks(question)
 }
 
-pub type Choice = right | wrong_base | wrong_others
+pub type Choice = right | wrong_base | part_of_base | wrong_others
 
 pub fn Picks.choice_for(self, question: Question) -> Choice {
   sound = @corrected(question)
-  if not are_same(sound.base, @base) { return :wrong_base }
+  if @base.any(cell => not sound.base.has(cell)) { return :wrong_base }
+  if not are_same(sound.base, @base) { return :part_of_base }
   if are_same(sound.others, @others) { :right } else { :wrong_others }
 }
 

@@ -20,6 +20,11 @@ test "the right cells in the wrong roles have the wrong base" {
     == :wrong_base
 }
 
+test "a share's sales without its total are only part of the base" {
+  picks = Picks { base: [alder_2024], others: [alder_2025, total_2025] }
+  expect picks.choice_for(about_alder(:share_growth)) == :part_of_base
+}
+
 test "a cell too many or too few is wrong" {
   question = about_alder(:combined_share)
   expect Picks { base: [total_2025], others: [alder_2025] }.choice_for(question) == :wrong_others

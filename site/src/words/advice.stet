@@ -35,7 +35,7 @@ pub table about_slip(slip: Slip) -> Str {
   :rivals_only                            => "A firm is part of its own market, so divide by the whole total."
   :market_as_base                         => "Growth is measured against a firm’s own earlier sales."
   :wrong_total or :later_total_twice      => "Divide each year’s sales by that same year’s total."
-  :wrong_year                             => "The method is right, but the sentence is about the other column."
+  :wrong_year                             => "The sentence is about the other column."
   :backwards                              => "Take the base from the other figure, so that a fall comes out negative."
   :money_for_percent                      => "That’s millions of euros. It still has to be divided by the base."
   :unscaled                               => "That’s a fraction of 1. A percentage is a hundred times that."
@@ -46,6 +46,7 @@ pub fn about_cells(answer: Answered) -> Text {
   match answer.attempt.picks.choice_for(answer.exercise.question) {
     :right => "You had the right base, and the right cells to set against it."
     :wrong_base => "That wasn’t the base."
+    :part_of_base => "That was only part of the base."
     :wrong_others => "You had the right base, but not the right cells to set against it."
   }
 }
