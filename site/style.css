@@ -24,7 +24,14 @@ h2 { font-size: 1.25rem }
 h2 small { font: 0.9rem var(--font-sans); color: var(--muted-foreground) }
 mark { padding: 0 0.25em; border-radius: 0.2em; background: var(--base); color: var(--on-base) }
 
-.page { display: grid; grid-template-columns: minmax(0, 1fr); gap: 1.5rem; max-width: 72rem; margin: auto; padding: 1rem clamp(0.9rem, 3vw, 2rem) 3rem }
+.page {
+  display: grid;
+  grid-template-columns: minmax(0, 1fr);
+  gap: 1.5rem;
+  max-width: 72rem;
+  margin: auto;
+  padding: 1rem clamp(0.9rem, 3vw, 2rem) 3rem;
+}
 
 .desk {
   display: grid;

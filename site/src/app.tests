@@ -119,3 +119,12 @@ test "starting over asks first, and then forgets the scores and the slips" {
   expect tab.is_visible("Round 1 · Table 1 of 10")
     and not tab.is_visible("Measured from the wrong end")
 }
+
+test "it fits a small phone" {
+  tab = open_on(:share_growth, draft: 50)
+  tab.resize(340, 700)
+  expect not tab.overflows_horizontally(css("html"))
+  answer_with(tab, [:wrong_end])
+  expect not tab.overflows_horizontally(css("html"))
+  expect not tab.bounding_box(css("h1 mark")).overlaps(tab.bounding_box("Start over"))
+}

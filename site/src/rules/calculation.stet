@@ -59,7 +59,7 @@ pub fn Calculation.cells(self) -> List<Cell> {
 pub fn Calculation.steps(self, market: Market) -> List<Text> {
   var lines = List<Text>()
   for step in @earlier_steps() + [self] {
-    line = step.line(market)
+    line = step.caption(market) + step.line(market)
     if not lines.has(line) { lines.push(line) }
   }
 
@@ -77,6 +77,16 @@ fn Calculation.earlier_steps(self) -> List<Calculation> {
   }
 
   steps
+}
+
+// A step that works out one firm's share says whose it is.
+fn Calculation.caption(self, market: Market) -> Text {
+  match self {
+    :rounded(exact, _) => exact.caption(market)
+    :percent(:cell(:sales(row, year)), :cell(base)) if base == :total(year) =>
+      "{market.firms[row].name}’s {market.year_number(year)} share: "
+    else => ""
+  }
 }
 
 fn Calculation.line(self, market: Market) -> Text {

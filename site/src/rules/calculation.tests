@@ -6,14 +6,20 @@ fn corvo_share(year: market.Year) -> Calculation {
 
 test "each percentage on the way gets one line, and isn't rounded" {
   rise = Calculation.minus(corvo_share(:later), corvo_share(:earlier))
-  expect Calculation.percent(rise, corvo_share(:earlier)).steps(cement())
-    == ["221 ÷ 625 × 100 = 35.36", "173 ÷ 500 × 100 = 34.6", "(35.36 − 34.6) ÷ 34.6 × 100 = 2.196…"]
+  expect Calculation.percent(rise, corvo_share(:earlier)).steps(cement()) == [
+    "Corvo’s 2025 share: 221 ÷ 625 × 100 = 35.36",
+    "Corvo’s 2024 share: 173 ÷ 500 × 100 = 34.6",
+    "(35.36 − 34.6) ÷ 34.6 × 100 = 2.196…",
+  ]
 }
 
 test "a calculation that rounds early shows where it did" {
   rise = Calculation.minus(:rounded(corvo_share(:later), 0), :rounded(corvo_share(:earlier), 0))
-  expect rise.steps(cement())
-    == ["221 ÷ 625 × 100 = 35.36 → 35", "173 ÷ 500 × 100 = 34.6 → 35", "35 − 35 = 0"]
+  expect rise.steps(cement()) == [
+    "Corvo’s 2025 share: 221 ÷ 625 × 100 = 35.36 → 35",
+    "Corvo’s 2024 share: 173 ÷ 500 × 100 = 34.6 → 35",
+    "35 − 35 = 0",
+  ]
 }
 
 test "a sum is bracketed where it has to be" {

@@ -47,7 +47,7 @@ test "wrong cells are followed through as they were picked" {
 
   one_total = Picks { base: [total_2024], others: [alder_2024, alder_2025] }
   expect one_total.followed_through(about_alder(:share_points))?.steps(cement())
-    == some(["150 ÷ 500 × 100 = 30", "100 ÷ 500 × 100 = 20", "30 − 20 = 10"])
+    == some(["150 ÷ 500 × 100 = 30", "Alder’s 2024 share: 100 ÷ 500 × 100 = 20", "30 − 20 = 10"])
 
   one_year = Picks { base: [total_2025], others: [alder_2025] }
   expect one_year.followed_through(about_alder(:share_points)) is none

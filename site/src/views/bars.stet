@@ -1,5 +1,6 @@
 // Lays out the bars that show a figure against its base. Every length is in percent of the base.
 import ../rules/exercise { Exercise }
+import ../rules/figure { Figure }
 import ../rules/fraction { Fraction }
 import ../rules/question { Question }
 import ../rules/score { Answered }
@@ -40,11 +41,12 @@ fn true_bars(answer: Answered) -> List<Bar> {
   ]
   var from = if question.measure.is_share() { 0.0 } else { 100.0 }
   if question.measure == :share_points {
-    from = length(Question { ..question, measure: :share, year: :earlier }.answer(market))
+    share = Question { ..question, measure: :share, year: :earlier }.answer(market)
+    from = length(share)
     bars.push(Bar {
       tone: :plain,
       label: "{names.firm}’s share in {names.earlier}",
-      figure: "",
+      figure: short_text(Figure.rounded(share, 1), :share),
       from,
       to: from,
     })

@@ -9,6 +9,9 @@ b { color: var(--edge); overflow-wrap: anywhere }
 .track { position: relative; height: 1.25rem }
 .track > div { position: absolute; top: 0; bottom: 0 }
 
+.axis { position: relative; height: 1rem; margin-top: -0.4rem; color: var(--muted-foreground) }
+.axis small { position: absolute; font-size: 0.8rem }
+
 .solid { background: var(--fill) }
 .gained { background: var(--edge) }
 

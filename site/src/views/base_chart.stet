@@ -7,6 +7,10 @@ pub view BaseChart(answer: Answered) {
   <section class="sheet chart">
     <h2 class="eyebrow">"Measured against the base"</h2>
     for bar in @chart.bars { <BarRow chart={@chart} bar={bar}/> }
+    <div class="axis" aria-hidden="true">
+      <small style.left="{@chart.position(0.0)}%">"0"</small>
+      <small style.right="{100.0 - @chart.position(100.0)}%">"base"</small>
+    </div>
   </section>
 }
 

@@ -24,6 +24,7 @@ test "a rise is drawn beyond the base, and an impossible fall below zero" {
 test "points are drawn from the earlier share, against the whole market" {
   tab = open_on(:share_points)
   answer_with(tab, [:percent_for_points])
+  expect tab.texts(css(".chart b")) == ["100%", "20.0%", "+4.0 points", "+20.0 points"]
   expect drawn(tab, ".tone-plain .solid") == (0.0, 20.0)
   expect drawn(tab, ".tone-truth .gained") == (20.0, 24.0)
   expect drawn(tab, ".tone-yours .gained") == (20.0, 40.0)

@@ -11,8 +11,11 @@ test "points given as a percentage are named, reproduced and corrected" {
   expect tab.texts(css(".corrected"))
     == ["Alder’s market share rose by 20.0% between 2024 and 2025."]
   expect tab.texts(css(".wrong-working strong")) == ["Points given as a percentage."]
-  expect tab.texts(css(".wrong-working li"))
-    == ["150 ÷ 625 × 100 = 24", "100 ÷ 500 × 100 = 20", "24 − 20 = 4"]
+  expect tab.texts(css(".wrong-working li")) == [
+    "Alder’s 2025 share: 150 ÷ 625 × 100 = 24",
+    "Alder’s 2024 share: 100 ÷ 500 × 100 = 20",
+    "24 − 20 = 4",
+  ]
   expect tab.texts(css(".right-working li")).last() == "(24 − 20) ÷ 20 × 100 = 20"
   expect tab.texts(css(".lines b")) == ["→ 4%", "→ 20.0%"]
 }

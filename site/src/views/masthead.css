@@ -7,7 +7,7 @@
   border-bottom: 1px solid var(--border);
 }
 
-h1 { font-size: 1.55rem; white-space: nowrap }
+h1 { font-size: min(1.55rem, 6.2vw); white-space: nowrap }
 p, dt { margin: 0; color: var(--muted-foreground); font-size: 0.8rem; font-weight: 400 }
 
 .scores { display: flex; gap: 1.2rem; margin: 0 }

@@ -1,6 +1,6 @@
 .report { display: grid; grid-template-columns: minmax(0, 1fr); gap: 1rem }
-header { display: flex; flex-wrap: wrap; align-items: end; justify-content: space-between; gap: 1rem }
-header div { outline: none }
+header { outline: none }
+button { justify-self: start }
 
 .summary, .tally { margin: 0.3rem 0 0; font: clamp(1.35rem, 2.6vw, 1.95rem) / 1.3 var(--font-heading) }
 .tallies { display: grid; grid-template-columns: repeat(3, 1fr); gap: clamp(0.4rem, 1.5vw, 1rem) }

@@ -11,14 +11,9 @@ pub view Report() {
   live score = Score.of(@drill.answers)
 
   <main class="report">
-    <header>
-      <div tabindex="-1" autofocus>
-        <h2 class="eyebrow">"End of round {@drill.round_number()}"</h2>
-        <p class="summary">{summary(@drill.answers)}</p>
-      </div>
-      <button class="primary" on.click={session.start_next_round()}>
-        "Start round {@drill.round_number() + 1}"
-      </button>
+    <header tabindex="-1" autofocus>
+      <h2 class="eyebrow">"End of round {@drill.round_number()}"</h2>
+      <p class="summary">{summary(@drill.answers)}</p>
     </header>
     <div class="tallies">
       for i, (name, tally) in @score.by_name() key i {
@@ -30,6 +25,10 @@ pub view Report() {
       }
     </div>
     <AnswerTable answers={@drill.answers}/>
+    // It's at the foot, where a double click on the last table's Next can't reach it.
+    <button class="primary" on.click={session.start_next_round()}>
+      "Start round {@drill.round_number() + 1}"
+    </button>
   </main>
 }
 
@@ -58,10 +57,13 @@ table Heading | label: Str {
   verdict     | "Verdict"
 }
 
+fn column_for(heading: Heading) -> data_table.Column {
+  cell_class: HtmlName? = if heading is :sentence | :figure { "wrap" } else { none }
+  data_table.column(heading.name, heading.label, cell_class: cell_class, has_data: false)
+}
+
 view AnswerTable(answers: List<Answered>) {
-  live columns = Heading.all.map(
-    heading => data_table.column(heading.name, heading.label, cell_class: "wrap", has_data: false)
-  )
+  live columns = Heading.all.map(column_for)
   live table = data_table.table(
     List.filled_by(answers.size, index => Line { index }),
     line => "{line.index}",

@@ -39,3 +39,8 @@
 .role-used { background: var(--part); border-color: var(--part-edge) }
 .mistaken { border: 2px dashed var(--wrong) }
 .mistaken:not(.role-base) small { color: var(--wrong) }
+
+@media (width < 30rem) {
+  .cell { flex-direction: column; align-items: end; justify-content: center; gap: 0; line-height: 1.15 }
+  .cell small { font-size: 0.6rem }
+}

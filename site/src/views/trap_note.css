@@ -7,7 +7,7 @@
   color: #f3f0e8;
 }
 
-h3 { color: #a9c8e6 }
+.trap-note h3 { color: #a9c8e6 }
 p { margin: 0 }
 
 blockquote {

@@ -10,6 +10,7 @@ import ../words/sentence { short_text }
 pub view TrapNote(answer: Answered, slip: Slip) {
   exercise = answer.exercise
   outcome = outcome_of(slip, exercise) else return
+  slipped = short_text(outcome.figure, exercise.question.measure)
 
   <section class="trap-note">
     <h3 class="eyebrow">
@@ -19,7 +20,7 @@ pub view TrapNote(answer: Answered, slip: Slip) {
       if answer.slips().has(slip) {
         "It caught you again. Your figure tells the reader that"
       } else {
-        "You didn’t repeat it. It gives {short_text(outcome.figure, exercise.question.measure)}, which tells the reader that"
+        "You didn’t repeat it. It would have given {slipped}, telling the reader that"
       }
     </p>
     <blockquote>"{conclusion(exercise, outcome.line, outcome.is_above)}."</blockquote>

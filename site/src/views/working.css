@@ -19,3 +19,8 @@ strong, b { color: var(--ink) }
 
 .lines b { margin-left: auto }
 ol, li { margin: 0; padding: 0; list-style: none }
+
+@media (width < 30rem) {
+  .lines { padding-inline: 0.5rem; font-size: 0.85rem }
+  li { padding-left: 1em; text-indent: -1em }
+}
