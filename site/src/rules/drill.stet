@@ -69,6 +69,8 @@ pub fn Drill.toggle(edit self, cell: Cell) {
 }
 
 pub fn Drill.lock_base(edit self) {
+  claim if old @stage != :choosing_base { identical(self, old self) }
+
   if @stage == :choosing_base and not @picks.base.is_empty() { @stage = :calculating }
 }
 
@@ -106,11 +108,15 @@ pub fn Drill.marked_answer(self) -> Answered? {
 }
 
 pub fn Drill.go_on(edit self) {
+  claim if old @stage != :marked { identical(self, old self) }
+
   if @stage != :marked { return }
   if @answers.size >= round_size { @stage = :round_over } else { @deal() }
 }
 
 pub fn Drill.start_next_round(edit self) {
+  claim if old @stage != :round_over { identical(self, old self) }
+
   if @stage != :round_over { return }
   @earlier_rounds.push(Score.of(@answers))
   @answers.clear()

@@ -1,7 +1,7 @@
 // One table with one sentence about it, and the marks for an attempt at that.
 import ./figure { Figure, is_nearest }
 import ./market { Market }
-import ./picks { Picks }
+import ./picks { Picks, needed_picks }
 import ./question { Question }
 
 // With a `draft`, the sentence already has that figure and is to be judged. Without one, it has a
@@ -28,6 +28,9 @@ pub fn Exercise.is_answered_by(self, figure: Figure) -> Bool {
 
 pub fn Exercise.mark(self, attempt: Attempt) -> Marks {
   spec is_right_figure = is_nearest(attempt.figure, @question.answer(@market))
+
+  // The needed cells earn their mark, whatever was typed.
+  claim if identical(attempt.picks, needed_picks(@question)) { result.cells }
 
   // The right figure earns the mark for arithmetic, whatever was clicked.
   claim if is_right_figure { result.arithmetic }

@@ -3,15 +3,19 @@ import big { Integer }
 import ./fraction { Fraction }
 import ./market { Market, Row, Year }
 
-pub table Measure | label: Str                 | spans_years: Bool | is_combined: Bool {
-  share           | "Market share"             | false             | false
-  growth          | "Sales growth"             | true              | false
-  share_growth    | "Share change, in percent" | true              | false
-  share_points    | "Share change, in points"  | true              | false
-  combined_share  | "Combined share"           | false             | true
-  combined_growth | "Combined growth"          | true              | true
-  comparison      | "One firm against another" | false             | false
-  takeover        | "What a takeover adds"     | false             | false
+pub table Measure | spans_years: Bool | is_combined: Bool {
+  share           | false             | false
+  growth          | true              | false
+  // A change of share, as a percentage of the earlier share.
+  share_growth    | true              | false
+  // The same change, in percentage points.
+  share_points    | true              | false
+  combined_share  | false             | true
+  combined_growth | true              | true
+  // How much more or less one firm sold than another.
+  comparison      | false             | false
+  // How much buying another firm would raise a share, as a percentage of that share.
+  takeover        | false             | false
 }
 
 pub fn Measure.is_share(self) -> Bool { self is :share | :combined_share }
@@ -56,6 +60,9 @@ pub fn Question.answer(self, market: Market) -> Fraction {
   (sales, sales_before) = (@sales(market, @year), @sales(market, :earlier))
   (size, size_before) = (market.at(:total(@year)), market.at(:total(:earlier)))
   other_sales = market.at(:sales(@other, @year))
+
+  // The earlier share was under 100%, so it can't have lost 100 points.
+  prove sales_before * size < size_before * size and sales * size_before > 0
   match @measure {
     :share | :combined_share => percent(sales, size)
     :growth | :combined_growth => percent_change(sales_before, sales)
