@@ -50,6 +50,7 @@ pub fn Drill.starting_with(exercise: Exercise, seed: u32) -> Drill {
 }
 
 pub fn Drill.round_number(self) -> Int { @earlier_rounds.size + 1 }
+pub fn Drill.last_round(self) -> Score? { @earlier_rounds.last() }
 
 pub fn Drill.table_number(self) -> Int {
   if @stage is :marked | :round_over { @answers.size } else { @answers.size + 1 }

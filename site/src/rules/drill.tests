@@ -98,3 +98,15 @@ test "a drill that's saved comes back the same" {
   answer_with(edit drill, [:wrong_end])
   expect json.try_decode<Drill>(json.encode(drill)) == drill
 }
+
+test "a round is compared with the one just before it" {
+  var drill = Drill(1)
+  for round in 0..2 {
+    for table in 0..round_size {
+      play(edit drill, slips: if round + table == 0 { [:wrong_end] } else { [] })
+    }
+
+    drill.start_next_round()
+    expect drill.last_round()?.arithmetic.right == 9 + round
+  }
+}

@@ -71,3 +71,10 @@ test "a true draft stands, even if it was failed" {
   expect tab.texts(css(".claim")) == ["Alder’s market share rose by a fifth between 2024 and 2025."]
   expect tab.has_text(css(".marks"), "The draft is right, though you said it wasn’t.")
 }
+
+test "the answer is shown to as many places as were typed" {
+  tab = open_on(:comparison)
+  pick(tab, ["Brandt 2025: 45"], ["Alder 2025: 150"])
+  check(tab, "233.30")
+  expect tab.has_text(css(".marks"), "You gave 233.30%, and the answer is 233.33%.")
+}

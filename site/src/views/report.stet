@@ -17,11 +17,7 @@ pub view Report() {
     </header>
     <div class="tallies">
       for i, (name, tally) in @score.by_name() key i {
-        <TallyCard
-          name={name}
-          tally={tally}
-          earlier={@drill.earlier_rounds.last()?.by_name()[i].1}
-        />
+        <TallyCard name={name} tally={tally} earlier={@drill.last_round()?.by_name()[i].1}/>
       }
     </div>
     <AnswerTable answers={@drill.answers}/>

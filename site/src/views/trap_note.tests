@@ -41,3 +41,13 @@ test "a shaped table isn't passed by getting it wrong in another way" {
   answer_with(tab, [:wrong_year])
   expect tab.texts(css(".just-tried small")) == ["Made once · 0 of 2 shaped tables passed"]
 }
+
+test "a trap that's avoided says what the slip would have given" {
+  tab = open_on(:comparison)
+  play(tab, slips: [:money_for_percent])
+  answer_with(tab, [])
+  [own, rivals] = [".role-used span", ".role-base span"].filter_map(
+    cell => tab.texts(css(cell))[0].to_int()
+  ) else panic("both are numbers")
+  expect tab.has_text(css(".trap-note"), "It would have given −{rivals - own}.0%,")
+}

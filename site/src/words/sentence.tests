@@ -35,3 +35,9 @@ test "a draft says a round percentage in words, but never points" {
   expect as_set(about(:share_points, draft: 20)).amount == "20 percentage points"
   expect as_set(about(:share_points, draft: -1)).amount == "1 percentage point"
 }
+
+test "each fraction has its own words" {
+  words = [10, 20, 25, 33, 40, 50, 67, 75].filter_map(draft => draft_words(draft, :growth))
+  expect words.join(", ")
+    == "a tenth, a fifth, a quarter, a third, two fifths, half, two thirds, three quarters"
+}
