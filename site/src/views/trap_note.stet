@@ -17,10 +17,12 @@ pub view TrapNote(answer: Answered, slip: Slip) {
       <Icon name={icons.crosshair}/>" This table was shaped around a slip of yours"
     </h3>
     <p>
-      if answer.slips().has(slip) {
+      if answer.slips() == [slip] {
         "It caught you again. Your figure tells the reader that"
-      } else {
+      } else if answer.has_right_figure() {
         "You didn’t repeat it. It would have given {slipped}, telling the reader that"
+      } else {
+        "By itself, that slip would have given {slipped}, telling the reader that"
       }
     </p>
     <blockquote>"{conclusion(exercise, outcome.line, outcome.is_above)}."</blockquote>

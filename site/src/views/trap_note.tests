@@ -51,3 +51,10 @@ test "a trap that's avoided says what the slip would have given" {
   ) else panic("both are numbers")
   expect tab.has_text(css(".trap-note"), "It would have given −{rivals - own}.0%,")
 }
+
+test "a figure that a second slip moved isn't said to carry the trap's conclusion" {
+  tab = open_on(:growth)
+  play(tab, slips: [:wrong_end])
+  answer_with(tab, [:wrong_end, :backwards])
+  expect tab.has_text(css(".trap-note"), "By itself, that slip would have given −")
+}
