@@ -1,5 +1,13 @@
 .chart { display: grid; gap: 0.6rem }
-p { display: flex; justify-content: space-between; gap: 1rem; margin: 0 0 0.2rem; font-size: 0.9rem }
+
+p {
+  display: flex;
+  justify-content: space-between;
+  gap: 1rem;
+  margin: 0 0 0.2rem;
+  font-size: 0.9rem;
+}
+
 b { color: var(--edge); overflow-wrap: anywhere }
 
 .bar { --fill: var(--part); --edge: var(--part-edge) }

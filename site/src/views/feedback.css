@@ -1,4 +1,10 @@
-.feedback { display: grid; grid-template-columns: minmax(0, 1fr); gap: 1rem; overflow-wrap: anywhere }
+.feedback {
+  display: grid;
+  grid-template-columns: minmax(0, 1fr);
+  gap: 1rem;
+  overflow-wrap: anywhere;
+}
+
 header { display: flex; align-items: center; justify-content: space-between; gap: 1rem }
 header button { flex: none }
 h2 { font-size: 1.45rem; outline: none }

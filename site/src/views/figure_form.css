@@ -1,5 +1,13 @@
 form { display: grid; grid-template-columns: minmax(0, 1fr); gap: 0.6rem }
-form > input { width: 100%; max-width: none; height: 2.8rem; background: var(--paper); font-size: 1.15rem }
+
+form > input {
+  width: 100%;
+  max-width: none;
+  height: 2.8rem;
+  background: var(--paper);
+  font-size: 1.15rem;
+}
+
 p { margin: 0; color: var(--muted-foreground); overflow-wrap: anywhere }
 q { color: var(--foreground) }
 [role="alert"] { color: var(--wrong) }

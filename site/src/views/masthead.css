@@ -12,7 +12,14 @@ p, dt { margin: 0; color: var(--muted-foreground); font-size: 0.8rem; font-weigh
 
 .scores { display: flex; gap: 1.2rem; margin: 0 }
 .scores div { display: block }
-dd { margin: 0; font-weight: 700; font-variant-numeric: tabular-nums; line-height: 1.2; white-space: nowrap }
+
+dd {
+  margin: 0;
+  font-weight: 700;
+  font-variant-numeric: tabular-nums;
+  line-height: 1.2;
+  white-space: nowrap;
+}
 
 .pips { display: flex; gap: 3px; width: 12rem; max-width: 100%; margin: 0.35rem 0 }
 .pips span { flex: 1; height: 0.5rem; border-radius: 2px; background: var(--border) }

@@ -2,7 +2,11 @@
 header { outline: none }
 button { justify-self: start }
 
-.summary, .tally { margin: 0.3rem 0 0; font: clamp(1.35rem, 2.6vw, 1.95rem) / 1.3 var(--font-heading) }
+.summary, .tally {
+  margin: 0.3rem 0 0;
+  font: clamp(1.35rem, 2.6vw, 1.95rem) / 1.3 var(--font-heading);
+}
+
 .tallies { display: grid; grid-template-columns: repeat(3, 1fr); gap: clamp(0.4rem, 1.5vw, 1rem) }
 .tally { font-weight: 700 }
 

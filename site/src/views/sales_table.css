@@ -2,7 +2,13 @@
 .sales :global(td) { padding: 0.2rem 0 0.2rem 0.4rem; height: auto; vertical-align: middle }
 .sales :global(th) { font-size: 0.95rem; padding-inline: 0.75rem }
 .sales :global(:is(td, th):first-child) { padding-inline: 0; width: 32% }
-.sales :global(:is(tr, td, th)) { --row-background: transparent; background: none; box-shadow: none }
+
+.sales :global(:is(tr, td, th)) {
+  --row-background: transparent;
+  background: none;
+  box-shadow: none;
+}
+
 .sales :global(tbody tr:last-child td) { border-top: 2px solid var(--foreground); font-weight: 700 }
 
 .cell {
@@ -41,6 +47,13 @@
 .mistaken:not(.role-base) small { color: var(--wrong) }
 
 @media (width < 30rem) {
-  .cell { flex-direction: column; align-items: end; justify-content: center; gap: 0; line-height: 1.15 }
+  .cell {
+    flex-direction: column;
+    align-items: end;
+    justify-content: center;
+    gap: 0;
+    line-height: 1.15;
+  }
+
   .cell small { font-size: 0.6rem }
 }

@@ -26,7 +26,12 @@
 
 .base-step { --step-color: var(--base); --on-step: var(--on-base) }
 .others-step { --step-color: var(--part); --on-step: var(--foreground) }
-.waiting { --step-color: var(--border); --on-step: var(--muted-foreground); color: var(--muted-foreground) }
+
+.waiting {
+  --step-color: var(--border);
+  --on-step: var(--muted-foreground);
+  color: var(--muted-foreground);
+}
 
 h2 { color: inherit; outline: none }
 p { margin: 0; color: var(--muted-foreground) }
@@ -44,4 +49,8 @@ button { justify-self: start }
   font-size: 0.9rem;
 }
 
-.chips .none-yet { border: 1px dashed var(--input); background: none; color: var(--muted-foreground) }
+.chips .none-yet {
+  border: 1px dashed var(--input);
+  background: none;
+  color: var(--muted-foreground);
+}
