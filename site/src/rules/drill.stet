@@ -27,7 +27,7 @@ pub type Drill {
   // This round's answers.
   pub readonly answers: List<Answered> = [],
   pub readonly earlier_rounds: List<Score> = [],
-  pub readonly habits: Habits = Habits {},
+  pub readonly habits: Habits = Habits(),
   // The slip that this exercise was shaped for, which is kept back until it's answered.
   trap: Slip? = none,
   // The measures still to be asked before any is repeated.
