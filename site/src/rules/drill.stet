@@ -3,8 +3,8 @@
 import json { Json }
 import random { Rng }
 import ./exercise { Attempt, Exercise, Verdict }
-import ./figure { Figure }
-import ./habits { Habits }
+import ./figure { Figure, is_nearest }
+import ./habits { Habits, is_one_pass_on }
 import ./invent { invent_blank, invent_draft }
 import ./market { Cell }
 import ./picks { Picks }
@@ -33,6 +33,10 @@ pub type Drill {
   // The measures still to be asked before any is repeated.
   deck: List<Measure>,
 }
+  // Only an answer changes what's known of a slip, so the end of a round forgets none.
+  claim every method except [submit] {
+    every slip: Slip { @habits.record_of(slip) == (old @habits).record_of(slip) }
+  }
 
 pub Drill is Json
 
@@ -85,6 +89,26 @@ pub fn Drill.submit(edit self, figure: Figure, verdict: Verdict?) {
     @stage == :marked and @answers.size == old @answers.size + 1
   }
 
+  // The answer that's kept, and learned from, is this one to the table that's showing.
+  spec given = Answered {
+    exercise: old @exercise,
+    attempt: Attempt { picks: old @picks, figure, verdict },
+    trap: old @trap,
+  }
+
+  claim if @stage == old @stage {
+    identical(self, old self)
+  } else {
+    identical(@answers, old @answers + [given]) and has_learned(old @habits, given, @habits)
+  }
+
+  // Nobody is let off a slip but by the right figure, on a table that was shaped for it.
+  claim every slip: Slip {
+    if (old @habits).is_watching(slip) and not @habits.is_watching(slip) {
+      @trap == slip and is_nearest(figure, @exercise.question.answer(@exercise.market))
+    }
+  }
+
   if @stage != :calculating or not @has_enough_cells() { return }
   answer = Answered {
     exercise: @exercise,
@@ -97,9 +121,52 @@ pub fn Drill.submit(edit self, figure: Figure, verdict: Verdict?) {
   @stage = :marked
 }
 
+// A figure that only follows from the wrong cells earns a mark, but it isn't the truth.
+spec fn tells_the_truth(answer: Answered) -> Bool {
+  Answered { exercise, attempt, .. } = answer
+  is_nearest(attempt.figure, exercise.question.answer(exercise.market))
+    and (exercise.draft is none or attempt.verdict == exercise.right_verdict())
+}
+
+spec fn has_learned(before: Habits, answer: Answered, after: Habits) -> Bool {
+  every slip: Slip {
+    now = after.record_of(slip)
+    if answer.slips().has(slip) {
+      now is some(habit)
+        and habit.traps_passed == 0
+        and habit.measure == answer.exercise.question.measure
+    } else if answer.trap == slip
+        and tells_the_truth(answer)
+        and before.record_of(slip) is some(was) {
+      now is some(habit) and is_one_pass_on(was, habit)
+    } else {
+      now == before.record_of(slip)
+    }
+  }
+}
+
 fn learn_from(edit habits: Habits, answer: Answered) {
-  for slip in answer.slips() { habits.note_slip(slip, answer.exercise.question.measure) }
+  claim has_learned(old habits, answer, habits)
+
+  (slips, measure) = (answer.slips(), answer.exercise.question.measure)
+  for at, slip in slips {
+    invariant every other: Slip {
+      if slips[..at].has(other) {
+        habits.record_of(other) is some(habit)
+          and habit.traps_passed == 0
+          and habit.measure == measure
+      } else {
+        habits.record_of(other) == (old habits).record_of(other)
+      }
+    }
+
+    habits.note_slip(slip, measure)
+  }
+
   reached_the_truth = answer.has_right_figure() and answer.marks().verdict != false
+
+  // So the pass below never lands on a slip that this answer made.
+  prove reached_the_truth == tells_the_truth(answer) and (slips.is_empty() or not reached_the_truth)
   if answer.trap is some(slip) and reached_the_truth { habits.note_trap_passed(slip) }
 }
 

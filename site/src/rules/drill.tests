@@ -1,15 +1,20 @@
+import ./entry { read_figure }
 import ./method { calculation_with }
 import ./picks { needed_picks }
-import ./samples { alder_2024, alder_2025, total_2024 }
+import ./samples { alder_2024, alder_2025, total_2024, total_2025 }
 import ./score { Tally }
+import ./slip { slips_for }
+
+fn pick(edit drill: Drill, picks: Picks) {
+  for cell in picks.base { drill.toggle(cell) }
+  drill.lock_base()
+  for cell in picks.others { drill.toggle(cell) }
+}
 
 // Picks the right cells, and gives the figure that these slips lead to.
 fn answer_with(edit drill: Drill, slips: [Slip], verdict: Verdict? = none) {
   exercise = copy drill.exercise
-  needed = needed_picks(exercise.question)
-  for cell in needed.base { drill.toggle(cell) }
-  drill.lock_base()
-  for cell in needed.others { drill.toggle(cell) }
+  pick(edit drill, needed_picks(exercise.question))
   exact = calculation_with(exercise.question, slips).value(exercise.market) else panic("no value")
   drill.submit(
     Figure.rounded(exact, 1),
@@ -62,6 +67,36 @@ test "a trap isn't passed by agreeing with its false draft" {
   play(edit drill)
   answer_with(edit drill, [], verdict: :stands)
   expect drill.habits.queue.map(habit => habit.traps_passed) == [1]
+}
+
+test "a trap isn't passed by good arithmetic on the wrong base" {
+  var drill = Drill(1)
+  play(edit drill, slips: [:wrong_end])
+  pick(edit drill, Picks { base: [total_2024], others: [total_2025] })
+  (before, after) = (drill.exercise.market.at(total_2024), drill.exercise.market.at(total_2025))
+  drill.submit(read_figure("({after} - {before}) / {before} * 100"), none)
+  answer = drill.marked_answer() else panic("it wasn't marked")
+  expect answer.trap == :wrong_end and answer.slips().is_empty()
+  expect answer.marks().arithmetic and not answer.has_right_figure()
+  expect drill.habits.queue.map(habit => habit.traps_passed) == [0]
+}
+
+test "two slips each need two traps of their own" {
+  var drill = Drill(1)
+  play(edit drill, slips: [:wrong_end, :backwards])
+  for _ in 1..round_size { play(edit drill) }
+  expect drill.answers.filter_map(answer => answer.trap)
+    == [:backwards, :wrong_end, :backwards, :wrong_end]
+}
+
+test "a slip on a round's last table gets its traps in the next round" (seed: u32) {
+  var drill = Drill(seed)
+  for _ in 1..round_size { play(edit drill) }
+  made = slips_for(drill.exercise.question.measure)[0]
+  play(edit drill, slips: [made])
+  drill.start_next_round()
+  for _ in 0..5 { play(edit drill) }
+  expect drill.answers.map(answer => answer.trap) == [some(made), none, some(made), none, none]
 }
 
 test "two habits take turns, even if one keeps being repeated" {

@@ -1,7 +1,7 @@
 // An exercise that has been answered, and the scores for a run of them.
 import ./diagnosis { Diagnosis, diagnose }
 import ./exercise { Attempt, Exercise, Marks }
-import ./figure { Figure }
+import ./figure { Figure, is_nearest }
 import ./slip { Slip }
 
 // `trap` is the slip that the table was shaped for, if it was.
@@ -19,7 +19,13 @@ pub fn Answered.diagnosis(self) -> Diagnosis? {
   diagnose(@exercise.market, @exercise.question, @attempt.picks, @attempt.figure)
 }
 
-pub fn Answered.slips(self) -> List<Slip> { @diagnosis()?.slips else [] }
+pub fn Answered.slips(self) -> List<Slip> {
+  claim if is_nearest(@attempt.figure, @exercise.question.answer(@exercise.market)) {
+    result.is_empty()
+  }
+
+  @diagnosis()?.slips else []
+}
 
 pub data Tally { right: Size, out_of: Size }
 
