@@ -37,6 +37,17 @@ pub type Drill {
   claim every method except [submit] {
     every slip: Slip { @habits.record_of(slip) == (old @habits).record_of(slip) }
   }
+  // Until a table is marked, no step can swap it for another, or unlock or change a locked base.
+  claim every pub method {
+    if old @stage is :choosing_base | :calculating {
+      identical(@exercise, old @exercise) and @trap == old @trap
+    }
+  }
+  claim every pub method {
+    if old @stage == :calculating {
+      @stage is :calculating | :marked and identical(@picks.base, old @picks.base)
+    }
+  }
 
 pub Drill is Json
 
@@ -67,6 +78,17 @@ pub fn Drill.can_toggle(self, cell: Cell) -> Bool {
 // Until the base is locked, a click chooses a cell of the base. After that, it chooses another.
 pub fn Drill.toggle(edit self, cell: Cell) {
   claim if old @stage != :choosing_base { identical(@picks.base, old @picks.base) }
+  claim identical(self, Drill { ..old self, picks: @picks })
+  claim every other: Cell {
+    is_clicked = other == cell
+    if old @stage == :choosing_base {
+      @picks.base.has(other) == ((old @picks.base).has(other) != is_clicked)
+    } else if old @stage == :calculating and not @picks.base.has(cell) {
+      @picks.others.has(other) == ((old @picks.others).has(other) != is_clicked)
+    } else {
+      identical(@picks, old @picks)
+    }
+  }
 
   if not @can_toggle(cell) { return }
   edit cells = if @stage == :choosing_base { @picks.base } else { @picks.others }
@@ -75,6 +97,10 @@ pub fn Drill.toggle(edit self, cell: Cell) {
 
 pub fn Drill.lock_base(edit self) {
   claim if old @stage != :choosing_base { identical(self, old self) }
+  claim identical(self, Drill { ..old self, stage: @stage })
+  claim if old @stage == :choosing_base {
+    @stage == if @picks.base.is_empty() { :choosing_base } else { :calculating }
+  }
 
   if @stage == :choosing_base and not @picks.base.is_empty() { @stage = :calculating }
 }
@@ -177,6 +203,14 @@ pub fn Drill.marked_answer(self) -> Answered? {
 
 pub fn Drill.go_on(edit self) {
   claim if old @stage != :marked { identical(self, old self) }
+  claim identical(@answers, old @answers) and identical(@earlier_rounds, old @earlier_rounds)
+  claim if old @stage == :marked {
+    if @answers.size < 10 {
+      is_dealt_after(old self, self)
+    } else {
+      identical(self, Drill { ..old self, stage: :round_over })
+    }
+  }
 
   if @stage != :marked { return }
   if @answers.size >= round_size { @stage = :round_over } else { @deal() }
@@ -184,6 +218,11 @@ pub fn Drill.go_on(edit self) {
 
 pub fn Drill.start_next_round(edit self) {
   claim if old @stage != :round_over { identical(self, old self) }
+  claim if old @stage == :round_over {
+    is_dealt_after(old self, self)
+      and @answers.is_empty()
+      and @earlier_rounds == old @earlier_rounds + [Score.of(old @answers)]
+  }
 
   if @stage != :round_over { return }
   @earlier_rounds.push(Score.of(@answers))
@@ -191,9 +230,26 @@ pub fn Drill.start_next_round(edit self) {
   @deal()
 }
 
+// A new table starts clean. If it's called a trap, it is one, for a slip that isn't yet cleared,
+// and the table before it wasn't.
+spec fn is_dealt_after(before: Drill, drill: Drill) -> Bool {
+  drill.stage == :choosing_base
+    and drill.picks == Picks {}
+    and drill.dealt == before.dealt + 1
+    and if drill.trap is some(slip) {
+      is_trap_for(drill.exercise, slip) and before.habits.is_watching(slip) and before.trap is none
+    }
+}
+
 // While there's a habit to clear, every other table is a trap.
 fn Drill.deal(edit self) {
   claim if @trap is some(slip) { is_trap_for(@exercise, slip) }
+  claim is_dealt_after(old self, self)
+
+  // A trap that's due is set, unless the search for its table gave up.
+  claim if old @trap is none and any slip: Slip { (old @habits).is_watching(slip) } {
+    @trap is not none or invent_trap returned none
+  }
 
   var rng = random.stream(@seed, @dealt)
   @dealt += 1

@@ -118,6 +118,13 @@ test "the base can't be empty, and can't be changed once it's locked" {
   expect drill.picks == Picks { base: [alder_2024], others: [alder_2025] }
 }
 
+test "a figure isn't taken from a single cell" {
+  var drill = Drill(1)
+  pick(edit drill, Picks { base: [alder_2024] })
+  drill.submit(Figure.whole(1), none)
+  expect drill.stage == :calculating and drill.answers.is_empty()
+}
+
 test "a step that's taken twice counts once" {
   var drill = Drill(1)
   answer_with(edit drill, [])
