@@ -1,6 +1,6 @@
 // One table with one sentence about it, and the marks for an attempt at that.
 import ./figure { Figure, is_nearest }
-import ./market { Market }
+import ./market { Cell, Market }
 import ./picks { Picks, needed_picks }
 import ./question { Question }
 
@@ -32,6 +32,9 @@ pub fn Exercise.mark(self, attempt: Attempt) -> Marks {
   // The needed cells earn their mark, whatever was typed.
   claim if identical(attempt.picks, needed_picks(@question)) { result.cells }
 
+  // No other cells do, unless they're a longer way to the same answer.
+  claim result.cells == attempt.picks.are_sound(@question)
+
   // The right figure earns the mark for arithmetic, whatever was clicked.
   claim if is_right_figure { result.arithmetic }
 
@@ -55,4 +58,28 @@ pub proof fn cells_are_marked_alone(exercise: Exercise, one: Attempt, another: A
   claim if identical(one.picks, another.picks) {
     exercise.mark(one).cells == exercise.mark(another).cells
   }
+}
+
+// The confusions that the drill is there to catch never get the mark for cells.
+pub proof fn a_wrong_base_is_never_praised(exercise: Exercise, attempt: Attempt, cell: Cell) {
+  require exercise.mark(attempt).cells
+
+  spec question = exercise.question
+  spec base = attempt.picks.base
+
+  // A change isn't measured from where it ended.
+  claim if question.measure is :growth | :combined_growth | :share_growth and base.has(cell) {
+    cell.year() == :earlier
+  }
+
+  // A sentence about one year isn't based on the other.
+  claim if not question.measure.spans_years and base.has(cell) { cell.year() == question.year }
+
+  // No firm is left out of a share's market, or counted in it twice.
+  claim if question.measure.is_share() and cell is :sales(_, year) and year == question.year {
+    base.has(cell) != base.has(:total(year))
+  }
+
+  // "More than its rival" isn't measured against the firm itself.
+  claim if question.measure == :comparison { not base.has(:sales(question.firm, question.year)) }
 }

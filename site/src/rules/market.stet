@@ -27,6 +27,10 @@ pub fn Cell.year(self) -> Year {
 }
 
 pub fn firm_cells(year: Year) -> List<Cell> {
+  claim every cell: Cell {
+    result.has(cell) == (cell is :sales(_, _) and cell.year() == year)
+  }
+
   List.filled_by(firm_count, row => Cell.sales(row, year))
 }
 

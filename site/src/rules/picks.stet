@@ -2,6 +2,7 @@
 import ./calculation { Calculation }
 import ./market { Cell, Year, firm_cells }
 import ./question { Question }
+import ./sound_cells { Route, are_the_base, are_the_others }
 
 pub data Picks { base: List<Cell> = [], others: List<Cell> = [] }
 
@@ -13,8 +14,18 @@ pub fn Picks.role_of(self, cell: Cell) -> Role {
   if @base.has(cell) { :base } else if @others.has(cell) { :used } else { :unused }
 }
 
+spec fn Picks.follow(self, question: Question, route: Route) -> Bool {
+  are_the_base(@base, question, route) and are_the_others(@others, question, route)
+}
+
+pub spec fn Picks.are_sound(self, question: Question) -> Bool {
+  any route: Route { @follow(question, route) }
+}
+
 // The most direct way to the answer, which is the one that's shown afterwards.
 pub fn needed_picks(question: Question) -> Picks {
+  claim result.follow(question, :direct)
+
   Question { firm, other, year, .. } = question
   (own, own_before) = (Cell.sales(firm, year), Cell.sales(firm, :earlier))
   (theirs, theirs_before) = (Cell.sales(other, year), Cell.sales(other, :earlier))
@@ -34,9 +45,13 @@ pub fn needed_picks(question: Question) -> Picks {
 // Two firms in one year can be compared by their shares as well as by their sales, and a total can
 // be added up from its column.
 fn sound_picks(question: Question) -> List<Picks> {
+  claim result.size == if question.measure is :comparison | :takeover { 3 } else { 2 }
+  claim result[0].follow(question, :direct) and result[1].follow(question, :by_columns)
+  claim result[if result.size == 3 { 2 } else { 0 }].follow(question, :by_shares)
+
   direct = needed_picks(question)
-  base = direct.base.flat_map(added_up)
-  others = direct.others.flat_map(added_up).filter(cell => not base.has(cell))
+  base = added_up(direct.base)
+  others = added_up(direct.others).filter(cell => not base.has(cell))
   var ways: List<Picks> = [direct, Picks { base, others }]
   if question.measure is :comparison | :takeover {
     ways.push(Picks { ..direct, base: direct.base + [Cell.total(question.year)] })
@@ -45,22 +60,37 @@ fn sound_picks(question: Question) -> List<Picks> {
   ways
 }
 
-fn added_up(cell: Cell) -> List<Cell> {
-  if cell is :total(year) { firm_cells(year) } else { [cell] }
+fn added_up(cells: [Cell]) -> List<Cell> {
+  claim every cell: Cell {
+    result.has(cell) == (cell is :sales(_, year) and (cells.has(cell) or cells.has(:total(year))))
+  }
+
+  cells.flat_map(cell => if cell is :total(year) { firm_cells(year) } else { [cell] })
 }
 
 fn are_same(these: [Cell], those: [Cell]) -> Bool {
+  claim result == every cell: Cell { these.has(cell) == those.has(cell) }
+
   these.all(cell => those.has(cell)) and those.all(cell => these.has(cell))
 }
 
 // The sound picks that these are marked against: those with the same base, if there are any.
 pub fn Picks.corrected(self, question: Question) -> Picks {
+  claim result.are_sound(question)
+  claim every route: Route {
+    if are_the_base(@base, question, route) { result.follow(question, route) }
+  }
+
   sound_picks(question).first_where(way => are_same(way.base, @base)) else needed_picks(question)
 }
 
 pub type Choice = right | wrong_base | part_of_base | wrong_others
 
 pub fn Picks.choice_for(self, question: Question) -> Choice {
+  claim (result == :right) == @are_sound(question)
+  claim (result is :right | :wrong_others)
+    == any route: Route { are_the_base(@base, question, route) }
+
   sound = @corrected(question)
   if @base.any(cell => not sound.base.has(cell)) { return :wrong_base }
   if not are_same(sound.base, @base) { return :part_of_base }

@@ -34,6 +34,28 @@ test "a cell too many or too few is wrong" {
     == :right
 }
 
+fn toggled(cells: [Cell], cell: Cell) -> List<Cell> {
+  if cells.has(cell) { cells.filter(other => other != cell) } else { cells + [cell] }
+}
+
+test "one click away from the needed cells is wrong, and says how" (question: Question) {
+  needed = needed_picks(question)
+  for cell in firm_cells(:earlier) + firm_cells(:later) + [total_2024, total_2025] {
+    makes_a_share = question.measure is :comparison | :takeover and cell == :total(question.year)
+    expect Picks { ..needed, base: toggled(needed.base, cell) }.choice_for(question)
+      == if makes_a_share {
+        :right
+      } else if needed.base.has(cell) {
+        :part_of_base
+      } else {
+        :wrong_base
+      }
+
+    expect Picks { ..needed, others: toggled(needed.others, cell) }.choice_for(question)
+      == :wrong_others
+  }
+}
+
 test "a longer way round is right too" {
   expect Picks { base: firm_cells(:later) }.choice_for(about_alder(:share)) == :right
   by_shares = Picks { base: [brandt_2025, total_2025], others: [alder_2025] }

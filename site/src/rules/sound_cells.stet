@@ -1,0 +1,58 @@
+// Which cells earn the mark, said one cell at a time. The claims judge picks.stet by this, so it
+// mustn't use anything from there.
+import ./market { Cell }
+import ./question { Question }
+
+// A total may be added up from its column, and two firms may be compared by their shares.
+pub type Route = direct | by_columns | by_shares
+
+spec fn is_divided_by(question: Question, cell: Cell) -> Bool {
+  Question { firm, other, year, .. } = question
+  match question.measure {
+    :share | :combined_share => cell == :total(year)
+    :growth => cell == :sales(firm, :earlier)
+    :combined_growth => cell == :sales(firm, :earlier) or cell == :sales(other, :earlier)
+    :share_growth => cell == :sales(firm, :earlier) or cell == :total(:earlier)
+    :share_points => cell is :total(_)
+    :comparison => cell == :sales(other, year)
+    :takeover => cell == :sales(firm, year)
+  }
+}
+
+spec fn is_measured(question: Question, cell: Cell) -> Bool {
+  Question { firm, other, year, .. } = question
+  match question.measure {
+    :share | :growth | :comparison => cell == :sales(firm, year)
+    :combined_share | :combined_growth => cell == :sales(firm, year) or cell == :sales(other, year)
+    :share_growth => cell == :sales(firm, :later) or cell == :total(:later)
+    :share_points => cell == :sales(firm, :earlier) or cell == :sales(firm, :later)
+    :takeover => cell == :sales(other, year)
+  }
+}
+
+spec fn is_in_base(question: Question, route: Route, cell: Cell) -> Bool {
+  match route {
+    :direct => is_divided_by(question, cell)
+    :by_columns => cell is :sales(_, year)
+      and (is_divided_by(question, cell) or is_divided_by(question, :total(year)))
+    :by_shares => is_divided_by(question, cell)
+      or (question.measure is :comparison | :takeover and cell == :total(question.year))
+  }
+}
+
+spec fn is_in_others(question: Question, route: Route, cell: Cell) -> Bool {
+  if route != :by_columns { return is_measured(question, cell) }
+
+  // A cell of the base can't be clicked again.
+  cell is :sales(_, year)
+    and (is_measured(question, cell) or is_measured(question, :total(year)))
+    and not is_in_base(question, route, cell)
+}
+
+pub spec fn are_the_base(cells: [Cell], question: Question, route: Route) -> Bool {
+  every cell: Cell { cells.has(cell) == is_in_base(question, route, cell) }
+}
+
+pub spec fn are_the_others(cells: [Cell], question: Question, route: Route) -> Bool {
+  every cell: Cell { cells.has(cell) == is_in_others(question, route, cell) }
+}
