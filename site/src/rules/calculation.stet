@@ -2,6 +2,7 @@
 import ./figure { Figure, Places, unrounded_text }
 import ./fraction { Fraction }
 import ./market { Cell, Market }
+import ./meaning { Ratio, meaning }
 
 pub type Calculation =
   | cell(Cell)
@@ -29,6 +30,13 @@ pub fn Calculation.sum_of_cells(cells: [Cell]) -> Calculation {
 
 // Returns none if it divides by zero.
 pub fn Calculation.value(self, market: Market) -> Fraction? {
+  claim match result {
+    some(exact) => meaning(self, market) == Ratio.of(exact)
+    none => meaning(self, market) is none
+  }
+
+  claim terminates
+
   match self {
     :cell(cell) => Fraction(market.at(cell))
     :plus(left, right) => (try left.value(market)).plus(try right.value(market))

@@ -17,6 +17,8 @@ pub table units_in_one(places: Places) -> Int {
   else => 10_000
 }
 
+claim every places: Places { units_in_one(places) == Int(10).power(places) }
+
 pub fn Figure.whole(number: Int) -> Figure { Figure { units: Integer.from_int(number), places: 0 } }
 
 pub fn Figure.value(self) -> Fraction { Fraction.of(@units, units_in_one(@places)) }
@@ -30,6 +32,10 @@ pub spec fn is_nearest(figure: Figure, exact: Fraction) -> Bool {
 // Halves go away from zero.
 pub fn Figure.rounded(exact: Fraction, places: Places) -> Figure {
   claim result.places == places and is_nearest(result, exact)
+  claim {
+    half = if exact.top() < 0 { -exact.bottom() } else { exact.bottom() }
+    result.units.value() == (2 * exact.top() * units_in_one(places) + half) / (2 * exact.bottom())
+  }
 
   scaled = exact.numerator.mul_int(units_in_one(places))
   units = scaled.div_rounded(exact.denominator, :half_up) else panic("a denominator is never zero")
