@@ -16,6 +16,8 @@ pub type Calculation =
 
 pub fn Calculation.sum(terms: [Calculation]) -> Calculation {
   require not terms.is_empty()
+  claim if terms.size == 1 { identical(result, terms[0]) }
+  claim if terms.size == 2 { identical(result, Calculation.plus(terms[0], terms[1])) }
 
   var sum = copy terms[0]
   for term in terms[1..] { sum = :plus(sum, term) }

@@ -9,6 +9,10 @@ pub type Fraction { pub readonly numerator: Integer, pub readonly denominator: I
 pub spec fn Fraction.top(self) -> Int { @numerator.value() }
 pub spec fn Fraction.bottom(self) -> Int { @denominator.value() }
 
+pub spec fn Fraction.equals(self, other: Fraction) -> Bool {
+  @top() * other.bottom() == other.top() * @bottom()
+}
+
 pub fn Fraction.new(whole: Int) -> Fraction {
   claim result.top() == whole and result.bottom() == 1
 

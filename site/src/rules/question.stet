@@ -26,7 +26,7 @@ pub data Question { measure: Measure, firm: Row, other: Row, year: Year = :later
   where firm != other and (year == :later or not measure.spans_years)
 
 // The fraction is exactly `part` as a percentage of `base`.
-spec fn is_percentage(exact: Fraction, part: Int, base: Int) -> Bool {
+pub spec fn is_percentage(exact: Fraction, part: Int, base: Int) -> Bool {
   exact.top() * base == 100 * part * exact.bottom()
 }
 

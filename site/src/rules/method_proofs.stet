@@ -1,0 +1,75 @@
+// Proves that the working that's shown comes to the answer that's marked.
+part of method
+
+pub proof fn the_working_comes_to_the_answer(question: Question, market: Market) {
+  claim right_calculation(question).value(market) is some(worked)
+    and worked.equals(question.answer(market))
+
+  (part, base) = terms(question, market)
+  the_working_has_those_terms(question, market)
+  prove is_percentage(question.answer(market), part, base) and base > 0 by {
+    cases question.measure
+  }
+
+  if right_calculation(question).value(market) is some(worked) {
+    like_percentages_are_equal(worked, question.answer(market), part, base)
+  }
+}
+
+// The answer is the first of these as a percentage of the second.
+spec fn terms(question: Question, market: Market) -> (Int, Int) {
+  Question { firm, other, year, measure } = question
+  (own, own_before) = (market.at(:sales(firm, year)), market.at(:sales(firm, :earlier)))
+  (theirs, theirs_before) = (market.at(:sales(other, year)), market.at(:sales(other, :earlier)))
+  (total, total_before) = (market.at(:total(year)), market.at(:total(:earlier)))
+  match measure {
+    :share => (own, total)
+    :combined_share => (own + theirs, total)
+    :growth => (own - own_before, own_before)
+    :combined_growth => (own + theirs - own_before - theirs_before, own_before + theirs_before)
+    :share_points => (own * total_before - own_before * total, total * total_before)
+    :share_growth => (own * total_before - own_before * total, own_before * total)
+    :comparison => (own - theirs, theirs)
+    :takeover => (theirs, own)
+  }
+}
+
+spec fn comes_to(calculation: Calculation, market: Market, part: Int, base: Int) -> Bool {
+  meaning(calculation, market) is some(ratio) and ratio.top * base == 100 * part * ratio.bottom
+}
+
+proof fn the_working_has_those_terms(question: Question, market: Market) {
+  claim comes_to(
+    right_calculation(question),
+    market,
+    terms(question, market).0,
+    terms(question, market).1,
+  ) by {
+    cases question.measure
+  }
+
+  if question.measure == :share_growth { a_change_of_share(question.firm, market) }
+}
+
+proof fn a_change_of_share(firm: Row, market: Market) {
+  spec before = Calculation.percent(:cell(:sales(firm, :earlier)), :cell(:total(:earlier)))
+  spec after = Calculation.percent(:cell(:sales(firm, :later)), :cell(:total(:later)))
+  spec from = market.at(:sales(firm, :earlier)) * market.at(:total(:later))
+  spec to = market.at(:sales(firm, :later)) * market.at(:total(:earlier))
+  claim comes_to(:percent(:minus(after, before), before), market, to - from, from)
+
+  (total, total_before) = (market.at(:total(:later)), market.at(:total(:earlier)))
+  prove meaning(before, market)
+    == Ratio { top: 100 * market.at(:sales(firm, :earlier)), bottom: total_before }
+  prove meaning(:minus(after, before), market)
+    == Ratio { top: 100 * (to - from), bottom: total * total_before }
+}
+
+proof fn like_percentages_are_equal(one: Fraction, another: Fraction, part: Int, base: Int) {
+  require base > 0 and is_percentage(one, part, base) and is_percentage(another, part, base)
+  claim one.equals(another)
+
+  prove one.top() * base * another.bottom() == 100 * part * one.bottom() * another.bottom()
+  prove another.top() * base * one.bottom() == 100 * part * another.bottom() * one.bottom()
+  prove (one.top() * another.bottom() - another.top() * one.bottom()) * base == 0
+}
