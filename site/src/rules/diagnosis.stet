@@ -10,7 +10,7 @@ import ./slip { Slip, slips_for }
 // `slips` is empty if the calculation is one that has no name.
 pub data Diagnosis { calculation: Calculation, slips: List<Slip> = [] }
 
-spec fn reproduces(calculation: Calculation, market: Market, figure: Figure) -> Bool {
+pub spec fn reproduces(calculation: Calculation, market: Market, figure: Figure) -> Bool {
   calculation.value(market) is some(exact) and is_nearest(figure, exact)
 }
 
@@ -23,6 +23,20 @@ pub fn diagnose(market: Market, question: Question, picks: Picks, figure: Figure
 
   // Nobody with the right figure is accused of anything.
   claim if is_nearest(figure, question.answer(market)) { result is none }
+
+  // The working that's shown is that of the slips that are named.
+  claim if result is some(found) and not found.slips.is_empty() {
+    identical(found.calculation, calculation_with(question, found.slips))
+  }
+
+  // A wrong figure that one slip gives is never left unexplained.
+  claim every slip in slips_for(question.measure) {
+    if reproduces(calculation_with(question, [slip]), market, figure)
+        and not is_nearest(figure, question.answer(market))
+        and (slip != :unscaled or figure.places > 0) {
+      result is not none
+    }
+  }
 
   if figure.is_rounding_of(question.answer(market)) { return none }
   suspects(question, picks).first_where(suspect => {
@@ -43,6 +57,10 @@ fn suspects(question: Question, picks: Picks) -> List<Diagnosis> {
   claim every suspect in result {
     suspect.slips.is_empty()
       or identical(suspect.calculation, calculation_with(question, suspect.slips))
+  }
+
+  claim every slip in slips_for(question.measure) {
+    any suspect in result { identical(suspect, with_slips(question, [slip])) }
   }
 
   slips = slips_for(question.measure)

@@ -44,3 +44,42 @@ test "any one slip that spoils the figure is explained" (market: Market, questio
     expect diagnose(market, question, needed_picks(question), figure)?.slips.size == 1
   }
 }
+
+test "a calculation with no name keeps to the clicked cells" (
+  market: Market,
+  question: Question,
+  picks: Picks,
+) {
+  exact = picks.followed_through(question)?.value(market) else return
+  figure = Figure.rounded(exact, 2)
+  if figure.is_rounding_of(question.answer(market)) { return }
+  found = diagnose(market, question, picks, figure) else panic("not found")
+  expect found.slips.size == 1 or found.calculation.cells().all(cell => picks.all().has(cell))
+}
+
+fn working_behind(figure: Figure, others: [Cell]) -> Text? {
+  picks = Picks { base: [corvo_2024], others }
+  diagnose(cement(), about_alder(:share_points), picks, figure)?.calculation.steps(cement()).last()
+}
+
+test "each short arrangement of two, three or four cells is found" {
+  two = [corvo_2025]
+  expect working_behind(tenths(783), two) == "173 ÷ 221 × 100 = 78.280…"
+  expect working_behind(tenths(217), two) == "(221 − 173) ÷ 221 × 100 = 21.719…"
+  expect working_behind(tenths(277), two) == "(221 − 173) ÷ 173 × 100 = 27.745…"
+  expect working_behind(tenths(561), two) == "221 ÷ (221 + 173) × 100 = 56.091…"
+  expect working_behind(tenths(122), two) == "(221 − 173) ÷ (221 + 173) × 100 = 12.182…"
+  expect working_behind(tenths(480), two) == "221 − 173 = 48"
+
+  three = [corvo_2025, alder_2025]
+  expect working_behind(tenths(2627), three) == "(221 + 173) ÷ 150 × 100 = 262.666…"
+  expect working_behind(tenths(320), three) == "(221 − 173) ÷ 150 × 100 = 32"
+  expect working_behind(tenths(381), three) == "150 ÷ (221 + 173) × 100 = 38.071…"
+  expect working_behind(tenths(3125), three) == "150 ÷ (221 − 173) × 100 = 312.5"
+
+  four = [corvo_2025, alder_2025, alder_2024]
+  expect working_behind(tenths(-257), four) == "147.333… − 173 = −25.666…"
+  expect working_behind(tenths(3203), four) == "173 + 147.333… = 320.333…"
+  expect working_behind(tenths(960), four) == "(173 − 221) ÷ (100 − 150) × 100 = 96"
+  expect working_behind(tenths(1576), four) == "(221 + 173) ÷ (100 + 150) × 100 = 157.6"
+}

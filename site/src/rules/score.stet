@@ -1,7 +1,8 @@
 // An exercise that has been answered, and the scores for a run of them.
-import ./diagnosis { Diagnosis, diagnose }
+import ./diagnosis { Diagnosis, diagnose, reproduces }
 import ./exercise { Attempt, Exercise, Marks }
 import ./figure { Figure, is_nearest }
+import ./method { calculation_with }
 import ./slip { Slip }
 
 // `trap` is the slip that the table was shaped for, if it was.
@@ -16,10 +17,16 @@ pub fn Answered.right_figure(self) -> Figure {
 }
 
 pub fn Answered.diagnosis(self) -> Diagnosis? {
+  claim if result is some(found) {
+    reproduces(found.calculation, @exercise.market, @attempt.figure)
+  }
+
   diagnose(@exercise.market, @exercise.question, @attempt.picks, @attempt.figure)
 }
 
 pub fn Answered.slips(self) -> List<Slip> {
+  claim result.is_empty()
+    or reproduces(calculation_with(@exercise.question, result), @exercise.market, @attempt.figure)
   claim if is_nearest(@attempt.figure, @exercise.question.answer(@exercise.market)) {
     result.is_empty()
   }
