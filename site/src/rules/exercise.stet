@@ -12,6 +12,13 @@ pub type Verdict = stands | falls
 
 // A draft stands if it's right to the nearest whole number.
 pub fn Exercise.right_verdict(self) -> Verdict? {
+  spec exact = @question.answer(@market)
+  claim (result is none) == (@draft is none)
+  claim if @draft is some(draft) {
+    (result == :stands)
+      == (-exact.bottom() <= 2 * (exact.top() - draft * exact.bottom()) <= exact.bottom())
+  }
+
   if Figure.whole(try @draft).is_rounding_of(@question.answer(@market)) { :stands } else { :falls }
 }
 
@@ -40,6 +47,19 @@ pub fn Exercise.mark(self, attempt: Attempt) -> Marks {
 
   // A wrong figure never gets full marks.
   claim if result.are_full() { is_right_figure }
+  claim result.are_full() == (result.cells and is_right_figure and result.verdict != false)
+
+  // A wrong figure earns the mark for arithmetic just when it's the right sum on the wrong cells.
+  claim if not is_right_figure {
+    result.arithmetic
+      == (not result.cells
+        and attempt.picks.followed_through(@question)?.value(@market) is some(exact)
+        and is_nearest(attempt.figure, exact))
+  }
+
+  // Every draft's verdict is marked, and by nothing but the verdict.
+  claim (result.verdict is none) == (@draft is none)
+  claim if result.verdict is some(is_right) { is_right == (attempt.verdict == @right_verdict()) }
 
   cells = attempt.picks.choice_for(@question) == :right
   Marks {

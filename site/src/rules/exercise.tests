@@ -1,4 +1,4 @@
-import ./samples { about_alder, alder_2024, alder_2025, cement, tenths }
+import ./samples { about_alder, alder_2024, alder_2025, brandt_2025, cement, tenths, total_2025 }
 
 const right_cells = Picks { base: [alder_2024], others: [alder_2025] }
 const wrong_base = Picks { base: [alder_2025], others: [alder_2024] }
@@ -32,4 +32,16 @@ test "the verdict has a mark of its own" {
   expect comparison_drafted_as(70).mark(attempt)
     == Marks { cells: false, arithmetic: false, verdict: true }
   expect comparison_drafted_as(233).mark(attempt).verdict == false
+}
+
+test "cells that fit no calculation earn nothing for a wrong figure" {
+  expect growth_marks(Picks { base: [alder_2024, alder_2025] }, tenths(333)) == (false, false)
+}
+
+test "the right cells don't excuse a wrong figure, even by the longer way" {
+  by_shares = Picks { base: [brandt_2025, total_2025], others: [alder_2025] }
+  exercise = Exercise { market: cement(), question: about_alder(:comparison) }
+  muddled = by_shares.followed_through(exercise.question)?.value(cement()) else panic("no value")
+  expect exercise.mark(Attempt { picks: by_shares, figure: Figure.rounded(muddled, 1) })
+    == Marks { cells: true, arithmetic: false, verdict: none }
 }

@@ -13,6 +13,9 @@ pub fn Answered.has_right_figure(self) -> Bool { @exercise.is_answered_by(@attem
 
 // It has at least as many places as were typed, so that a wrong figure is seen to differ from it.
 pub fn Answered.right_figure(self) -> Figure {
+  claim is_nearest(result, @exercise.question.answer(@exercise.market))
+  claim result.places >= @attempt.figure.places
+
   Figure.rounded(@exercise.question.answer(@exercise.market), max(1, @attempt.figure.places))
 }
 
@@ -40,12 +43,26 @@ pub data Tally { right: Size, out_of: Size }
 pub data Score { cells: Tally, arithmetic: Tally, verdicts: Tally }
 
 pub fn Score.of(answers: [Answered]) -> Score {
+  claim result.cells.out_of == answers.size and result.arithmetic.out_of == answers.size
+  claim result.cells.right == answers.count(answer => answer.marks().cells)
+  claim result.arithmetic.right == answers.count(answer => answer.marks().arithmetic)
+  claim result.verdicts.out_of == answers.count(answer => answer.marks().verdict is not none)
+  claim result.verdicts.right == answers.count(answer => answer.marks().verdict == true)
+
   marks = answers.map(answer => answer.marks())
+  proof right_verdicts_are_kept(marks)
   Score {
     cells: tally(marks.map(mark => mark.cells)),
     arithmetic: tally(marks.map(mark => mark.arithmetic)),
     verdicts: tally(marks.filter_map(mark => mark.verdict)),
   }
+}
+
+proof fn right_verdicts_are_kept(marks: [Marks]) {
+  claim marks.filter_map(mark => mark.verdict).count(is_right => is_right)
+    == marks.count(mark => mark.verdict == true)
+
+  if marks.size > 0 { right_verdicts_are_kept(marks[..marks.size - 1]) }
 }
 
 fn tally(marks: [Bool]) -> Tally {
