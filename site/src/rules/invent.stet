@@ -1,7 +1,7 @@
 // Makes up exercises. Tables are proposed at random, and plain checks decide which will do.
 import random { Rng }
 import ./exercise { Exercise }
-import ./figure { Figure }
+import ./figure { Figure, is_nearest }
 import ./fraction { Fraction }
 import ./invent_market { calm, invent_market }
 import ./market { Market, firm_count }
@@ -12,6 +12,27 @@ import ./slip { Slip, slips_for }
 // A false draft is at least this far out, so that nobody could defend it as a rough figure.
 const least_draft_error = 3
 
+// Every slip but rounding early lands more than 1 from the answer.
+spec fn hides_no_slip(market: Market, question: Question) -> Bool {
+  every slip in slips_for(question.measure) { shows_up(slip, market, question) }
+}
+
+spec fn shows_up(slip: Slip, market: Market, question: Question) -> Bool {
+  if slip is :rounded_to_whole | :rounded_to_tenths { return true }
+  calculation_with(question, [slip]).value(market) is some(slipped)
+    and differ_by_over_one(slipped, question.answer(market))
+}
+
+spec fn differ_by_over_one(one: Fraction, other: Fraction) -> Bool {
+  (one.top() * other.bottom() - other.top() * one.bottom()).abs() > one.bottom() * other.bottom()
+}
+
+// The draft is within 0.4 of the answer, or else at least 3 out.
+spec fn is_clear_cut(draft: Int, answer: Fraction) -> Bool {
+  error = (draft * answer.bottom() - answer.top()).abs()
+  10 * error < 4 * answer.bottom() or error >= 3 * answer.bottom()
+}
+
 pub fn invent_question(edit rng: Rng, measure: Measure) -> Question {
   firm = rng.below(firm_count)
   other = (firm + 1 + rng.below(firm_count - 1)) % firm_count
@@ -21,6 +42,7 @@ pub fn invent_question(edit rng: Rng, measure: Measure) -> Question {
 
 pub fn invent_blank(edit rng: Rng, measure: Measure) -> Exercise {
   claim result.question.measure == measure and result.draft is none
+  claim hides_no_slip(result.market, result.question)
 
   question = invent_question(edit rng, measure)
   loop {
@@ -30,6 +52,10 @@ pub fn invent_blank(edit rng: Rng, measure: Measure) -> Exercise {
 }
 
 pub fn invent_draft(edit rng: Rng, measure: Measure) -> Exercise {
+  claim result.question.measure == measure
+  claim result.draft is some(draft) and is_clear_cut(draft, result.question.answer(result.market))
+  claim hides_no_slip(result.market, result.question)
+
   is_true = rng.chance(0.45)
   loop {
     question = invent_question(edit rng, measure)
@@ -44,10 +70,17 @@ pub fn invent_draft(edit rng: Rng, measure: Measure) -> Exercise {
 fn drafting_slips(measure: Measure) -> List<Slip> { slips_for(measure)[..3] }
 
 pub fn whole_figure_with(market: Market, question: Question, slips: [Slip]) -> Int? {
+  claim if result is some(whole) {
+    calculation_with(question, slips).value(market) is some(exact)
+      and is_nearest(Figure.whole(whole), exact)
+  }
+
   Figure.rounded(try calculation_with(question, slips).value(market), 0).units.to_int()
 }
 
 fn draft_with(market: Market, question: Question, slips: [Slip]) -> Int? {
+  claim if result is some(draft) { is_clear_cut(draft, question.answer(market)) }
+
   draft = try whole_figure_with(market, question, slips)
   if not is_quotable(draft, question.measure) { return none }
   error = Fraction(draft).distance_to(question.answer(market))
@@ -69,8 +102,14 @@ fn is_quotable(draft: Int, measure: Measure) -> Bool {
 // No slip lands near the answer or near another slip, so a figure shows how it was reached.
 // Rounding early can't help landing near the answer.
 fn tells_methods_apart(market: Market, question: Question) -> Bool {
+  claim if result { hides_no_slip(market, question) }
+
   var values: List<Fraction> = [question.answer(market)]
-  for slip in slips_for(question.measure) {
+  slips = slips_for(question.measure)
+  for at, slip in slips {
+    invariant values.size > 0 and identical(values[0], question.answer(market))
+    invariant every earlier in slips[..at] { shows_up(earlier, market, question) }
+
     if slip.is_rounding() { continue }
     value = calculation_with(question, [slip]).value(market) else return false
     if not values.all(other => are_far_apart(value, other)) { return false }
@@ -82,5 +121,7 @@ fn tells_methods_apart(market: Market, question: Question) -> Bool {
 
 // Values that are more than 1 apart can't round to the same figure.
 pub fn are_far_apart(one: Fraction, other: Fraction) -> Bool {
+  claim result == differ_by_over_one(one, other)
+
   Fraction(1).is_below(one.distance_to(other))
 }

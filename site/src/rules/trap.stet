@@ -2,7 +2,7 @@
 // figure and the answer lie well apart, on opposite sides of a line that anyone can see.
 import random { Rng }
 import ./exercise { Exercise }
-import ./figure { Figure }
+import ./figure { Figure, is_nearest }
 import ./fraction { Fraction }
 import ./invent { are_far_apart, invent_question, whole_figure_with }
 import ./invent_market { invent_market, stormy }
@@ -66,6 +66,14 @@ pub fn invent_trap(
   as_draft: Bool = false,
 ) -> Exercise? {
   claim if result is some(exercise) { is_trap_for(exercise, slip) }
+  claim if result is some(exercise) { exercise.question.measure == measure }
+
+  // A draft has the slip's own figure.
+  claim if result is some(Exercise { market, question, draft: some(draft) }) {
+    as_draft
+      and calculation_with(question, [slip]).value(market) is some(slipped)
+      and is_nearest(Figure.whole(draft), slipped)
+  }
 
   question = invent_question(edit rng, measure)
   for _ in 0..max_tries {
@@ -92,6 +100,8 @@ fn propose_market(edit rng: Rng, slip: Slip, question: Question) -> Market {
 }
 
 fn misleads(market: Market, question: Question, slip: Slip) -> Bool {
+  claim result == is_trap_for(Exercise { market, question }, slip)
+
   line = line_for(slip, question.measure).percent
   (low, high) = (Fraction(line - margin), Fraction(line + margin))
   answer = question.answer(market)
@@ -114,6 +124,19 @@ fn is_conclusive(market: Market, question: Question, slip: Slip) -> Bool {
 pub data Outcome { figure: Figure, line: Line, is_above: Bool }
 
 pub fn outcome_of(slip: Slip, exercise: Exercise) -> Outcome? {
+  // On a trap, the slip's figure is on the side that's given, and the truth is on the other.
+  claim if is_trap_for(exercise, slip) { result is not none }
+  claim if is_trap_for(exercise, slip) and result is some(Outcome { figure, line, is_above }) {
+    answer = exercise.question.answer(exercise.market)
+    calculation_with(exercise.question, [slip]).value(exercise.market) is some(slipped)
+      and is_nearest(figure, slipped)
+      and if is_above {
+        straddle(answer, line.percent, slipped)
+      } else {
+        straddle(slipped, line.percent, answer)
+      }
+  }
+
   slipped = try calculation_with(exercise.question, [slip]).value(exercise.market)
   line = line_for(slip, exercise.question.measure)
   Outcome {
