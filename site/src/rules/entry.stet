@@ -1,7 +1,7 @@
 // Reads what's typed as a figure: a number, or a sum that's worked out exactly and rounded once.
 import big { Integer }
 import scan { Scanner }
-import ./figure { Figure, max_places }
+import ./figure { Figure, max_places, units_in_one }
 import ./fraction { Fraction }
 
 // This also keeps brackets from being nested too deeply to read.
@@ -29,7 +29,17 @@ pub fn read_figure(typed: Str) -> Figure {
   _ = input.eat_token("=")
   exact = read_sum(edit input)
   if input.skip_to_token() is not none { fail Misreading.unreadable }
-  Figure.rounded(exact, min(typed_places(text) else places_for(exact), max_places))
+  places = typed_places(text) else places_for(exact)
+  if places <= max_places { Figure.rounded(exact, places) } else { shortened(exact) }
+}
+
+// A long number has already been rounded once. If that left it halfway between two figures, as
+// 45.45455 is, nothing says which of them is right, so it gives up one more place.
+fn shortened(typed: Fraction) -> Figure {
+  figure = Figure.rounded(typed, max_places)
+  half_a_unit = Fraction.of(Integer.from_int(1), 2 * units_in_one(max_places))
+  if typed.distance_to(figure.value()).is_below(half_a_unit) { return figure }
+  Figure.rounded(typed, max_places - 1)
 }
 
 fn respelled(typed: Str) -> Text {

@@ -36,3 +36,23 @@ test "a figure reads back as it's written" (units: Int, places: figure.Places) {
 test "no text makes it panic" (typed: Text) {
   _ = read_figure(typed) catch _ { return }
 }
+
+test "a figure that's right to five places isn't spoiled by being rounded again" {
+  five_elevenths = Fraction.of(Integer.from_int(500), 11)
+  expect read_figure("45.45455").is_rounding_of(five_elevenths)
+  expect read_figure("-45.45455").is_rounding_of(five_elevenths.negated())
+  expect as_read("45.45455") == "45.455" and as_read("45.45456") == "45.4546"
+}
+
+test "a figure that's right to any number of places is read as right" {
+  for base in 1..=150 {
+    for part in 1..=base by 7 {
+      for places in 1..=8 {
+        scale = Int(10).pow(places)
+        units = (200 * part * scale + base) / (2 * base)
+        typed = "{units / scale}.{(units % scale).zero_pad(places)}"
+        expect read_figure(typed).is_rounding_of(Fraction.of(Integer.from_int(100 * part), base))
+      }
+    }
+  }
+}
