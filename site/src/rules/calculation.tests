@@ -1,4 +1,8 @@
-import ./samples { cement }
+import ./entry { read_figure }
+import ./method { calculation_with }
+import ./question { Measure }
+import ./samples { about_alder, cement }
+import ./slip { slips_for }
 
 fn corvo_share(year: market.Year) -> Calculation {
   :percent(:cell(:sales(2, year)), :cell(:total(year)))
@@ -30,4 +34,15 @@ test "a sum is bracketed where it has to be" {
 test "dividing by zero has no value" {
   total = Calculation.cell(:total(:later))
   expect Calculation.percent(total, :minus(total, total)).value(cement()) is none
+}
+
+// Alder's and Brandt's shares and rates come out exactly, so no number in these lines is cut short.
+test "typing in the last line of a slip's working gives that slip's figure" {
+  for measure in Measure.all {
+    for slip in slips_for(measure) {
+      calculation = calculation_with(about_alder(measure), [slip])
+      exact = calculation.value(cement()) else panic("it divides by zero")
+      expect read_figure(calculation.formula(cement())).is_rounding_of(exact)
+    }
+  }
 }

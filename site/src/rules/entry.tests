@@ -56,3 +56,54 @@ test "a figure that's right to any number of places is read as right" {
     }
   }
 }
+
+// A sum is built up from the inside, along with its value as a plain fraction.
+table Operator | sign: Str | binding: Int {
+  plus         | "+"       | 1
+  minus        | "-"       | 1
+  times        | "×"       | 2
+  over         | "/"       | 2
+}
+
+data Step { operator: Operator, tenths: i8, goes_first: Bool }
+type Steps = List<Step> where 1 <= it.size <= 6
+data Sum { text: Text, binding: Int, top: Int, bottom: Int }
+
+fn number(tenths: Int) -> Sum {
+  Sum { text: (F64(tenths) / 10.0).to_fixed(1), binding: 3, top: tenths, bottom: 10 }
+}
+
+// It has only the brackets that it needs.
+fn joined(left: Sum, operator: Operator, right: Sum) -> Sum {
+  (top, bottom) = match operator {
+    :plus => (left.top * right.bottom + right.top * left.bottom, left.bottom * right.bottom)
+    :minus => (left.top * right.bottom - right.top * left.bottom, left.bottom * right.bottom)
+    :times => (left.top * right.top, left.bottom * right.bottom)
+    :over => (left.top * right.bottom, left.bottom * right.top)
+  }
+
+  first = if left.binding < operator.binding { "({left.text})" } else { left.text }
+  second = if right.binding <= operator.binding { "({right.text})" } else { right.text }
+  Sum { text: "{first} {operator.sign} {second}", binding: operator.binding, top, bottom }
+}
+
+test "any sum is read as school arithmetic has it, and rounded once" (tenths: i8, steps: Steps) {
+  var sum = number(tenths)
+  for step in steps {
+    next = number(step.tenths)
+    sum = if step.goes_first {
+      joined(next, step.operator, sum)
+    } else {
+      joined(sum, step.operator, next)
+    }
+
+    if sum.bottom == 0 {
+      expect read_figure(sum.text) fails :divided_by_zero
+      return
+    }
+  }
+
+  exact = Fraction(sum.top).over(Fraction(sum.bottom)) else panic("it divides by zero")
+  expect read_figure(sum.text)
+    == Figure.rounded(exact, if sum.top.abs() < sum.bottom.abs() { 3 } else { 1 })
+}
