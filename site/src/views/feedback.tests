@@ -78,3 +78,33 @@ test "the answer is shown to as many places as were typed" {
   check(tab, "233.30")
   expect tab.has_text(css(".marks"), "You gave 233.30%, and the answer is 233.33%.")
 }
+
+test "part of a base, or the wrong cell to set against it, loses the mark for cells and says so" {
+  partial = open_on(:share_growth)
+  pick(partial, ["Alder 2024: 100"], ["Alder 2025: 150", "Market total 2025: 625"])
+  check(partial, "20")
+  expect marks_shown(partial) == ["Cells: wrong", "Arithmetic: right"]
+  expect partial.is_visible("The right figure, but look again")
+  expect partial.texts(css(".marks li"))
+    == ["Cells. That was only part of the base.", "Arithmetic. 20% is right."]
+
+  wrong_row = open_on(:share)
+  pick(wrong_row, ["Market total 2025: 625"], ["Brandt 2025: 45"])
+  check(wrong_row, "7.2")
+  expect marks_shown(wrong_row) == ["Cells: wrong", "Arithmetic: right"]
+  expect wrong_row.is_visible("That figure would need a correction")
+  expect wrong_row.has_text(css(".marks"), "but not the right cells to set against it.")
+  expect wrong_row.texts(css(".claim del")) == ["Alder had 7.2% of the market in 2025."]
+}
+
+test "a total that's added up from its column isn't shown as a mistake" {
+  tab = open_on(:share)
+  pick(
+    tab,
+    ["Alder 2025: 150", "Brandt 2025: 45", "Corvo 2025: 221", "Dunmore 2025: 141", "Elbe 2025: 68"],
+    [],
+  )
+  check(tab, "24")
+  expect marks_shown(tab) == ["Cells: right", "Arithmetic: right"]
+  expect tab.count(css(".mistaken")) == 0
+}

@@ -58,3 +58,16 @@ test "a figure that a second slip moved isn't said to carry the trap's conclusio
   answer_with(tab, [:wrong_end, :backwards])
   expect tab.has_text(css(".trap-note"), "By itself, that slip would have given −")
 }
+
+test "a slip on the tenth table outlasts the report and a reload" {
+  set_time_limit(2m)
+  tab = open_on(:growth)
+  for _ in 0..9 { play(tab) }
+  play(tab, slips: [:unscaled])
+  tab.click("Start round 2")
+  tab.reload()
+  answer_with(tab, [])
+  expect tab.has_text(css(".trap-note"), "You didn’t repeat it.")
+  expect tab.texts(css(".watch-list li > *"))
+    == ["Not multiplied by 100", "Made once · 1 of 2 shaped tables passed"]
+}
