@@ -105,10 +105,8 @@ fn tells_methods_apart(market: Market, question: Question) -> Bool {
   claim if result { hides_no_slip(market, question) }
 
   var values: List<Fraction> = [question.answer(market)]
-  slips = slips_for(question.measure)
-  for at, slip in slips {
+  for slip in slips_for(question.measure) {
     invariant values.size > 0 and identical(values[0], question.answer(market))
-    invariant every earlier in slips[..at] { shows_up(earlier, market, question) }
 
     if slip.is_rounding() { continue }
     value = calculation_with(question, [slip]).value(market) else return false

@@ -1,9 +1,8 @@
 // A method is a way of answering a question. With no slips it's the right way, and each slip bends
 // one part of it, so that slips can be combined.
 import ./calculation { Calculation }
-import ./fraction { Fraction }
 import ./market { Market, Row, Year }
-import ./meaning { Ratio, meaning }
+import ./meaning { meaning }
 import ./question { Question, is_percentage }
 import ./slip { Slip }
 

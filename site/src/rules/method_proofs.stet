@@ -7,13 +7,7 @@ pub proof fn the_working_comes_to_the_answer(question: Question, market: Market)
 
   (part, base) = terms(question, market)
   the_working_has_those_terms(question, market)
-  prove is_percentage(question.answer(market), part, base) and base > 0 by {
-    cases question.measure
-  }
-
-  if right_calculation(question).value(market) is some(worked) {
-    like_percentages_are_equal(worked, question.answer(market), part, base)
-  }
+  prove is_percentage(question.answer(market), part, base) and base > 0
 }
 
 // The answer is the first of these as a percentage of the second.
@@ -57,19 +51,4 @@ proof fn a_change_of_share(firm: Row, market: Market) {
   spec from = market.at(:sales(firm, :earlier)) * market.at(:total(:later))
   spec to = market.at(:sales(firm, :later)) * market.at(:total(:earlier))
   claim comes_to(:percent(:minus(after, before), before), market, to - from, from)
-
-  (total, total_before) = (market.at(:total(:later)), market.at(:total(:earlier)))
-  prove meaning(before, market)
-    == Ratio { top: 100 * market.at(:sales(firm, :earlier)), bottom: total_before }
-  prove meaning(:minus(after, before), market)
-    == Ratio { top: 100 * (to - from), bottom: total * total_before }
-}
-
-proof fn like_percentages_are_equal(one: Fraction, another: Fraction, part: Int, base: Int) {
-  require base > 0 and is_percentage(one, part, base) and is_percentage(another, part, base)
-  claim one.equals(another)
-
-  prove one.top() * base * another.bottom() == 100 * part * one.bottom() * another.bottom()
-  prove another.top() * base * one.bottom() == 100 * part * another.bottom() * one.bottom()
-  prove (one.top() * another.bottom() - another.top() * one.bottom()) * base == 0
 }
