@@ -14,6 +14,10 @@ pub spec fn reproduces(calculation: Calculation, market: Market, figure: Figure)
   calculation.value(market) is some(exact) and is_nearest(figure, exact)
 }
 
+spec fn are_among(named: [Slip], slips: [Slip]) -> Bool {
+  every slip in named { slips.has(slip) }
+}
+
 pub fn diagnose(market: Market, question: Question, picks: Picks, figure: Figure) -> Diagnosis? {
   // A wrong method is named only if it reproduces the typed figure.
   claim if result is some(found) { reproduces(found.calculation, market, figure) }
@@ -28,6 +32,9 @@ pub fn diagnose(market: Market, question: Question, picks: Picks, figure: Figure
   claim if result is some(found) and not found.slips.is_empty() {
     identical(found.calculation, calculation_with(question, found.slips))
   }
+
+  // Only a slip that this kind of question allows is named, since no other can be given a trap.
+  claim if result is some(found) { are_among(found.slips, slips_for(question.measure)) }
 
   // A wrong figure that one slip gives is never left unexplained.
   claim every slip in slips_for(question.measure) {
@@ -63,6 +70,8 @@ fn suspects(question: Question, picks: Picks) -> List<Diagnosis> {
     any suspect in result { identical(suspect, with_slips(question, [slip])) }
   }
 
+  claim every suspect in result { are_among(suspect.slips, slips_for(question.measure)) }
+
   slips = slips_for(question.measure)
   singles = slips.map(slip => with_slips(question, [slip]))
   var found = singles.filter(suspect => keeps_to(suspect, picks))
@@ -83,6 +92,8 @@ fn keeps_to(suspect: Diagnosis, picks: Picks) -> Bool {
 }
 
 fn pairs(slips: [Slip]) -> List<List<Slip>> {
+  claim every pair in result { are_among(pair, slips) }
+
   var found = List<List<Slip>>()
   for i, first in slips {
     for second in slips[i + 1..] { found.push([first, second]) }

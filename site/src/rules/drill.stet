@@ -231,13 +231,18 @@ pub fn Drill.start_next_round(edit self) {
 }
 
 // A new table starts clean. If it's called a trap, it is one, for a slip that isn't yet cleared,
-// and the table before it wasn't.
+// and the table before it wasn't. It asks the kind of question that the slip was last made in.
 spec fn is_dealt_after(before: Drill, drill: Drill) -> Bool {
   drill.stage == :choosing_base
     and drill.picks == Picks {}
     and drill.dealt == before.dealt + 1
     and if drill.trap is some(slip) {
-      is_trap_for(drill.exercise, slip) and before.habits.is_watching(slip) and before.trap is none
+      is_trap_for(drill.exercise, slip)
+        and before.habits.is_watching(slip)
+        and before.trap is none
+        and before.habits.record_of(slip) is some(habit)
+        and drill.exercise.question.measure
+          == if slip.is_rounding() { :share_growth } else { habit.measure }
     }
 }
 

@@ -1,5 +1,5 @@
 import ./market { Market }
-import ./method { right_calculation }
+import ./method { calculation_with, right_calculation }
 import ./samples {
   about_alder, alder_2024, alder_2025, brandt_2025, cement, total_2024, total_2025,
 }
@@ -73,4 +73,24 @@ test "wrong cells are followed through as they were picked" {
 
   one_year = Picks { base: [total_2025], others: [alder_2025] }
   expect one_year.followed_through(about_alder(:share_points)) is none
+}
+
+fn follows_to(picks: Picks, question: Question, expected: Calculation) -> Bool {
+  followed = picks.followed_through(question)?.value(cement()) else return false
+  followed.minus(expected.value(cement()) else return false).is_zero()
+}
+
+test "cells in each other's roles are followed through from the wrong end" (question: Question) {
+  if question.measure is not :growth | :combined_growth | :share_growth | :comparison { return }
+  needed = needed_picks(question)
+  swapped = Picks { base: needed.others, others: needed.base }
+  expect follows_to(swapped, question, calculation_with(question, [:wrong_end]))
+}
+
+test "another firm's cells are followed through to that firm's answer" (question: Question) {
+  for firm in 0..market.firm_count {
+    if firm == question.other { continue }
+    mistaken = Question { ..question, firm }
+    expect follows_to(needed_picks(mistaken), question, right_calculation(mistaken))
+  }
 }
