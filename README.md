@@ -22,22 +22,76 @@ It's written in Stet, whose pages are experimental. It has only been tried in Ch
 
 ## The rules that it keeps
 
-| Rule | Proved | Only tested |
-|-|-|-|
-| A market's total is the sum of its firms' sales. | The total of either year is the sum of that year's five cells. | The table draws those numbers. |
-| Rounding happens only at the end. | The answer to each of the eight kinds of question is an exact fraction. Rounding gives a nearest figure, and a typed figure matches just when it's a nearest one. No true share reaches 100%, and nor does any true fall. | The working that's shown comes to that answer. A typed sum is read correctly and rounded once. |
-| Cells are scored separately from arithmetic. | The mark for cells doesn't depend on the figure, and the needed cells earn it. The right figure earns the mark for arithmetic whatever was clicked. A wrong figure never gets full marks. | Which cells are needed, that wrong ones lose the mark, the credit for a right sum on wrong cells, the verdict's mark, and adding up the scores. |
-| A wrong method is named only if it reproduces the typed figure. | Whatever the search finds has a value that rounds to the typed figure, and it finds nothing for a right figure. | Working out a calculation's value, that each slip's calculation fits its name, and that the search finds a slip when there is one. |
-| Later tables expose the same error. | On a shaped table, the slip's value and the answer are on opposite sides of a line, such as 0% or 100%, and each is more than 5 from it. | That such a table is found for every slip, when it's set, and the wording of its conclusion. |
-| The base comes before the calculation. | No figure is taken before the base is locked, or once the table is marked. Clicking a cell can't change a locked base. | The page has nowhere to type until then, and a reload or a second tab doesn't unlock it. |
+**A market's total is the sum of its firms' sales.**
+- Proved: the total of either year is the sum of that year's five cells.
+- Only tested: that the table draws those numbers.
 
-It's also proved that the page asks before it starts over. Nothing that's drawn is proved. Page tests
-read back the table, the sentences, the working, the bars and the scores.
+**Rounding happens only at the end.**
+- Proved: the answer to each of the eight kinds of question is an exact fraction, and the right
+  working comes to exactly that. Rounding gives a nearest figure, and a figure matches just when it's
+  a nearest one. No true share reaches 100%, and nor does any true fall.
+- Only tested: reading a typed number or sum, and writing a working out in lines.
+
+**Cells are scored separately from arithmetic.**
+- Proved: the mark for cells is given just when the base and the other cells are those that
+  site/src/rules/sound_cells.stet lists, whatever the figure. So it's never given for a percentage
+  change that's based on the later year, for one year's sentence based on the other year, or for a
+  share's market with a firm left out.
+- Proved: the right figure earns the mark for arithmetic whatever was clicked. A wrong one earns it
+  just when the cells were wrong and it follows from them, and never gets full marks. A draft's
+  verdict is marked by whether the draft is right to the nearest whole number. Each score counts its
+  own kind of mark.
+- Only tested: which calculation is taken to follow from wrong cells, and whether a wrong base is
+  called "only part of the base".
+
+**A wrong method is named only if it reproduces the typed figure.**
+- Proved: whatever the search finds has a value that rounds to the figure, and a calculation's value
+  is what school arithmetic on fractions gives. The wrong working is that of the slips that are named,
+  and those are slips that this kind of question allows. The search finds nothing for a right figure.
+  It finds some explanation for every wrong figure that a single slip gives, except a whole number
+  that comes of not multiplying by 100.
+- Only tested: that each slip's calculation fits its name, which of several explanations is chosen,
+  and finding pairs of slips and calculations with no name.
+
+**Later tables expose the same error.**
+- Proved: every slip that's named is recorded, and its count restarts. Only an answer changes those
+  records, so the end of a round forgets none. A shaped table is passed just by the right figure, with
+  the right verdict if it has a draft, and counts only for its own slip. It takes two to clear one.
+- Proved: while a slip is uncleared, an ordinary table is followed by a shaped one, unless the random
+  search for it gives up. On a shaped table, the slip's value and the answer are on opposite sides of
+  a line, such as 0% or 100%, and each is more than 5 from it. Its conclusion is drawn from the
+  slip's side.
+- Only tested: that the search does find a table for every slip, the order in which several slips
+  come up, that the second shaped table is a false draft, and that the conclusion's words are false.
+
+**The base comes before the calculation.**
+- Proved: no figure is taken before the base is locked, or once the table is marked. Until it's
+  marked, no step of the drill swaps the table, or unlocks or changes a locked base. Any base that
+  isn't empty can be locked, and a figure is then taken once two cells are clicked.
+- Only tested: that the page has nowhere to type until then, and that a reload or a second tab doesn't
+  unlock the base.
+
+**An ordinary table is fair.**
+- Proved: every slip but rounding early lands more than 1 from the answer. A draft is within 0.4 of
+  the answer, or else at least 3 out.
+- Only tested: that such a table is found, and that it tells the slips from one another.
+
+The proofs stop at the edge of site/src/rules/, except for one that the page asks before it starts
+over, which replaces the whole drill. They're about calls that return, so they don't rule out a panic
+or a search that never ends, and they rely on the claims of Stet's big integers. Nothing that's drawn
+or stored is proved. Page tests read back the table, the sentences, the working, the bars and the
+scores.
+
+A saved drill is checked at run time, as it's read, for such things as five firms, sales in range and
+no slip listed twice. One that fails gives way to a new drill. Nothing checks that a drill which was
+edited by hand could have been played.
 
 ## What the brief left open
 
 - A figure is judged to the places that it's typed with, up to four. So 17, 16.7 and 16.67 are all
   right for 16.666…, but 17.0 and 16.6 aren't. An exact half may be rounded either way.
+- A longer number is rounded to four places. If it lies exactly halfway, as 45.45455 does, it's
+  rounded to three, since a second rounding could otherwise spoil a right figure.
 - A typed sum is rounded to one place, or to three if it's between −1 and 1.
 - A draft is right if it's right to the nearest whole number. A false one is at least 3 out.
 - The right calculation on the wrong cells loses the mark for cells, and keeps the one for
@@ -48,12 +102,17 @@ read back the table, the sentences, the working, the bars and the scores.
   arrangements of up to four clicked cells. A match can be a coincidence, so the page says "may have".
 - Only named slips get shaped tables. While any is uncleared, every other table is shaped, and they
   take turns. Making a slip again restarts its count.
+- The right figure passes a shaped table even if the cells were wrong. A wrong figure doesn't, even
+  if it earns the mark for arithmetic.
 
 ## The code
 
 site/src/rules/ has the rules and their claims, with no vars or views, and drill.stet there ties them
 together. site/src/words/ has the sentences and the advice, site/src/views/ draws the page, and
 site/src/session.stet keeps the drill in the browser. saved/ records the layout of what's kept.
+
+Among the rules, sound_cells.stet and meaning.stet are only for the claims, and slip.tests has a plain
+model of the slips. Each says again what some code does, on purpose, so don't merge it with that code.
 
 It uses Stet's look, extra/data_table, the dialog widget and the icons. It leaves
 extra/data_table/grid, which selects one block of cells, since the drill picks scattered cells in two
