@@ -59,8 +59,8 @@ It's written in Stet, whose pages are experimental. It has only been tried in Ch
   the right verdict if it has a draft, and counts only for its own slip. It takes two to clear one.
 - Proved: while a slip is uncleared, an ordinary table is followed by a shaped one, unless the random
   search for it gives up. On a shaped table, the slip's value and the answer are on opposite sides of
-  a line, such as 0% or 100%, and each is more than 5 from it. Its conclusion is drawn from the
-  slip's side.
+  a line, such as 0% or 100%, and each is more than 5 from it. Which side each is on is worked out
+  correctly.
 - Only tested: that the search does find a table for every slip, the order in which several slips
   come up, that the second shaped table is a false draft, and that the conclusion's words are false.
 
