@@ -108,3 +108,12 @@ test "a total that's added up from its column isn't shown as a mistake" {
   expect marks_shown(tab) == ["Cells: right", "Arithmetic: right"]
   expect tab.count(css(".mistaken")) == 0
 }
+
+test "dividing by the rivals is named when the rivals themselves were clicked" {
+  tab = open_on(:share)
+  rivals = ["Brandt 2025: 45", "Corvo 2025: 221", "Dunmore 2025: 141", "Elbe 2025: 68"]
+  pick(tab, rivals, ["Alder 2025: 150"])
+  check(tab, "31.6")
+  expect tab.texts(css(".wrong-working strong")) == ["Divided by the rivals alone."]
+  expect tab.texts(css(".watch-list b")) == ["Divided by the rivals alone"]
+}
