@@ -1,7 +1,11 @@
 import ./picks { needed_picks }
-import ./samples { about_alder, alder_2024, alder_2025, cement, corvo_2024, corvo_2025, tenths }
+import ./question { Measure }
+import ./samples {
+  about_alder, alder_2024, alder_2025, cement, corvo_2024, corvo_2025, irregular, tenths,
+  ways_to_click,
+}
 
-fn with_right_cells(measure: question.Measure, figure: Figure) -> Diagnosis? {
+fn with_right_cells(measure: Measure, figure: Figure) -> Diagnosis? {
   diagnose(cement(), about_alder(measure), needed_picks(about_alder(measure)), figure)
 }
 
@@ -55,6 +59,18 @@ test "a calculation with no name keeps to the clicked cells" (
   if figure.is_rounding_of(question.answer(market)) { return }
   found = diagnose(market, question, picks, figure) else panic("not found")
   expect found.slips.size == 1 or found.calculation.cells().all(cell => picks.all().has(cell))
+}
+
+test "clicked cells that amount to a known slip get its name, however they were clicked" {
+  (market, question) = (irregular(), about_alder(each(Measure.all)))
+  known = slips_for(question.measure)
+    .filter_map(slip => { (slip, try calculation_with(question, [slip]).value(market)) })
+
+  for picks in ways_to_click() {
+    exact = picks.followed_through(question)?.value(market) else continue
+    (slip, _) = known.first_where(((_, value)) => value.minus(exact).is_zero()) else continue
+    expect diagnose(market, question, picks, Figure.rounded(exact, 4))?.slips == some([slip])
+  }
 }
 
 fn working_behind(figure: Figure, others: [Cell]) -> Text? {

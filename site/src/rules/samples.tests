@@ -1,6 +1,7 @@
 import big { Integer }
 import ./figure { Figure }
-import ./market { Cell, Firm, Market }
+import ./market { Cell, Firm, Market, Year, firm_cells }
+import ./picks { Picks }
 import ./question { Measure, Question }
 
 // The totals are 500 and 625. Alder's sales rise by a half, and its share goes from 20% to 24%,
@@ -19,6 +20,20 @@ pub fn cement() -> Market {
   }
 }
 
+// Two calculations agree on these sales only if they'd agree on any.
+pub fn irregular() -> Market {
+  Market {
+    ..cement(),
+    firms: [
+      Firm { name: "Alder", earlier: 1009, later: 1523 },
+      Firm { name: "Brandt", earlier: 613, later: 457 },
+      Firm { name: "Corvo", earlier: 1733, later: 2213 },
+      Firm { name: "Dunmore", earlier: 1301, later: 1427 },
+      Firm { name: "Elbe", earlier: 379, later: 683 },
+    ],
+  }
+}
+
 pub const alder_2024 = Cell.sales(0, :earlier)
 pub const alder_2025 = Cell.sales(0, :later)
 pub const brandt_2024 = Cell.sales(1, :earlier)
@@ -32,6 +47,25 @@ pub fn tenths(units: Int) -> Figure { Figure { units: Integer.from_int(units), p
 
 // The other firm is Brandt.
 pub fn about_alder(measure: Measure) -> Question { Question { measure, firm: 0, other: 1 } }
+
+// Every way to click a table that's about Alder and Brandt, with the other three firms taken
+// together.
+pub fn ways_to_click() -> List<Picks> {
+  var ways: List<Picks> = [Picks {}]
+  for year in Year.all {
+    firms = firm_cells(year)
+    groups: List<List<Cell>> = [firms[..1], firms[1..2], firms[2..], [Cell.total(year)]]
+    for group in groups {
+      ways = ways.flat_map(way => [
+        way,
+        Picks { ..way, base: way.base + group },
+        Picks { ..way, others: way.others + group },
+      ])
+    }
+  }
+
+  ways.filter(way => not way.base.is_empty())
+}
 
 test "the sample's totals are the sums of its columns" {
   expect cement().at(:total(:earlier)) == 500 and cement().at(:total(:later)) == 625
