@@ -46,7 +46,7 @@ pub fn diagnose(market: Market, question: Question, picks: Picks, figure: Figure
   }
 
   if figure.is_rounding_of(question.answer(market)) { return none }
-  suspects(question, picks).first_where(suspect => {
+  suspects(market, question, picks).first_where(suspect => {
     suspect.calculation.value(market) is some(exact)
       and figure.is_rounding_of(exact)
       and is_believable(suspect, figure)
@@ -60,7 +60,7 @@ fn is_believable(suspect: Diagnosis, figure: Figure) -> Bool {
 
 // The likeliest come first. The more calculations there are, the likelier it is that one fits by
 // chance, so the far-fetched ones have to keep to the cells that were clicked.
-fn suspects(question: Question, picks: Picks) -> List<Diagnosis> {
+fn suspects(market: Market, question: Question, picks: Picks) -> List<Diagnosis> {
   claim every suspect in result {
     suspect.slips.is_empty()
       or identical(suspect.calculation, calculation_with(question, suspect.slips))
@@ -75,7 +75,12 @@ fn suspects(question: Question, picks: Picks) -> List<Diagnosis> {
   slips = slips_for(question.measure)
   singles = slips.map(slip => with_slips(question, [slip]))
   var found = singles.filter(suspect => keeps_to(suspect, picks))
-  if picks.followed_through(question) is some(calculation) { found.push(Diagnosis { calculation }) }
+  if picks.followed_through(question) is some(calculation) {
+    // It may be a known slip on other cells, as when a total is added up from its column.
+    found.append(singles.filter(suspect => agree_exactly(suspect.calculation, calculation, market)))
+    found.push(Diagnosis { calculation })
+  }
+
   found.append(singles.filter(suspect => not keeps_to(suspect, picks)))
   doubles = pairs(slips).map(pair => with_slips(question, pair))
   found.append(doubles.filter(suspect => keeps_to(suspect, picks)))
@@ -89,6 +94,12 @@ fn with_slips(question: Question, slips: [Slip]) -> Diagnosis {
 
 fn keeps_to(suspect: Diagnosis, picks: Picks) -> Bool {
   suspect.calculation.cells().all(cell => picks.base.has(cell) or picks.others.has(cell))
+}
+
+fn agree_exactly(one: Calculation, other: Calculation, market: Market) -> Bool {
+  one.value(market) is some(this)
+    and other.value(market) is some(that)
+    and this.minus(that).is_zero()
 }
 
 fn pairs(slips: [Slip]) -> List<List<Slip>> {
