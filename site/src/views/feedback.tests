@@ -117,3 +117,15 @@ test "dividing by the rivals is named when the rivals themselves were clicked" {
   expect tab.texts(css(".wrong-working strong")) == ["Divided by the rivals alone."]
   expect tab.texts(css(".watch-list b")) == ["Divided by the rivals alone"]
 }
+
+test "a faultless sum on the wrong base loses only the mark for cells" {
+  merged = open_on(:takeover)
+  pick(merged, ["Alder 2025: 150", "Brandt 2025: 45"], [])
+  check(merged, "45 / (150 + 45) * 100")
+  expect marks_shown(merged) == ["Cells: wrong", "Arithmetic: right"]
+
+  whole_market = open_on(:growth)
+  pick(whole_market, ["Market total 2024: 500"], ["Alder 2024: 100", "Alder 2025: 150"])
+  check(whole_market, "(150 - 100) / 500 * 100")
+  expect marks_shown(whole_market) == ["Cells: wrong", "Arithmetic: right"]
+}
