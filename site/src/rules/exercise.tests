@@ -1,4 +1,11 @@
-import ./samples { about_alder, alder_2024, alder_2025, brandt_2025, cement, tenths, total_2025 }
+import big { Integer }
+import ./fraction { Fraction }
+import ./market { Year }
+import ./question { Measure }
+import ./samples {
+  about_alder, alder_2024, alder_2025, brandt_2024, brandt_2025, cement, irregular, tenths,
+  total_2025, ways_to_click,
+}
 
 const right_cells = Picks { base: [alder_2024], others: [alder_2025] }
 const wrong_base = Picks { base: [alder_2025], others: [alder_2024] }
@@ -44,4 +51,41 @@ test "the right cells don't excuse a wrong figure, even by the longer way" {
   muddled = by_shares.followed_through(exercise.question)?.value(cement()) else panic("no value")
   expect exercise.mark(Attempt { picks: by_shares, figure: Figure.rounded(muddled, 1) })
     == Marks { cells: true, arithmetic: false, verdict: none }
+}
+
+// The cells that are added and taken away to get the money that a sentence about Alder measures.
+fn measured(measure: Measure, year: Year) -> (List<Cell>, List<Cell>)? {
+  (alder, brandt) = (Cell.sales(0, year), Cell.sales(1, year))
+  match measure {
+    :share => some(([alder], []))
+    :combined_share => some(([alder, brandt], []))
+    :growth => some(([alder_2025], [alder_2024]))
+    :combined_growth => some(([alder_2025, brandt_2025], [alder_2024, brandt_2024]))
+    :comparison => some(([alder], [brandt]))
+    :takeover => some(([brandt], []))
+    :share_growth | :share_points => none
+  }
+}
+
+test "what's measured, divided by any sum that was locked, keeps the mark for arithmetic" {
+  (market, measure, year) = (irregular(), each(Measure.all), each(Year.all))
+  (added, taken) = measured(measure, year) else return
+  part = added.sum(cell => market.at(cell)) - taken.sum(cell => market.at(cell))
+  for way in ways_to_click().filter(way => way.others.is_empty()) {
+    base = way.base
+
+    // Except in a share's own base, firms with a total mean their share and not a sum.
+    totals = base.count(cell => cell is :total(_))
+    if 0 < totals < base.size and not measure.is_share() { continue }
+
+    // If the base has what's measured in both years, the sentence's own year is taken.
+    others = (added + taken).filter(cell => not base.has(cell))
+    has_later =
+      (added + taken).all(cell => cell is :sales(row, _) and base.has(:sales(row, :later)))
+    if year == :earlier and others.is_empty() and has_later { continue }
+
+    exact = Fraction.of(Integer.from_int(100 * part), base.sum(cell => market.at(cell)))
+    attempt = Attempt { picks: Picks { base, others }, figure: Figure.rounded(exact, 4) }
+    expect Exercise { market, question: about_alder(measure) }.mark(attempt).arithmetic
+  }
 }

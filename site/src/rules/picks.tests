@@ -15,6 +15,12 @@ test "following the needed cells through gives the answer" (market: Market, ques
   expect value.minus(question.answer(market)).is_zero()
 }
 
+test "so does following any longer way round" (question: Question) {
+  for way in sound_picks(question) {
+    expect follows_to(way, question, right_calculation(question))
+  }
+}
+
 test "the right cells in the wrong roles have the wrong base" {
   expect Picks { base: [alder_2025], others: [alder_2024] }.choice_for(about_alder(:growth))
     == :wrong_base
