@@ -43,13 +43,15 @@ test "the verdict has a mark of its own" {
 
 test "cells that fit no calculation earn nothing for a wrong figure" {
   expect growth_marks(Picks { base: [alder_2024, alder_2025] }, tenths(333)) == (false, false)
+  expect growth_marks(Picks { base: [alder_2025, total_2025] }, tenths(240)) == (false, false)
 }
 
 test "the right cells don't excuse a wrong figure, even by the longer way" {
   by_shares = Picks { base: [brandt_2025, total_2025], others: [alder_2025] }
   exercise = Exercise { market: cement(), question: about_alder(:comparison) }
-  muddled = by_shares.followed_through(exercise.question)?.value(cement()) else panic("no value")
-  expect exercise.mark(Attempt { picks: by_shares, figure: Figure.rounded(muddled, 1) })
+
+  // This sets Alder's sales of 150 against Brandt's share of 7.2.
+  expect exercise.mark(Attempt { picks: by_shares, figure: tenths(19_833) })
     == Marks { cells: true, arithmetic: false, verdict: none }
 }
 

@@ -1,6 +1,7 @@
 // The cells that someone clicked, and whether they're the ones that a question needs.
 import ./calculation { Calculation }
-import ./market { Cell, Year, firm_cells }
+import ./market { Cell, Row, Year, firm_cells }
+import ./method { calculation_with, right_calculation }
 import ./question { Question }
 import ./sound_cells { Route, are_the_base, are_the_others }
 
@@ -100,29 +101,62 @@ pub fn Picks.choice_for(self, question: Question) -> Choice {
 // The question's own kind of calculation, done on these cells in the roles they were given. This
 // lets good arithmetic earn its mark when the cells were wrong. It's none if they don't fit.
 pub fn Picks.followed_through(self, question: Question) -> Calculation? {
-  if @base.is_empty() or @others.is_empty() { return none }
-  (base, compared) = (amount(@base), amount(@others))
-  match question.measure {
-    :share | :combined_share | :takeover => :percent(compared, base)
-    :share_points => :minus(try @share_in(:later), try @share_in(:earlier))
-    :growth | :combined_growth | :share_growth | :comparison => {
-      // The sentence's subject decides the direction, even if it was taken for the base.
-      subject_is_base = @base.has(:sales(question.firm, question.year))
-      :percent(if subject_is_base { :minus(base, compared) } else { :minus(compared, base) }, base)
-    }
+  if @base.is_empty() { return none }
+  if question.measure == :share_points {
+    return :minus(try @share_in(:later, question.firm), try @share_in(:earlier, question.firm))
   }
+
+  if @measured(question) is some(part) { return :percent(part, @divisor(question)) }
+  if @others.is_empty() { return none }
+  (base, compared) = (amount(@base, question), amount(@others, question))
+  if question.measure is :share | :combined_share | :takeover { return :percent(compared, base) }
+
+  // The sentence's subject decides the direction, even if it was taken for the base.
+  subject_is_base = @base.has(:sales(question.firm, question.year))
+  :percent(if subject_is_base { :minus(base, compared) } else { :minus(compared, base) }, base)
 }
 
-// Firms together with a total stand for their share, and any other cells for their sum.
-fn amount(cells: [Cell]) -> Calculation {
+// The money that the sentence measures, in either year, if that's all that was set against the
+// base. Some of its cells may be in the base, since those can't be clicked again.
+fn Picks.measured(self, question: Question) -> Calculation? {
+  if question.measure == :share_growth { return none }
+  for reading in [right_calculation(question), calculation_with(question, [:wrong_year])] {
+    :percent(part, _) = reading else panic("only points aren't a percentage of something")
+    cells = part.cells()
+    if cells.all(cell => @all().has(cell)) and @others.all(cell => cells.has(cell)) { return part }
+  }
+
+  none
+}
+
+// Unless a share is asked for, a total beside some firms makes both sides shares, and cancels out.
+fn Picks.divisor(self, question: Question) -> Calculation {
+  firms = @base.filter(cell => cell is :sales(_, _))
+  Calculation.sum_of_cells(
+    if question.measure.is_share() or firms.is_empty() { @base } else { firms }
+  )
+}
+
+// Firms together with a total stand for their share, and any other cells for their sum. In a
+// change of share, a whole column stands for the subject's share of it.
+fn amount(cells: [Cell], question: Question) -> Calculation {
+  year = cells[0].year()
+  if question.measure == :share_growth and are_same(cells, firm_cells(year)) {
+    return :percent(:cell(:sales(question.firm, year)), Calculation.sum_of_cells(firm_cells(year)))
+  }
+
   firms = cells.filter(cell => cell is :sales(_, _))
   totals = cells.filter(cell => cell is :total(_))
   if firms.is_empty() or totals.size != 1 { return Calculation.sum_of_cells(cells) }
   :percent(Calculation.sum_of_cells(firms), :cell(totals[0]))
 }
 
-fn Picks.share_in(self, year: Year) -> Calculation? {
-  part = @others.filter(cell => cell.year() == year)
+fn Picks.share_in(self, year: Year, firm: Row) -> Calculation? {
+  var part = @others.filter(cell => cell.year() == year)
+  if part.is_empty() and firm_cells(year).all(cell => @base.has(cell)) {
+    part = [:sales(firm, year)]
+  }
+
   if part.is_empty() { return none }
   own_base = @base.filter(cell => cell.year() == year)
   :percent(

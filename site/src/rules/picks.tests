@@ -1,5 +1,4 @@
 import ./market { Market }
-import ./method { calculation_with, right_calculation }
 import ./samples {
   about_alder, alder_2024, alder_2025, brandt_2025, cement, total_2024, total_2025,
 }
@@ -88,9 +87,10 @@ fn follows_to(picks: Picks, question: Question, expected: Calculation) -> Bool {
 
 test "cells in each other's roles are followed through from the wrong end" (question: Question) {
   if question.measure is not :growth | :combined_growth | :share_growth | :comparison { return }
-  needed = needed_picks(question)
-  swapped = Picks { base: needed.others, others: needed.base }
-  expect follows_to(swapped, question, calculation_with(question, [:wrong_end]))
+  for way in sound_picks(question)[..2] {
+    swapped = Picks { base: way.others, others: way.base }
+    expect follows_to(swapped, question, calculation_with(question, [:wrong_end]))
+  }
 }
 
 test "another firm's cells are followed through to that firm's answer" (question: Question) {
