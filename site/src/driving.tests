@@ -49,15 +49,24 @@ pub fn marks_shown(tab: BrowserTab) -> List<Text> {
   })
 }
 
-// Answers whatever is showing with the right cells and verdict, and the figure that these slips
-// give.
-pub fn answer_with(tab: BrowserTab, slips: [Slip]) {
-  exercise = json.decode<Drill>(tab.stored(:local, "drill") else "").exercise
-  Exercise { market, question, .. } = exercise
+fn showing(tab: BrowserTab) -> Exercise {
+  json.decode<Drill>(tab.stored(:local, "drill") else "").exercise
+}
+
+pub fn pick_needed(tab: BrowserTab) {
+  Exercise { market, question, .. } = showing(tab)
   needed = needed_picks(question)
   for cell in needed.base { tab.click("{market.cell_name(cell)}: {market.at(cell)}") }
   tab.click("Lock in the base")
   for cell in needed.others { tab.click("{market.cell_name(cell)}: {market.at(cell)}") }
+}
+
+// Answers whatever is showing with the right cells and verdict, and the figure that these slips
+// give.
+pub fn answer_with(tab: BrowserTab, slips: [Slip]) {
+  exercise = showing(tab)
+  Exercise { market, question, .. } = exercise
+  pick_needed(tab)
   if exercise.right_verdict() is some(verdict) {
     tab.click(if verdict == :stands { "The draft is right" } else { "The draft is wrong" })
   }

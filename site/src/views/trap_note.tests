@@ -1,5 +1,5 @@
 import test_tabs { css }
-import ../driving { answer_with, open_on, play }
+import ../driving { answer_with, check, open_on, pick_needed, play }
 
 with test_tabs
 
@@ -57,6 +57,19 @@ test "a figure that a second slip moved isn't said to carry the trap's conclusio
   play(tab, slips: [:wrong_end])
   answer_with(tab, [:wrong_end, :backwards])
   expect tab.has_text(css(".trap-note"), "By itself, that slip would have given −")
+}
+
+test "agreeing with a draft that wasn't multiplied by 100 is making that slip again" {
+  tab = open_on(:share)
+  play(tab, slips: [:unscaled])
+  play(tab)
+  play(tab)
+  expect tab.texts(css(".claim strong")) == ["1%"]
+  pick_needed(tab)
+  tab.click("The draft is right")
+  check(tab, "1")
+  expect tab.has_text(css(".trap-note"), "It caught you again.")
+  expect tab.texts(css(".just-tried small")) == ["Made 2 times · 0 of 2 shaped tables passed"]
 }
 
 test "a slip on the tenth table outlasts the report and a reload" {
