@@ -3,7 +3,7 @@ import ./diagnosis { Diagnosis, diagnose, reproduces }
 import ./exercise { Attempt, Exercise, Marks }
 import ./figure { Figure, is_nearest }
 import ./method { calculation_with }
-import ./slip { Slip }
+import ./slip { Slip, slips_for }
 
 // `trap` is the slip that the table was shaped for, if it was.
 pub data Answered { exercise: Exercise, attempt: Attempt, trap: Slip? = none }
@@ -32,6 +32,18 @@ pub fn Answered.slips(self) -> List<Slip> {
     or reproduces(calculation_with(@exercise.question, result), @exercise.market, @attempt.figure)
   claim if is_nearest(@attempt.figure, @exercise.question.answer(@exercise.market)) {
     result.is_empty()
+  }
+
+  // Whoever falls into a trap is caught, whatever they clicked and however they rounded.
+  claim if @trap is some(slip)
+      and slips_for(@exercise.question.measure).has(slip)
+      and reproduces(
+        calculation_with(@exercise.question, [slip]),
+        @exercise.market,
+        @attempt.figure,
+      )
+      and not is_nearest(@attempt.figure, @exercise.question.answer(@exercise.market)) {
+    result == [slip]
   }
 
   @diagnosis()?.slips else []
