@@ -18,7 +18,14 @@ spec fn are_among(named: [Slip], slips: [Slip]) -> Bool {
   every slip in named { slips.has(slip) }
 }
 
-pub fn diagnose(market: Market, question: Question, picks: Picks, figure: Figure) -> Diagnosis? {
+// `trap` is the slip that the table was shaped for, which is tried before anything else.
+pub fn diagnose(
+  market: Market,
+  question: Question,
+  picks: Picks,
+  figure: Figure,
+  trap: Slip? = none,
+) -> Diagnosis? {
   // A wrong method is named only if it reproduces the typed figure.
   claim if result is some(found) { reproduces(found.calculation, market, figure) }
   claim if result is some(found) and not found.slips.is_empty() {
@@ -46,14 +53,21 @@ pub fn diagnose(market: Market, question: Question, picks: Picks, figure: Figure
   }
 
   if figure.is_rounding_of(question.answer(market)) { return none }
+  if trap is some(slip) and slips_for(question.measure).has(slip) {
+    expected = with_slips(question, [slip])
+    if gives(expected, market, figure) { return expected }
+  }
+
   suspects(market, question, picks).first_where(suspect => {
-    suspect.calculation.value(market) is some(exact)
-      and figure.is_rounding_of(exact)
-      and is_believable(suspect, figure)
+    gives(suspect, market, figure) and is_believable(suspect, figure)
   })
 }
 
-// Nearly any fraction rounds to 0 or 1, and nobody who meant a fraction would round it so far.
+fn gives(suspect: Diagnosis, market: Market, figure: Figure) -> Bool {
+  suspect.calculation.value(market) is some(exact) and figure.is_rounding_of(exact)
+}
+
+// Nearly any fraction rounds to 0 or 1, so a whole number alone is no sign of that slip.
 fn is_believable(suspect: Diagnosis, figure: Figure) -> Bool {
   figure.places > 0 or not suspect.slips.has(:unscaled)
 }

@@ -24,7 +24,7 @@ pub fn Answered.diagnosis(self) -> Diagnosis? {
     reproduces(found.calculation, @exercise.market, @attempt.figure)
   }
 
-  diagnose(@exercise.market, @exercise.question, @attempt.picks, @attempt.figure)
+  diagnose(@exercise.market, @exercise.question, @attempt.picks, @attempt.figure, trap: @trap)
 }
 
 pub fn Answered.slips(self) -> List<Slip> {

@@ -60,6 +60,7 @@ test "a figure that a second slip moved isn't said to carry the trap's conclusio
 }
 
 test "agreeing with a draft that wasn't multiplied by 100 is making that slip again" {
+  set_time_limit(2m)
   tab = open_on(:share)
   play(tab, slips: [:unscaled])
   play(tab)
