@@ -1,7 +1,11 @@
 import test_tabs { css, open_tab }
 import ./driving {
-  answer_with, check, marks_shown, open_on, pick, pick_for_growth, pick_for_share_growth, play,
+  answer_with, check, marks_shown, open_on, open_with, pick, pick_for_growth, pick_for_share_growth,
+  play,
 }
+import ./rules/exercise { Exercise }
+import ./rules/question { Question }
+import ./rules/samples { cement }
 
 with test_tabs
 
@@ -55,6 +59,20 @@ test "a sum can be keyed in, and is read back as a sentence" {
   for key in "( 100 − 150 ) ÷ 150".split(' ') { tab.click(css(".keypad button", text: key)) }
   tab.click("× 100")
   expect tab.texts(css("form q")) == ["Alder’s sales fell by 33.3% between 2024 and 2025."]
+}
+
+test "a fraction that's right to its places is still right after the key for × 100" {
+  // Elbe's 68 is 30.769…% of Corvo's 221.
+  tab = open_with(Exercise {
+    market: cement(),
+    question: Question { measure: :takeover, firm: 2, other: 4 },
+  })
+
+  pick(tab, ["Corvo 2025: 221"], ["Elbe 2025: 68"])
+  tab.type("Your figure", "0.31")
+  tab.click("× 100")
+  tab.click("Check")
+  expect marks_shown(tab) == ["Cells: right", "Arithmetic: right"]
 }
 
 test "a half-filled answer isn't marked, and says what it lacks" {

@@ -44,6 +44,11 @@ test "a figure that's right to five places isn't spoiled by being rounded again"
   expect as_read("45.45455") == "45.455" and as_read("45.45456") == "45.4546"
 }
 
+test "a fraction that's multiplied by 100 isn't spoiled by being rounded again" {
+  // 10 out of 81 is 0.12345…, so 12.35% is right but 12.4% isn't.
+  expect read_figure("0.1235 × 100").is_rounding_of(Fraction.of(Integer.from_int(1000), 81))
+}
+
 test "a figure that's right to any number of places is read as right" {
   for base in 1..=150 {
     for part in 1..=base by 7 {
