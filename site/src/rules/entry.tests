@@ -62,6 +62,23 @@ test "a figure that's right to any number of places is read as right" {
   }
 }
 
+test "so is a fraction that's right to any number of places, times 100" {
+  (before, after) = each(("", " × 100"), ("= ", "*100%"), ("100 x ", ""))
+  sign = each(1, -1)
+  for base in 1..=150 {
+    for part in 1..=2 * base by 13 {
+      for places in 2..=10 {
+        scale = Int(10).pow(places)
+        units = (2 * part * scale + base) / (2 * base)
+        fraction =
+          "{if sign < 0 { "−" } else { "" }}{units / scale}.{(units % scale).zero_pad(places)}"
+        exact = Fraction.of(Integer.from_int(100 * sign * part), base)
+        expect read_figure("{before}{fraction}{after}").is_rounding_of(exact)
+      }
+    }
+  }
+}
+
 // A sum is built up from the inside, along with its value as a plain fraction.
 table Operator | sign: Str | binding: Int {
   plus         | "+"       | 1
