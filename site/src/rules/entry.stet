@@ -48,10 +48,19 @@ fn respelled(typed: Str) -> Text {
   text
 }
 
-// Returns none if the text is a sum, and not a single number.
+// Returns none if the text is a sum, and not a single number. Multiplying a fraction by 100 only
+// moves its point, so that's a single number with two places fewer.
 fn typed_places(text: Str) -> Size? {
+  match text.replace("=", "").split('*').list().map(factor => factor.trim()) {
+    [number] => places_in(number)
+    [fraction, "100"] | ["100", fraction] => Size.of((try places_in(fraction)) - 2)
+    else => none
+  }
+}
+
+fn places_in(text: Str) -> Size? {
   var input = scan.new(text)
-  input.skip_while(ascii_set(" =+-"))
+  input.skip_while(ascii_set(" +-"))
   number = input.eat_word(number_bytes).replace(",", ".")
   if input.skip_to_token() is not none { return none }
   number.cut('.').1?.size else 0

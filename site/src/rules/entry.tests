@@ -7,6 +7,7 @@ test "a number keeps the places that it was typed with" {
   expect as_read("+.5pp") == "0.5"
   expect as_read("0,167") == "0.167"
   expect as_read("16.666666666666668") == "16.6667"
+  expect as_read("0.1670 × 100") == "16.70"
 }
 
 test "a sum is rounded only at the end" {
@@ -16,6 +17,8 @@ test "a sum is rounded only at the end" {
   expect as_read("10 - 4 - 3 x 2 / 4") == "4.5"
   expect as_read("24% - 20%") == "4.0"
   expect as_read("50/150") == "0.333"
+  expect as_read("0.2 × 100") == "20.0"
+  expect as_read("0.25 / 3 × 100") == "8.3"
 }
 
 test "what can't be read is refused, with the reason" {
