@@ -29,6 +29,13 @@ test "two slips together are found, but only on the cells that were clicked" {
   expect diagnose(cement(), about_alder(:growth), elsewhere, tenths(-333)) is none
 }
 
+test "guessing that a takeover doubles a share isn't put down to two slips" {
+  expect with_right_cells(:takeover, Figure.whole(100)) is none
+
+  // Alder alone is 76.9% of Alder with Brandt.
+  expect with_right_cells(:takeover, tenths(769))?.slips == some([:wrong_end, :ratio_for_change])
+}
+
 test "the right sum on the wrong row is found from the cells" {
   wrong_row = Picks { base: [corvo_2024], others: [corvo_2025] }
   found = diagnose(cement(), about_alder(:growth), wrong_row, tenths(277)) else panic("not found")
