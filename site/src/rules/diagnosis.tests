@@ -80,6 +80,19 @@ test "clicked cells that amount to a known slip get its name, however they were 
   }
 }
 
+test "no slips are named for a figure that they'd give on any table" (question: Question) {
+  // Rounded shares could be the same on two tables by chance.
+  slips = slips_for(question.measure).filter(slip => not slip.is_rounding())
+  for first in slips {
+    for second in slips {
+      calculation = calculation_with(question, [first, second])
+      (one, other) =
+        (calculation.value(cement()) else continue, calculation.value(irregular()) else continue)
+      expect not one.minus(other).is_zero()
+    }
+  }
+}
+
 fn working_behind(figure: Figure, others: [Cell]) -> Text? {
   picks = Picks { base: [corvo_2024], others }
   diagnose(cement(), about_alder(:share_points), picks, figure)?.calculation.steps(cement()).last()
