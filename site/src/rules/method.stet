@@ -109,7 +109,7 @@ fn Method.takeover(self) -> Calculation {
   (buyer, target, year) = (@question.firm, @question.other, @year())
   if @has(:points_for_percent) { return @share([target], year) }
   if @has(:level_for_change) { return @share([buyer, target], year) }
-  merged = sales([buyer, target], year)
-  part = if @has(:ratio_for_change) { merged } else { sales([target], year) }
-  @percent(part, if @has(:wrong_end) { merged } else { sales([buyer], year) })
+  (alone, merged) = (sales([buyer], year), sales([buyer, target], year))
+  (base, compared) = if @has(:wrong_end) { (merged, alone) } else { (alone, merged) }
+  @percent(if @has(:ratio_for_change) { compared } else { sales([target], year) }, base)
 }
