@@ -1,4 +1,4 @@
-import test_tabs { css, open_tab }
+import test_tabs { css, open_tab, role, wait }
 import ./driving {
   answer_with, check, marks_shown, open_on, open_with, pick, pick_for_growth, pick_for_share_growth,
   play,
@@ -136,6 +136,14 @@ test "starting over asks first, and then forgets the scores and the slips" {
   tab.click("Forget them")
   expect tab.is_visible("Round 1 · Table 1 of 10")
     and not tab.is_visible("Measured from the wrong end")
+}
+
+test "the keyboard can find out what the button with only an icon does" {
+  tab = open_on(:growth)
+  tab.focus("Guide")
+  tab.press("shift+tab")
+  wait(1s)
+  expect tab.texts(role(:tooltip)) == ["Start over"]
 }
 
 test "it fits a small phone" {
