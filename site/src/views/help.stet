@@ -1,5 +1,6 @@
 import icons { Icon }
 import widgets/dialog
+import widgets/tooltips
 import ../session
 
 action ask_to_start_over() {
@@ -18,7 +19,7 @@ pub view HelpButtons() {
     <button
       class="ghost icon"
       aria-label="Start over"
-      title="Start over"
+      data-tip="Start over"
       on.click={ask_to_start_over()}
     >
       <Icon name={icons.rotate_ccw}/>
@@ -32,6 +33,7 @@ pub view HelpButtons() {
     </dialog.Dialog>
   }
   <dialog.ConfirmDialog/>
+  <tooltips.Tooltips/>
 }
 
 view Guide() {
