@@ -5,7 +5,7 @@ import random { Rng }
 import ./exercise { Attempt, Exercise, Verdict }
 import ./figure { Figure, is_nearest }
 import ./habits { Habits, is_one_pass_on }
-import ./invent { invent_blank, invent_draft }
+import ./invent { invent_blank, invent_draft, is_fair }
 import ./market { Cell }
 import ./picks { Picks }
 import ./question { Measure }
@@ -52,6 +52,8 @@ pub type Drill {
 pub Drill is Json
 
 pub fn Drill.new(seed: u32) -> Drill {
+  claim is_fair(result.exercise)
+
   var rng = random.stream(seed, 0)
   Drill.starting_with(invent_blank(edit rng, :growth), seed)
 }
@@ -212,6 +214,10 @@ pub fn Drill.go_on(edit self) {
     }
   }
 
+  claim if old @stage == :marked and @answers.size < 10 and (old self).owes_a_trap() {
+    @trap is not none or invent_trap returned none
+  }
+
   if @stage != :marked { return }
   if @answers.size >= round_size { @stage = :round_over } else { @deal() }
 }
@@ -224,6 +230,10 @@ pub fn Drill.start_next_round(edit self) {
       and @earlier_rounds == old @earlier_rounds + [Score.of(old @answers)]
   }
 
+  claim if old @stage == :round_over and (old self).owes_a_trap() {
+    @trap is not none or invent_trap returned none
+  }
+
   if @stage != :round_over { return }
   @earlier_rounds.push(Score.of(@answers))
   @answers.clear()
@@ -231,7 +241,8 @@ pub fn Drill.start_next_round(edit self) {
 }
 
 // A new table starts clean. If it's called a trap, it is one, for a slip that isn't yet cleared,
-// and the table before it wasn't. It asks the kind of question that the slip was last made in.
+// and the table before it wasn't. It asks the kind of question that the slip was last made in. Any
+// other table is fair.
 spec fn is_dealt_after(before: Drill, drill: Drill) -> Bool {
   drill.stage == :choosing_base
     and drill.picks == Picks {}
@@ -243,7 +254,14 @@ spec fn is_dealt_after(before: Drill, drill: Drill) -> Bool {
         and before.habits.record_of(slip) is some(habit)
         and drill.exercise.question.measure
           == if slip.is_rounding() { :share_growth } else { habit.measure }
+    } else {
+      is_fair(drill.exercise)
     }
+}
+
+// The next table should be a trap, since this one isn't and a slip is waiting.
+spec fn Drill.owes_a_trap(self) -> Bool {
+  @trap is none and any slip: Slip { @habits.is_watching(slip) }
 }
 
 // While there's a habit to clear, every other table is a trap.
@@ -252,9 +270,7 @@ fn Drill.deal(edit self) {
   claim is_dealt_after(old self, self)
 
   // A trap that's due is set, unless the search for its table gave up.
-  claim if old @trap is none and any slip: Slip { (old @habits).is_watching(slip) } {
-    @trap is not none or invent_trap returned none
-  }
+  claim if (old self).owes_a_trap() { @trap is not none or invent_trap returned none }
 
   var rng = random.stream(@seed, @dealt)
   @dealt += 1

@@ -33,6 +33,12 @@ spec fn is_clear_cut(draft: Int, answer: Fraction) -> Bool {
   10 * error < 4 * answer.bottom() or error >= 3 * answer.bottom()
 }
 
+pub spec fn is_fair(exercise: Exercise) -> Bool {
+  Exercise { market, question, draft } = exercise
+  hides_no_slip(market, question)
+    and if draft is some(figure) { is_clear_cut(figure, question.answer(market)) }
+}
+
 pub fn invent_question(edit rng: Rng, measure: Measure) -> Question {
   firm = rng.below(firm_count)
   other = (firm + 1 + rng.below(firm_count - 1)) % firm_count

@@ -34,6 +34,9 @@ pub fn Answered.slips(self) -> List<Slip> {
     result.is_empty()
   }
 
+  // The slips that are recorded are the ones that are shown.
+  claim if @diagnosis() is some(shown) { result == shown.slips } else { result.is_empty() }
+
   // Whoever falls into a trap is caught, whatever they clicked and however they rounded.
   claim if @trap is some(slip)
       and slips_for(@exercise.question.measure).has(slip)
