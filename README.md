@@ -20,6 +20,26 @@ It's written in Stet, whose pages are experimental. It has only been tried in Ch
     stet prove          # proves the claims
     stet release        # writes the site to site/dist
 
+## Questions for the owner
+
+The brief doesn't settle these. The first two can give a learner a false record.
+
+1. **Should a shaped table need the right cells too?** Today the right figure passes it. So someone
+   can lock the later year as the base on both tables, type the right figures, and have "Measured from
+   the wrong end" cleared. The alternative is to require full marks.
+2. **Should one match be enough to record a slip?** Today it is, though it can be chance. Depending on
+   the question, from 2% to 24% of the wrong whole numbers within 10 of the answer match a slip or a
+   pair. The alternative is to record a pair, or a whole number, only once the learner agrees.
+3. **Is another kind of calculation bad arithmetic?** Today it is. Someone who's asked for a
+   percentage, locks both totals and works out the points without fault loses both marks. The
+   alternative is to give the mark for any known calculation that suits their cells.
+4. **Should a calculation with no name get shaped tables?** Today it's shown and then forgotten, as
+   when a change is divided by the midpoint. The alternative is to give the common ones names.
+5. **Should "2" for 200% count as not multiplying by 100?** Today a whole number does only on that
+   slip's own shaped tables. Elsewhere the page says that no calculation gives it.
+6. **May one total be clicked and the other added up?** Today that loses the mark for cells.
+7. **Should a reload keep a half-typed sum?** Today it keeps the cells, but not the sum or the verdict.
+
 ## The rules that it keeps
 
 **A market's total is the sum of its firms' sales.**
@@ -41,28 +61,32 @@ It's written in Stet, whose pages are experimental. It has only been tried in Ch
   just when the cells were wrong and it follows from them, and never gets full marks. A draft's
   verdict is marked by whether the draft is right to the nearest whole number. Each score counts its
   own kind of mark.
-- Only tested: which calculation is taken to follow from wrong cells, and whether a wrong base is
-  called "only part of the base".
+- Only tested: which calculation is taken to follow from wrong cells, such as the right amount over
+  a wrong base, and whether a wrong base is called "only part of the base".
 
 **A wrong method is named only if it reproduces the typed figure.**
 - Proved: whatever the search finds has a value that rounds to the figure, and a calculation's value
   is what school arithmetic on fractions gives. The wrong working is that of the slips that are named,
   and those are slips that this kind of question allows. The search finds nothing for a right figure.
   It finds some explanation for every wrong figure that a single slip gives, except a whole number
-  that comes of not multiplying by 100.
+  that comes of not multiplying by 100. That explanation may have no name.
 - Only tested: that each slip's calculation fits its name, which of several explanations is chosen,
-  and finding pairs of slips and calculations with no name.
+  that clicked cells which amount to a slip get its name, and finding pairs of slips and calculations
+  with no name.
 
 **Later tables expose the same error.**
 - Proved: every slip that's named is recorded, and its count restarts. Only an answer changes those
   records, so the end of a round forgets none. A shaped table is passed just by the right figure, with
   the right verdict if it has a draft, and counts only for its own slip. It takes two to clear one.
+- Proved: on a shaped table, a wrong figure that its slip gives is put down to that slip, whatever
+  was clicked and however it was rounded, provided that this kind of question allows the slip.
 - Proved: while a slip is uncleared, an ordinary table is followed by a shaped one, unless the random
   search for it gives up. On a shaped table, the slip's value and the answer are on opposite sides of
   a line, such as 0% or 100%, and each is more than 5 from it. Which side each is on is worked out
   correctly.
-- Only tested: that the search does find a table for every slip, the order in which several slips
-  come up, that the second shaped table is a false draft, and that the conclusion's words are false.
+- Only tested: that the search does find a table for every slip, with a question that allows it, the
+  order in which several slips come up, that the second shaped table is a false draft, and that the
+  conclusion's words are false.
 
 **The base comes before the calculation.**
 - Proved: no figure is taken before the base is locked, or once the table is marked. Until it's
@@ -72,8 +96,8 @@ It's written in Stet, whose pages are experimental. It has only been tried in Ch
   unlock the base.
 
 **An ordinary table is fair.**
-- Proved: every slip but rounding early lands more than 1 from the answer. A draft is within 0.4 of
-  the answer, or else at least 3 out.
+- Proved: on each one that's dealt, every slip but rounding early lands more than 1 from the answer.
+  Its draft is within 0.4 of the answer, or else at least 3 out.
 - Only tested: that such a table is found, and that it tells the slips from one another.
 
 The proofs stop at the edge of site/src/rules/, except for one that the page asks before it starts
@@ -92,18 +116,20 @@ edited by hand could have been played.
   right for 16.666…, but 17.0 and 16.6 aren't. An exact half may be rounded either way.
 - A longer number is rounded to four places. If it lies exactly halfway, as 45.45455 does, it's
   rounded to three, since a second rounding could otherwise spoil a right figure.
-- A typed sum is rounded to one place, or to three if it's between −1 and 1.
+- A typed sum is rounded to one place, or to three if it's between −1 and 1. But a fraction of two or
+  more places that's only multiplied by 100 keeps its digits, so 0.1235 × 100 is judged as 12.35.
 - A draft is right if it's right to the nearest whole number. A false one is at least 3 out.
 - The right calculation on the wrong cells loses the mark for cells, and keeps the one for
-  arithmetic.
+  arithmetic. If the clicks show the money that the sentence measures, in either year, that
+  calculation is the money over the locked base. Otherwise it sets the other cells against the base.
 - The base of a percentage change in a share is the earlier share, which takes two cells. For points,
   it's both years' totals. Clicking all five firms in place of each total is accepted too.
-- The search tries each slip, the right sum on the clicked cells, pairs of slips, and other short
-  arrangements of up to four clicked cells. A match can be a coincidence, so the page says "may have".
+- The search tries a shaped table's own slip, each other slip, the right sum on the clicked cells,
+  pairs of slips, and other short arrangements of up to four clicked cells. A match can be a
+  coincidence, so the page says "may have".
 - Only named slips get shaped tables. While any is uncleared, every other table is shaped, and they
   take turns. Making a slip again restarts its count.
-- The right figure passes a shaped table even if the cells were wrong. A wrong figure doesn't, even
-  if it earns the mark for arithmetic.
+- A wrong figure doesn't pass a shaped table, even if it earns the mark for arithmetic.
 
 ## The code
 
@@ -114,6 +140,6 @@ site/src/session.stet keeps the drill in the browser. saved/ records the layout 
 Among the rules, sound_cells.stet and meaning.stet are only for the claims, and slip.tests has a plain
 model of the slips. Each says again what some code does, on purpose, so don't merge it with that code.
 
-It uses Stet's look, extra/data_table, the dialog widget and the icons. It leaves
+It uses Stet's look, extra/data_table, the dialog and tooltips widgets and the icons. It leaves
 extra/data_table/grid, which selects one block of cells, since the drill picks scattered cells in two
 roles. The bars are drawn by hand, since this copy of Stet has no part for charts.
