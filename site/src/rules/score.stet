@@ -65,19 +65,18 @@ pub fn Score.of(answers: [Answered]) -> Score {
   claim result.verdicts.right == answers.count(answer => answer.marks().verdict == true)
 
   marks = answers.map(answer => answer.marks())
-  proof right_verdicts_are_kept(marks)
   Score {
     cells: tally(marks.map(mark => mark.cells)),
     arithmetic: tally(marks.map(mark => mark.arithmetic)),
-    verdicts: tally(marks.filter_map(mark => mark.verdict)),
+    verdicts: tally_verdicts(marks),
   }
 }
 
-proof fn right_verdicts_are_kept(marks: [Marks]) {
-  claim marks.filter_map(mark => mark.verdict).count(is_right => is_right)
-    == marks.count(mark => mark.verdict == true)
-
-  if marks.size > 0 { right_verdicts_are_kept(marks[..marks.size - 1]) }
+fn tally_verdicts(marks: [Marks]) -> Tally {
+  Tally {
+    right: marks.count(mark => mark.verdict == true),
+    out_of: marks.count(mark => mark.verdict is not none),
+  }
 }
 
 fn tally(marks: [Bool]) -> Tally {
