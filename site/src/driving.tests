@@ -5,7 +5,7 @@ import ./rules/drill { Drill }
 import ./rules/exercise { Exercise }
 import ./rules/figure { Figure }
 import ./rules/method { calculation_with }
-import ./rules/picks { needed_picks }
+import ./rules/picks { Picks, needed_picks }
 import ./rules/question { Measure }
 import ./rules/samples { about_alder, cement }
 import ./rules/slip { Slip }
@@ -53,26 +53,39 @@ fn showing(tab: BrowserTab) -> Exercise {
   json.decode<Drill>(tab.stored(:local, "drill") else "").exercise
 }
 
-pub fn pick_needed(tab: BrowserTab) {
-  Exercise { market, question, .. } = showing(tab)
-  needed = needed_picks(question)
-  for cell in needed.base { tab.click("{market.cell_name(cell)}: {market.at(cell)}") }
+fn pick_cells(tab: BrowserTab, picks: Picks) {
+  market = showing(tab).market
+  for cell in picks.base { tab.click("{market.cell_name(cell)}: {market.at(cell)}") }
   tab.click("Lock in the base")
-  for cell in needed.others { tab.click("{market.cell_name(cell)}: {market.at(cell)}") }
+  for cell in picks.others { tab.click("{market.cell_name(cell)}: {market.at(cell)}") }
+}
+
+pub fn pick_needed(tab: BrowserTab) { pick_cells(tab, needed_picks(showing(tab).question)) }
+
+// Picks the needed cells in each other's roles.
+pub fn pick_swapped(tab: BrowserTab) {
+  needed = needed_picks(showing(tab).question)
+  pick_cells(tab, Picks { base: needed.others, others: needed.base })
+}
+
+// Gives the figure that these slips lead to, and a verdict if there's a draft.
+pub fn give_answer(tab: BrowserTab, slips: [Slip], misjudges: Bool = false) {
+  exercise = showing(tab)
+  Exercise { market, question, .. } = exercise
+  if exercise.right_verdict() is some(verdict) {
+    agrees = (verdict == :stands) != misjudges
+    tab.click(if agrees { "The draft is right" } else { "The draft is wrong" })
+  }
+
+  exact = calculation_with(question, slips).value(market) else panic("it has no value")
+  check(tab, Figure.rounded(exact, 1).text())
 }
 
 // Answers whatever is showing with the right cells and verdict, and the figure that these slips
 // give.
 pub fn answer_with(tab: BrowserTab, slips: [Slip]) {
-  exercise = showing(tab)
-  Exercise { market, question, .. } = exercise
   pick_needed(tab)
-  if exercise.right_verdict() is some(verdict) {
-    tab.click(if verdict == :stands { "The draft is right" } else { "The draft is wrong" })
-  }
-
-  exact = calculation_with(question, slips).value(market) else panic("it has no value")
-  check(tab, Figure.rounded(exact, 1).text())
+  give_answer(tab, slips)
 }
 
 pub fn play(tab: BrowserTab, slips: [Slip] = []) {

@@ -1,5 +1,7 @@
-import test_tabs { css }
-import ../driving { answer_with, check, open_on, pick_needed, play }
+import test_tabs { BrowserTab, css }
+import ../driving {
+  answer_with, check, give_answer, marks_shown, open_on, pick, pick_needed, pick_swapped, play,
+}
 
 with test_tabs
 
@@ -40,6 +42,63 @@ test "a shaped table isn't passed by getting it wrong in another way" {
   play(tab, slips: [:rivals_only])
   answer_with(tab, [:wrong_year])
   expect tab.texts(css(".just-tried small")) == ["Made once · 0 of 2 shaped tables passed"]
+}
+
+fn expect_not_counted(tab: BrowserTab, reason: Str, passed: Int) {
+  expect tab.texts(css(".watch-list small")) == ["Made once · {passed} of 2 shaped tables passed"]
+  expect tab.has_text(css(".trap-note"), "this table didn’t count, because {reason}.")
+  expect not tab.has_text(css(".trap-note"), "You didn’t repeat it")
+}
+
+// Goes through the ordinary table that comes between two shaped ones.
+fn go_to_next_trap(tab: BrowserTab) {
+  tab.click("Next")
+  play(tab)
+}
+
+test "the right figure on a shaped table counts only with the right cells and verdict" {
+  set_time_limit(2m)
+  tab = open_on(:growth)
+  pick(tab, ["Alder 2025: 150"], ["Alder 2024: 100"])
+  check(tab, "33.3")
+  expect tab.texts(css(".watch-list b")) == ["Measured from the wrong end"]
+
+  tab.click("Next")
+  pick_swapped(tab)
+  give_answer(tab, [])
+  expect marks_shown(tab) == ["Cells: wrong", "Arithmetic: right"]
+  expect_not_counted(tab, "your cells were wrong", 0)
+
+  go_to_next_trap(tab)
+  answer_with(tab, [])
+  expect tab.texts(css(".watch-list small")) == ["Made once · 1 of 2 shaped tables passed"]
+
+  go_to_next_trap(tab)
+  pick_swapped(tab)
+  give_answer(tab, [])
+  expect marks_shown(tab) == ["Cells: wrong", "Arithmetic: right", "Verdict: right"]
+  expect_not_counted(tab, "your cells were wrong", 1)
+
+  go_to_next_trap(tab)
+  pick_needed(tab)
+  give_answer(tab, [], misjudges: true)
+  expect_not_counted(tab, "your verdict was wrong", 1)
+
+  go_to_next_trap(tab)
+  answer_with(tab, [])
+  expect tab.has_text(css(".trap-note"), "You didn’t repeat it.")
+  expect tab.texts(css(".watch-list small")) == ["Made once · cleared"]
+}
+
+test "a shaped table with the wrong cells and the wrong verdict blames both" {
+  set_time_limit(2m)
+  tab = open_on(:growth)
+  play(tab, slips: [:wrong_end])
+  answer_with(tab, [])
+  go_to_next_trap(tab)
+  pick_swapped(tab)
+  give_answer(tab, [], misjudges: true)
+  expect_not_counted(tab, "your cells and your verdict were wrong", 1)
 }
 
 test "a trap that's avoided says what the slip would have given" {
