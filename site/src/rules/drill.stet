@@ -130,10 +130,14 @@ pub fn Drill.submit(edit self, figure: Figure, verdict: Verdict?) {
     identical(@answers, old @answers + [given]) and has_learned(old @habits, given, @habits)
   }
 
-  // Nobody is let off a slip but by the right figure, on a table that was shaped for it.
+  // Nobody is let off a slip, or comes any nearer to that, but by full marks on a table that was
+  // shaped for it.
   claim every slip: Slip {
-    if (old @habits).is_watching(slip) and not @habits.is_watching(slip) {
-      @trap == slip and is_nearest(figure, @exercise.question.answer(@exercise.market))
+    is_let_off = (old @habits).is_watching(slip) and not @habits.is_watching(slip)
+    if is_let_off or @habits.passes(slip) > (old @habits).passes(slip) {
+      @trap == slip
+        and given.marks().are_full()
+        and is_nearest(figure, @exercise.question.answer(@exercise.market))
     }
   }
 
@@ -149,10 +153,10 @@ pub fn Drill.submit(edit self, figure: Figure, verdict: Verdict?) {
   @stage = :marked
 }
 
-// A figure that only follows from the wrong cells earns a mark, but it isn't the truth.
-spec fn tells_the_truth(answer: Answered) -> Bool {
+spec fn is_faultless(answer: Answered) -> Bool {
   Answered { exercise, attempt, .. } = answer
-  is_nearest(attempt.figure, exercise.question.answer(exercise.market))
+  attempt.picks.are_sound(exercise.question)
+    and is_nearest(attempt.figure, exercise.question.answer(exercise.market))
     and (exercise.draft is none or attempt.verdict == exercise.right_verdict())
 }
 
@@ -163,9 +167,7 @@ spec fn has_learned(before: Habits, answer: Answered, after: Habits) -> Bool {
       now is some(habit)
         and habit.traps_passed == 0
         and habit.measure == answer.exercise.question.measure
-    } else if answer.trap == slip
-        and tells_the_truth(answer)
-        and before.record_of(slip) is some(was) {
+    } else if answer.trap == slip and is_faultless(answer) and before.record_of(slip) is some(was) {
       now is some(habit) and is_one_pass_on(was, habit)
     } else {
       now == before.record_of(slip)
@@ -194,7 +196,7 @@ fn learn_from(edit habits: Habits, answer: Answered) {
   reached_the_truth = answer.has_right_figure() and answer.marks().verdict != false
 
   // So the pass below never lands on a slip that this answer made.
-  prove reached_the_truth == tells_the_truth(answer) and (slips.is_empty() or not reached_the_truth)
+  prove reached_the_truth == is_faultless(answer) and (slips.is_empty() or not reached_the_truth)
   if answer.trap is some(slip) and reached_the_truth { habits.note_trap_passed(slip) }
 }
 

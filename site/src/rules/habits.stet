@@ -34,6 +34,8 @@ pub spec fn Habits.record_of(self, slip: Slip) -> Habit? {
   @queue.first_where(habit => habit.slip == slip)
 }
 
+pub spec fn Habits.passes(self, slip: Slip) -> Int { @record_of(slip)?.traps_passed else 0 }
+
 // The slip has been made, and fewer than two of its traps have been passed since.
 pub spec fn Habits.is_watching(self, slip: Slip) -> Bool {
   @record_of(slip) is some(habit) and habit.traps_passed < 2
