@@ -9,9 +9,9 @@ invents a table of firms' sales, and gives you a sentence to fill in or a collea
 
 If the figure is wrong, the page searches short wrong calculations for one that gives it, and shows
 that beside the right working. It knows 20 slips by name. After one of those, later tables are shaped
-so that the same slip leads somewhere plainly false, such as sales that "fell by 140%". Two right
-answers on such tables clear it. A round has ten tables and ends in a report. Your progress stays in
-your browser.
+so that the same slip leads somewhere plainly false, such as sales that "fell by 140%". Full marks
+on two such tables clear it. A round has ten tables and ends in a report. Your progress stays in your
+browser.
 
 It's written in Stet, whose pages are experimental. It has only been tried in Chromium.
 
@@ -22,11 +22,8 @@ It's written in Stet, whose pages are experimental. It has only been tried in Ch
 
 ## Questions for the owner
 
-The brief doesn't settle these. The first two can give a learner a false record.
+The brief doesn't settle these. The first can give a learner a false record.
 
-1. **Should a shaped table need the right cells too?** Today the right figure passes it. So someone
-   can lock the later year as the base on both tables, type the right figures, and have "Measured from
-   the wrong end" cleared. The alternative is to require full marks.
 2. **Should one match be enough to record a slip?** Today it is, though it can be chance. Depending on
    the question, from 2% to 24% of the wrong whole numbers within 10 of the answer match a slip or a
    pair. The alternative is to record a pair, or a whole number, only once the learner agrees.
@@ -76,8 +73,10 @@ The brief doesn't settle these. The first two can give a learner a false record.
 
 **Later tables expose the same error.**
 - Proved: every slip that's named is recorded, and its count restarts. Only an answer changes those
-  records, so the end of a round forgets none. A shaped table is passed just by the right figure, with
-  the right verdict if it has a draft, and counts only for its own slip. It takes two to clear one.
+  records, so the end of a round forgets none. A shaped table is passed just by full marks: the mark
+  for cells, the right figure, and the right verdict if it has a draft. Nothing else adds to a slip's
+  count, and a right figure never restarts one. A pass counts only for the table's own slip, and it
+  takes two to clear one.
 - Proved: on a shaped table, a wrong figure that its slip gives is put down to that slip, whatever
   was clicked and however it was rounded, provided that this kind of question allows the slip.
 - Proved: while a slip is uncleared, an ordinary table is followed by a shaped one, unless the random
@@ -85,8 +84,8 @@ The brief doesn't settle these. The first two can give a learner a false record.
   a line, such as 0% or 100%, and each is more than 5 from it. Which side each is on is worked out
   correctly.
 - Only tested: that the search does find a table for every slip, with a question that allows it, the
-  order in which several slips come up, that the second shaped table is a false draft, and that the
-  conclusion's words are false.
+  order in which several slips come up, that the second shaped table is a false draft, that the
+  conclusion's words are false, and that the note says why a right figure didn't count.
 
 **The base comes before the calculation.**
 - Proved: no figure is taken before the base is locked, or once the table is marked. Until it's

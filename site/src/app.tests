@@ -126,6 +126,15 @@ test "opening the guide keeps what was typed" {
   expect tab.value("Your figure") == "(150-"
 }
 
+test "the guide says what clears a slip" {
+  tab = open_on(:growth)
+  tab.click("Guide")
+  expect tab.has_text(
+    css(".guide"),
+    "Full marks on two of those clear it: the right cells, the right figure, and the right verdict",
+  )
+}
+
 test "starting over asks first, and then forgets the scores and the slips" {
   tab = open_on(:growth)
   play(tab, slips: [:wrong_end])

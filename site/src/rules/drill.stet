@@ -193,11 +193,11 @@ fn learn_from(edit habits: Habits, answer: Answered) {
     habits.note_slip(slip, measure)
   }
 
-  reached_the_truth = answer.has_right_figure() and answer.marks().verdict != false
+  has_full_marks = answer.marks().are_full()
 
   // So the pass below never lands on a slip that this answer made.
-  prove reached_the_truth == is_faultless(answer) and (slips.is_empty() or not reached_the_truth)
-  if answer.trap is some(slip) and reached_the_truth { habits.note_trap_passed(slip) }
+  prove has_full_marks == is_faultless(answer) and (slips.is_empty() or not has_full_marks)
+  if answer.trap is some(slip) and has_full_marks { habits.note_trap_passed(slip) }
 }
 
 // The answer to the exercise that's showing, once there is one.

@@ -56,7 +56,9 @@ view Guide() {
     </p>
     <p>
       "If a known slip gives your figure, later tables are shaped so that it leads somewhere "
-      "plainly false. Get two of those right to clear it."
+      "plainly false. Full marks on two of those clear it: the right cells, the right figure, and "
+      "the right verdict if there’s a draft. The right figure with the wrong cells or verdict "
+      "neither adds to your count nor restarts it."
     </p>
   </article>
 }

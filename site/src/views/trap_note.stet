@@ -1,6 +1,7 @@
 // Owns up, once it's answered, that a table was shaped for a slip. The slip isn't named here, since
 // it may not be what gave this figure.
 import icons { Icon }
+import ../rules/exercise { Marks }
 import ../rules/score { Answered }
 import ../rules/slip { Slip }
 import ../rules/trap { outcome_of }
@@ -11,6 +12,7 @@ pub view TrapNote(answer: Answered, slip: Slip) {
   exercise = answer.exercise
   outcome = outcome_of(slip, exercise) else return
   slipped = short_text(outcome.figure, exercise.question.measure)
+  marks = answer.marks()
 
   <section class="trap-note">
     <h3 class="eyebrow">
@@ -19,8 +21,11 @@ pub view TrapNote(answer: Answered, slip: Slip) {
     <p>
       if answer.slips() == [slip] {
         "It caught you again. Your figure tells the reader that"
-      } else if answer.has_right_figure() {
+      } else if marks.are_full() {
         "You didn’t repeat it. It would have given {slipped}, telling the reader that"
+      } else if answer.has_right_figure() {
+        "Your figure is right, but this table didn’t count, because {what_was_wrong(marks)}. "
+        "That slip would have given {slipped}, telling the reader that"
       } else {
         "By itself, that slip would have given {slipped}, telling the reader that"
       }
@@ -28,4 +33,14 @@ pub view TrapNote(answer: Answered, slip: Slip) {
     <blockquote>"{conclusion(exercise, outcome.line, outcome.is_above)}."</blockquote>
     <p>"In fact, {conclusion(exercise, outcome.line, not outcome.is_above)}."</p>
   </section>
+}
+
+// Says why a right figure didn't get full marks.
+fn what_was_wrong(marks: Marks) -> Text {
+  if marks.cells { return "your verdict was wrong" }
+  if marks.verdict == false {
+    "your cells and your verdict were wrong"
+  } else {
+    "your cells were wrong"
+  }
 }
