@@ -42,7 +42,7 @@ test "typing in the last line of a slip's working gives that slip's figure" {
     for slip in slips_for(measure) {
       calculation = calculation_with(about_alder(measure), [slip])
       exact = calculation.value(cement()) else panic("it divides by zero")
-      expect read_figure(calculation.formula(cement())).is_rounding_of(exact)
+      expect read_figure(calculation.formula(cement()), :percent).is_rounding_of(exact)
     }
   }
 }

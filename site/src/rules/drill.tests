@@ -74,7 +74,7 @@ test "a trap isn't passed by good arithmetic on the wrong base" {
   play(edit drill, slips: [:wrong_end])
   pick(edit drill, Picks { base: [total_2024], others: [total_2025] })
   (before, after) = (drill.exercise.market.at(total_2024), drill.exercise.market.at(total_2025))
-  drill.submit(read_figure("({after} - {before}) / {before} * 100"), none)
+  drill.submit(read_figure("({after} - {before}) / {before} * 100", :percent), none)
   answer = drill.marked_answer() else panic("it wasn't marked")
   expect answer.trap == :wrong_end and answer.slips().is_empty()
   expect answer.marks().arithmetic and not answer.has_right_figure()

@@ -3,6 +3,7 @@ import big { Integer }
 import scan { Scanner }
 import ./figure { Figure, max_places, units_in_one }
 import ./fraction { Fraction }
+import ./question { Unit }
 
 // This also keeps brackets from being nested too deeply to read.
 const max_length = 200
@@ -20,9 +21,12 @@ pub table Misreading | message: Str {
   divided_by_zero    | "That divides by zero."
   unclear_comma      | "That comma could mean thousands or decimals. Use a point, or leave it out."
   too_long           | "That’s too long to read."
+  wants_percent      | "This sentence asks for a percentage, not points."
+  wants_points       | "This sentence asks for percentage points, not percent."
 }
 
-pub fn read_figure(typed: Str) -> Figure {
+// `asked` is the sentence's own unit.
+pub fn read_figure(typed: Str, asked: Unit) -> Figure {
   if typed.char_count() > max_length { fail Misreading.too_long }
   text = respelled(typed)
   var input = scan.new(text)

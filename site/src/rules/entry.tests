@@ -1,10 +1,10 @@
-fn as_read(typed: Str) -> Text { read_figure(typed).text() }
+fn as_read(typed: Str, asked: Unit = :percent) -> Text { read_figure(typed, asked).text() }
 
 test "a number keeps the places that it was typed with" {
   expect as_read("17") == "17"
   expect as_read(" 16.70 % ") == "16.70"
-  expect as_read("−4,5 points") == "−4.5"
-  expect as_read("+.5pp") == "0.5"
+  expect as_read("−4,5 points", asked: :points) == "−4.5"
+  expect as_read("+.5pp", asked: :points) == "0.5"
   expect as_read("0,167") == "0.167"
   expect as_read("16.666666666666668") == "16.6667"
   expect as_read("0.1670 × 100") == "16.70"
@@ -31,25 +31,72 @@ test "what can't be read is refused, with the reason" {
   expect as_read("9".repeat(201)) fails :too_long
 }
 
-test "a figure reads back as it's written" (units: Int, places: figure.Places) {
-  written = Figure { units: Integer.from_int(units), places }
-  expect read_figure(written.text()) == written
+fn spellings(unit: Unit) -> List<Text> {
+  words: List<Text> = match unit {
+    :percent => ["%", "percent", "per cent", "Per  Cent"]
+    :points => ["percentage points", "percentage point", "points", "point", "pts", "pt", "pp"]
+  }
+
+  words.flat_map(word => [word, " {word} ", " {word.upper_ascii()}"])
 }
 
-test "no text makes it panic" (typed: Text) {
-  _ = read_figure(typed) catch _ { return }
+test "a single number is read in the sentence's own unit, and refused in the other" {
+  (asked, unit) = (each(Unit.all), each(Unit.all))
+  (before, after) = each(("", ""), (" = ", ""), ("+", ""), ("− ", ""), ("(", ")"), ("-((", "))"))
+  for number in ["0", "4", "16.70", "4,5", ".5", "45.45455"] {
+    plain = "{before}{number}{after}"
+    for word in spellings(unit) {
+      for typed in ["{before}{number}{word}{after}", "{plain}{word}"] {
+        if unit == asked {
+          expect read_figure(typed, asked) == read_figure(plain, asked)
+        } else if asked == :percent {
+          expect read_figure(typed, asked) fails :wants_percent
+        } else {
+          expect read_figure(typed, asked) fails :wants_points
+        }
+      }
+    }
+  }
+}
+
+test "a number with both units has the wrong one" {
+  for percent in spellings(:percent) {
+    for points in spellings(:points) {
+      expect read_figure("4{percent} {points}", :percent) fails :wants_percent
+      expect read_figure("4{percent} {points}", :points) fails :wants_points
+    }
+  }
+}
+
+test "every unit is ignored inside a sum" {
+  asked = each(Unit.all)
+  for word in Unit.all.flat_map(spellings) {
+    expect as_read("24{word} − 20%", asked: asked) == "4.0"
+    expect as_read("(24 - 20){word}", asked: asked) == "4.0"
+    expect as_read("0.04 × 100{word}", asked: asked) == "4"
+  }
+}
+
+test "a figure reads back as it's written" (units: Int, places: figure.Places) {
+  written = Figure { units: Integer.from_int(units), places }
+  expect read_figure(written.text(), :percent) == written
+}
+
+test "no text makes it panic" (typed: Text, asked: Unit) {
+  _ = read_figure(typed, asked) catch _ { return }
 }
 
 test "a figure that's right to five places isn't spoiled by being rounded again" {
   five_elevenths = Fraction.of(Integer.from_int(500), 11)
-  expect read_figure("45.45455").is_rounding_of(five_elevenths)
-  expect read_figure("-45.45455").is_rounding_of(five_elevenths.negated())
+  expect read_figure("45.45455", :percent).is_rounding_of(five_elevenths)
+  expect read_figure("-45.45455", :percent).is_rounding_of(five_elevenths.negated())
   expect as_read("45.45455") == "45.455" and as_read("45.45456") == "45.4546"
 }
 
 test "a fraction that's multiplied by 100 isn't spoiled by being rounded again" {
   // 10 out of 81 is 0.12345…, so 12.35% is right but 12.4% isn't.
-  expect read_figure("0.1235 × 100").is_rounding_of(Fraction.of(Integer.from_int(1000), 81))
+  expect read_figure("0.1235 × 100", :percent)
+    .is_rounding_of(Fraction.of(Integer.from_int(1000), 81))
 }
 
 test "a figure that's right to any number of places is read as right" {
@@ -59,7 +106,8 @@ test "a figure that's right to any number of places is read as right" {
         scale = Int(10).pow(places)
         units = (200 * part * scale + base) / (2 * base)
         typed = "{units / scale}.{(units % scale).zero_pad(places)}"
-        expect read_figure(typed).is_rounding_of(Fraction.of(Integer.from_int(100 * part), base))
+        expect read_figure(typed, :percent)
+          .is_rounding_of(Fraction.of(Integer.from_int(100 * part), base))
       }
     }
   }
@@ -76,7 +124,7 @@ test "so is a fraction that's right to any number of places, times 100" {
         fraction =
           "{if sign < 0 { "−" } else { "" }}{units / scale}.{(units % scale).zero_pad(places)}"
         exact = Fraction.of(Integer.from_int(100 * sign * part), base)
-        expect read_figure("{before}{fraction}{after}").is_rounding_of(exact)
+        expect read_figure("{before}{fraction}{after}", :percent).is_rounding_of(exact)
       }
     }
   }
@@ -123,12 +171,12 @@ test "any sum is read as school arithmetic has it, and rounded once" (tenths: i8
     }
 
     if sum.bottom == 0 {
-      expect read_figure(sum.text) fails :divided_by_zero
+      expect read_figure(sum.text, :percent) fails :divided_by_zero
       return
     }
   }
 
   exact = Fraction(sum.top).over(Fraction(sum.bottom)) else panic("it divides by zero")
-  expect read_figure(sum.text)
+  expect read_figure(sum.text, :percent)
     == Figure.rounded(exact, if sum.top.abs() < sum.bottom.abs() { 3 } else { 1 })
 }

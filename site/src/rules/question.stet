@@ -20,6 +20,12 @@ pub table Measure | spans_years: Bool | is_combined: Bool {
 
 pub fn Measure.is_share(self) -> Bool { self is :share | :combined_share }
 
+pub type Unit = percent | points
+
+pub fn Measure.unit(self) -> Unit {
+  if self == :share_points { :points } else { :percent }
+}
+
 // `firm` is the sentence's subject. `other` is its partner, rival or target, if the measure has
 // one. A change from one year to the next is a question about the later one.
 pub data Question { measure: Measure, firm: Row, other: Row, year: Year = :later }

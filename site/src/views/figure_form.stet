@@ -1,6 +1,7 @@
 import ../rules/entry { read_figure }
 import ../rules/exercise { Verdict }
 import ../rules/figure { Figure }
+import ../rules/question { Unit }
 import ../session
 import ../words/sentence
 
@@ -14,9 +15,10 @@ pub view FigureForm() {
   var has_tried = false
 
   live exercise = session.drill.exercise
-  live figure: Figure? = read_figure(@typed) catch _ { none }
+  live unit = @exercise.question.measure.unit()
+  live figure: Figure? = read_figure(@typed, @unit) catch _ { none }
   live problem =
-    find_problem(@typed, lacks_verdict: @exercise.draft is not none and @verdict is none)
+    find_problem(@typed, @unit, lacks_verdict: @exercise.draft is not none and @verdict is none)
 
   fn check() {
     @has_tried = true
@@ -53,10 +55,10 @@ pub view FigureForm() {
   </form>
 }
 
-fn find_problem(typed: Str, lacks_verdict: Bool) -> Text? {
+fn find_problem(typed: Str, unit: Unit, lacks_verdict: Bool) -> Text? {
   if not session.drill.has_enough_cells() { return "Click the other cells that you used." }
   if typed.is_blank() { return "Type your figure." }
-  _ = read_figure(typed) catch misreading { return misreading.message }
+  _ = read_figure(typed, unit) catch misreading { return misreading.message }
   if lacks_verdict { "Say whether the draft is right." } else { none }
 }
 

@@ -1,3 +1,4 @@
+import ../rules/entry { read_figure }
 import ../rules/samples { about_alder, cement, tenths }
 
 fn about(measure: Measure, draft: Int? = none) -> Exercise {
@@ -40,4 +41,16 @@ test "each fraction has its own words" {
   words = [10, 20, 25, 33, 40, 50, 67, 75].filter_map(draft => draft_words(draft, :growth))
   expect words.join(", ")
     == "a tenth, a fifth, a quarter, a third, two fifths, half, two thirds, three quarters"
+}
+
+test "the page reads its own wording of a figure, and never in a sentence with another unit" {
+  (written_for, asked) = (each(Measure.all), each(Measure.all))
+  for figure in [Figure.whole(1), Figure.whole(4), tenths(167)] {
+    amount = with_figure(about(written_for), figure).amount
+    is_same_unit = amount == with_figure(about(asked), figure).amount
+    for typed in [amount, short_text(figure, written_for)] {
+      read: Figure? = read_figure(typed, asked.unit()) catch _ { none }
+      expect read == if is_same_unit { some(figure) } else { none }
+    }
+  }
 }
