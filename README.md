@@ -49,6 +49,9 @@ The brief doesn't settle these. The first can give a learner a false record.
   a nearest one. No true share reaches 100%, and nor does any true fall.
 - Only tested: reading a typed number or sum, and writing a working out in lines.
 
+**A number that's typed with the wrong unit is never marked.**
+- Only tested, with every spelling of both units, and with each sentence's own wording.
+
 **Cells are scored separately from arithmetic.**
 - Proved: the mark for cells is given just when the base and the other cells are those that
   site/src/rules/sound_cells.stet lists, whatever the figure. So it's never given for a percentage
@@ -117,6 +120,11 @@ edited by hand could have been played.
   rounded to three, since a second rounding could otherwise spoil a right figure.
 - A typed sum is rounded to one place, or to three if it's between −1 and 1. But a fraction of two or
   more places that's only multiplied by 100 keeps its digits, so 0.1235 × 100 is judged as 12.35.
+- A single number may be followed by its unit, in capitals or not. A percentage is "%", "percent" or
+  "per cent". Points are "percentage points", "points", "pts", each of those in the singular, or "pp".
+  The other unit is refused, with a message that says which the sentence asks for, and nothing is
+  marked or recorded. That goes for "(4%)" too, and a number with both units is always refused.
+- Inside a sum, even "0.04 × 100%", all these units are ignored.
 - A draft is right if it's right to the nearest whole number. A false one is at least 3 out.
 - The right calculation on the wrong cells loses the mark for cells, and keeps the one for
   arithmetic. If the clicks show the money that the sentence measures, in either year, that

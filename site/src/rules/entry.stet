@@ -10,10 +10,13 @@ const max_length = 200
 
 const number_bytes = ascii_set("0123456789.,")
 
-// Units are dropped, since the sentence has its own.
-const respellings: List<(Text, Text)> = [
-  ("−", "-"), ("–", "-"), ("×", "*"), ("x", "*"), ("÷", "/"), ("%", " "), ("points", " "),
-  ("pp", " "),
+const respellings: List<(Text, Text)> = [("−", "-"), ("–", "-"), ("×", "*"), ("x", "*"), ("÷", "/")]
+
+// A spelling comes before any that's a part of it.
+const unit_spellings: List<(Text, Unit)> = [
+  ("percentage points", :points), ("percentage point", :points), ("points", :points),
+  ("point", :points), ("pts", :points), ("pt", :points), ("pp", :points), ("percent", :percent),
+  ("per cent", :percent), ("%", :percent),
 ]
 
 pub table Misreading | message: Str {
@@ -28,11 +31,17 @@ pub table Misreading | message: Str {
 // `asked` is the sentence's own unit.
 pub fn read_figure(typed: Str, asked: Unit) -> Figure {
   if typed.char_count() > max_length { fail Misreading.too_long }
-  text = respelled(typed)
+  (text, units) = without_units(respelled(typed))
   var input = scan.new(text)
   _ = input.eat_token("=")
   exact = read_sum(edit input)
   if input.skip_to_token() is not none { fail Misreading.unreadable }
+
+  // A sum may rightly have the other unit in it, as 24% − 20% does.
+  if has_one_number(text) and units.any(unit => unit != asked) {
+    fail if asked == :points { Misreading.wants_points } else { Misreading.wants_percent }
+  }
+
   places = typed_places(text) else places_for(exact)
   if places <= max_places { Figure.rounded(exact, places) } else { shortened(exact) }
 }
@@ -47,9 +56,31 @@ fn shortened(typed: Fraction) -> Figure {
 }
 
 fn respelled(typed: Str) -> Text {
-  var text = typed.lower_ascii()
+  var text = typed.lower_ascii().words().list().join(" ")
   for (from, to) in respellings { text = text.replace(from, to) }
   text
+}
+
+// Also returns the units that were taken out.
+fn without_units(typed: Str) -> (Text, List<Unit>) {
+  // "point 5" means a half, so dropping that word would change the number.
+  for after in typed.split_text("point").list()[1..] {
+    if after.trim().bytes.find_in(number_bytes) == 0 { fail Misreading.unreadable }
+  }
+
+  var text: Text = typed, units = List<Unit>()
+  for (spelling, unit) in unit_spellings {
+    if text.contains(spelling) { units.push(unit) }
+    text = text.replace(spelling, " ")
+  }
+
+  (text, units)
+}
+
+// Signs and brackets around a number don't make it a sum.
+fn has_one_number(text: Str) -> Bool {
+  start = text.bytes.find_in(number_bytes) else return false
+  text.bytes[text.bytes.skip(start, number_bytes)..].find_in(number_bytes) is none
 }
 
 // Returns none if the text is a sum, and not a single number. Multiplying a fraction by 100 only

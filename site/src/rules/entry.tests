@@ -68,6 +68,13 @@ test "a number with both units has the wrong one" {
   }
 }
 
+test "a decimal point that's spelled out isn't taken for a unit" {
+  expect as_read(
+    each("point 5", "-Point5", "4 point 5", "1 - point 5"),
+    asked: :points,
+  ) fails :unreadable
+}
+
 test "every unit is ignored inside a sum" {
   asked = each(Unit.all)
   for word in Unit.all.flat_map(spellings) {
