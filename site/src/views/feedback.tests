@@ -1,5 +1,6 @@
-import test_tabs { css }
+import test_tabs { BrowserTab, css }
 import ../driving { check, marks_shown, open_on, pick, pick_for_growth, pick_for_share_growth }
+import ../rules/question { Measure }
 
 with test_tabs
 
@@ -97,16 +98,62 @@ test "part of a base, or the wrong cell to set against it, loses the mark for ce
   expect wrong_row.texts(css(".claim del")) == ["Alder had 7.2% of the market in 2025."]
 }
 
+const firms_2025: List<Str> = [
+  "Alder 2025: 150", "Brandt 2025: 45", "Corvo 2025: 221", "Dunmore 2025: 141", "Elbe 2025: 68",
+]
+
 test "a total that's added up from its column isn't shown as a mistake" {
   tab = open_on(:share)
-  pick(
-    tab,
-    ["Alder 2025: 150", "Brandt 2025: 45", "Corvo 2025: 221", "Dunmore 2025: 141", "Elbe 2025: 68"],
-    [],
-  )
+  pick(tab, firms_2025, [])
   check(tab, "24")
   expect marks_shown(tab) == ["Cells: right", "Arithmetic: right"]
   expect tab.count(css(".mistaken")) == 0
+}
+
+fn answered(measure: Measure, base: [Str], others: [Str], figure: Str) -> BrowserTab {
+  tab = open_on(measure)
+  pick(tab, base, others)
+  check(tab, figure)
+  tab
+}
+
+fn expect_full_marks(tab: BrowserTab) {
+  expect marks_shown(tab) == ["Cells: right", "Arithmetic: right"]
+  expect tab.count(css(".mistaken")) == 0
+}
+
+fn expect_wrong_cells(tab: BrowserTab) {
+  expect marks_shown(tab) == ["Cells: wrong", "Arithmetic: right"]
+}
+
+test "for points, one total may be clicked and the other added up in full" {
+  base = firms_2025 + ["Market total 2024: 500"]
+  expect_full_marks(answered(:share_points, base, ["Alder 2024: 100"], "4"))
+
+  without_elbe = base.filter(cell => cell != "Elbe 2025: 68")
+  expect_wrong_cells(answered(:share_points, without_elbe, ["Alder 2024: 100"], "4"))
+}
+
+test "so it may for a percentage change in a share" {
+  base: List<Str> = ["Alder 2024: 100", "Market total 2024: 500"]
+  expect_full_marks(answered(:share_growth, base, firms_2025, "20"))
+
+  without_elbe = answered(:share_growth, base, firms_2025[..4], "20")
+  expect_wrong_cells(without_elbe)
+  expect without_elbe.texts(css(".mistaken > *")) == ["missed", "68"]
+}
+
+test "a takeover may have its year's total among the other cells" {
+  (alder, brandt, total) = ("Alder 2025: 150", "Brandt 2025: 45", "Market total 2025: 625")
+  expect_full_marks(answered(:takeover, [alder], [brandt, total], "30"))
+  expect_wrong_cells(answered(:takeover, [alder], [brandt, "Market total 2024: 500"], "30"))
+  expect_wrong_cells(answered(:takeover, [total], [alder, brandt], "30"))
+}
+
+test "so may a comparison, and then a slip on the base loses only the mark for cells" {
+  (alder, brandt, total) = ("Alder 2025: 150", "Brandt 2025: 45", "Market total 2025: 625")
+  expect_full_marks(answered(:comparison, [brandt], [alder, total], "233.3"))
+  expect_wrong_cells(answered(:comparison, [alder], [brandt, total], "(24 - 7.2) / 24 * 100"))
 }
 
 test "dividing by the rivals is named when the rivals themselves were clicked" {
