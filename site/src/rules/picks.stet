@@ -25,7 +25,7 @@ pub spec fn Picks.are_sound(self, question: Question) -> Bool {
 
 // The most direct way to the answer, which is the one that's shown afterwards.
 pub fn needed_picks(question: Question) -> Picks {
-  claim result.follow(question, :direct)
+  claim result.follow(question, Route {})
 
   Question { firm, other, year, .. } = question
   (own, own_before) = (Cell.sales(firm, year), Cell.sales(firm, :earlier))
@@ -46,9 +46,10 @@ pub fn needed_picks(question: Question) -> Picks {
 // Two firms in one year can be compared by their shares as well as by their sales, and a total can
 // be added up from its column.
 fn sound_picks(question: Question) -> List<Picks> {
-  claim result.size == if question.measure is :comparison | :takeover { 3 } else { 2 }
-  claim result[0].follow(question, :direct) and result[1].follow(question, :by_columns)
-  claim result[if result.size == 3 { 2 } else { 0 }].follow(question, :by_shares)
+  claim every way in result { way.are_sound(question) }
+  claim every route: Route {
+    any way in result { way.follow(question, route) }
+  }
 
   direct = needed_picks(question)
   base = added_up(direct.base)
@@ -79,7 +80,12 @@ fn are_same(these: [Cell], those: [Cell]) -> Bool {
 pub fn Picks.corrected(self, question: Question) -> Picks {
   claim result.are_sound(question)
   claim every route: Route {
-    if are_the_base(@base, question, route) { result.follow(question, route) }
+    if are_the_base(@base, question, route) { are_the_base(result.base, question, route) }
+  }
+
+  // No cell of a sound way is shown as a mistake.
+  claim every route: Route {
+    if @follow(question, route) { result.follow(question, route) }
   }
 
   sound_picks(question).first_where(way => are_same(way.base, @base)) else needed_picks(question)

@@ -1,6 +1,8 @@
 import ./market { Market }
+import ./question { Measure }
 import ./samples {
-  about_alder, alder_2024, alder_2025, brandt_2025, cement, total_2024, total_2025,
+  about_alder, alder_2024, alder_2025, brandt_2024, brandt_2025, cement, total_2024, total_2025,
+  ways_to_click,
 }
 
 test "the needed cells are right, and are just those in the working" (question: Question) {
@@ -57,7 +59,7 @@ test "one click away from the needed cells is wrong, and says how" (question: Qu
       }
 
     expect Picks { ..needed, others: toggled(needed.others, cell) }.choice_for(question)
-      == :wrong_others
+      == if makes_a_share { :right } else { :wrong_others }
   }
 }
 
@@ -65,6 +67,48 @@ test "a longer way round is right too" {
   expect Picks { base: firm_cells(:later) }.choice_for(about_alder(:share)) == :right
   by_shares = Picks { base: [brandt_2025, total_2025], others: [alder_2025] }
   expect by_shares.choice_for(about_alder(:comparison)) == :right
+}
+
+// README.md's table of the accepted ways, each as its base and its other cells.
+fn accepted(measure: Measure) -> List<(List<Cell>, List<Cell>)> {
+  (firms_2024, firms_2025) = (firm_cells(:earlier), firm_cells(:later))
+  match measure {
+    :share => [([total_2025], [alder_2025]), (firms_2025, [])]
+    :combined_share => [([total_2025], [alder_2025, brandt_2025]), (firms_2025, [])]
+    :growth => [([alder_2024], [alder_2025])]
+    :combined_growth => [([alder_2024, brandt_2024], [alder_2025, brandt_2025])]
+    :share_points => [
+      ([total_2024, total_2025], [alder_2024, alder_2025]),
+      (firms_2025 + [total_2024], [alder_2024]),
+      (firms_2024 + [total_2025], [alder_2025]),
+      (firms_2024 + firms_2025, []),
+    ]
+    :share_growth => [
+      ([alder_2024, total_2024], [alder_2025, total_2025]),
+      ([alder_2024, total_2024], firms_2025),
+      (firms_2024, [alder_2025, total_2025]),
+      (firms_2024, firms_2025),
+    ]
+    :comparison => [
+      ([brandt_2025], [alder_2025]),
+      ([brandt_2025, total_2025], [alder_2025]),
+      ([brandt_2025], [alder_2025, total_2025]),
+    ]
+    :takeover => [
+      ([alder_2025], [brandt_2025]),
+      ([alder_2025, total_2025], [brandt_2025]),
+      ([alder_2025], [brandt_2025, total_2025]),
+    ]
+  }
+}
+
+test "of all the ways to click, just those that are listed are right" {
+  measure = each(Measure.all)
+  right = ways_to_click().filter(way => way.choice_for(about_alder(measure)) == :right)
+  expect right.size == accepted(measure).size
+  for (base, others) in accepted(measure) {
+    expect right.any(way => are_same(way.base, base) and are_same(way.others, others))
+  }
 }
 
 test "wrong cells are followed through as they were picked" {
@@ -98,5 +142,18 @@ test "another firm's cells are followed through to that firm's answer" (question
     if firm == question.other { continue }
     mistaken = Question { ..question, firm }
     expect follows_to(needed_picks(mistaken), question, right_calculation(mistaken))
+  }
+}
+
+test "the total that two firms share cancels out in either role, on any base of firms" {
+  (question, year) = (about_alder(each(Measure.comparison, Measure.takeover)), each(Year.all))
+  (alder, brandt, total) = (Cell.sales(0, year), Cell.sales(1, year), Cell.total(year))
+  measured: List<Cell> = if question.measure == :takeover { [brandt] } else { [alder, brandt] }
+  for way in ways_to_click().filter(way => way.others.is_empty()) {
+    if way.base.any(cell => cell is :total(_)) { continue }
+    picks = Picks { ..way, others: measured.filter(cell => not way.base.has(cell)) }
+    expected = picks.followed_through(question) else panic("it has what's measured")
+    expect follows_to(Picks { ..picks, base: picks.base + [total] }, question, expected)
+    expect follows_to(Picks { ..picks, others: picks.others + [total] }, question, expected)
   }
 }

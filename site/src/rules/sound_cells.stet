@@ -1,10 +1,25 @@
 // Which cells earn the mark, said one cell at a time. The claims judge picks.stet by this, so it
 // mustn't use anything from there.
-import ./market { Cell }
+import ./market { Cell, Year }
 import ./question { Question }
 
-// A total may be added up from its column, and two firms may be compared by their shares.
-pub type Route = direct | by_columns | by_shares
+// The choices that are left to whoever is working. Each total that's needed may be added up from
+// its column. Two firms may be compared by their shares, with their year's total in either role.
+pub data Route {
+  adds_up_earlier: Bool = false,
+  adds_up_later: Bool = false,
+  spare_total: SpareTotal = :left_out,
+}
+
+pub type SpareTotal = left_out | in_base | in_others
+
+spec fn Route.adds_up(self, year: Year) -> Bool {
+  if year == :earlier { @adds_up_earlier } else { @adds_up_later }
+}
+
+spec fn is_spare_total(question: Question, cell: Cell) -> Bool {
+  question.measure is :comparison | :takeover and cell == :total(question.year)
+}
 
 spec fn is_divided_by(question: Question, cell: Cell) -> Bool {
   Question { firm, other, year, .. } = question
@@ -31,17 +46,15 @@ spec fn is_measured(question: Question, cell: Cell) -> Bool {
 }
 
 spec fn is_in_base(question: Question, route: Route, cell: Cell) -> Bool {
-  match route {
-    :direct => is_divided_by(question, cell)
-    :by_columns => cell is :sales(_, year)
-      and (is_divided_by(question, cell) or is_divided_by(question, :total(year)))
-    :by_shares => is_divided_by(question, cell)
-      or (question.measure is :comparison | :takeover and cell == :total(question.year))
-  }
+  if is_spare_total(question, cell) { return route.spare_total == :in_base }
+  if not route.adds_up(cell.year()) { return is_divided_by(question, cell) }
+  cell is :sales(_, year)
+    and (is_divided_by(question, cell) or is_divided_by(question, :total(year)))
 }
 
 spec fn is_in_others(question: Question, route: Route, cell: Cell) -> Bool {
-  if route != :by_columns { return is_measured(question, cell) }
+  if is_spare_total(question, cell) { return route.spare_total == :in_others }
+  if not route.adds_up(cell.year()) { return is_measured(question, cell) }
 
   // A cell of the base can't be clicked again.
   cell is :sales(_, year)
