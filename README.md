@@ -34,7 +34,6 @@ The brief doesn't settle these. The first can give a learner a false record.
    when a change is divided by the midpoint. The alternative is to give the common ones names.
 5. **Should "2" for 200% count as not multiplying by 100?** Today a whole number does only on that
    slip's own shaped tables. Elsewhere the page says that no calculation gives it.
-6. **May one total be clicked and the other added up?** Today that loses the mark for cells.
 7. **Should a reload keep a half-typed sum?** Today it keeps the cells, but not the sum or the verdict.
 
 ## The rules that it keeps
@@ -55,14 +54,15 @@ The brief doesn't settle these. The first can give a learner a false record.
 **Cells are scored separately from arithmetic.**
 - Proved: the mark for cells is given just when the base and the other cells are those that
   site/src/rules/sound_cells.stet lists, whatever the figure. So it's never given for a percentage
-  change that's based on the later year, for one year's sentence based on the other year, or for a
-  share's market with a firm left out.
+  change that's based on the later year, for one year's sentence with any cell of the other year, or
+  for a share's market that has a firm left out, or is both clicked and added up.
 - Proved: the right figure earns the mark for arithmetic whatever was clicked. A wrong one earns it
   just when the cells were wrong and it follows from them, and never gets full marks. A draft's
   verdict is marked by whether the draft is right to the nearest whole number. Each score counts its
   own kind of mark.
-- Only tested: which calculation is taken to follow from wrong cells, such as the right amount over
-  a wrong base, and whether a wrong base is called "only part of the base".
+- Only tested: that those cells are the ones in the table below, which calculation is taken to follow
+  from wrong cells, such as the right amount over a wrong base, which sound way they're corrected to,
+  and whether a wrong base is called "only part of the base".
 
 **A wrong method is named only if it reproduces the typed figure.**
 - Proved: whatever the search finds has a value that rounds to the figure, and a calculation's value
@@ -112,6 +112,36 @@ A saved drill is checked at run time, as it's read, for such things as five firm
 no slip listed twice. One that fails gives way to a new drill. Nothing checks that a drill which was
 edited by hand could have been played.
 
+## The cells that earn the mark
+
+These are all the accepted ways. The sentence is about Alder, and Brandt is its partner, rival or
+target. The years are 2024 and 2025, and a sentence about one year is shown for 2025.
+
+| The sentence gives | Base | Other cells |
+|-|-|-|
+| Alder's share | 2025 total | Alder 2025 |
+| | all five firms of 2025 | none |
+| Their combined share | 2025 total | Alder 2025, Brandt 2025 |
+| | all five firms of 2025 | none |
+| The change in Alder's sales | Alder 2024 | Alder 2025 |
+| The change in their combined sales | Alder 2024, Brandt 2024 | Alder 2025, Brandt 2025 |
+| The change in Alder's share, in points | 2024 total, 2025 total | Alder 2024, Alder 2025 |
+| | 2024 total, all five firms of 2025 | Alder 2024 |
+| | all five firms of 2024, 2025 total | Alder 2025 |
+| | all five firms of both years | none |
+| The same change, as a percentage | Alder 2024, 2024 total | Alder 2025, 2025 total |
+| | Alder 2024, 2024 total | all five firms of 2025 |
+| | all five firms of 2024 | Alder 2025, 2025 total |
+| | all five firms of 2024 | all five firms of 2025 |
+| How much more or less Alder sold than Brandt | Brandt 2025 | Alder 2025 |
+| | Brandt 2025, 2025 total | Alder 2025 |
+| | Brandt 2025 | Alder 2025, 2025 total |
+| What buying Brandt does to Alder's share | Alder 2025 | Brandt 2025 |
+| | Alder 2025, 2025 total | Brandt 2025 |
+| | Alder 2025 | Brandt 2025, 2025 total |
+
+Wrong cells are corrected to the nearest way that has the same base, or else to the sentence's first.
+
 ## What the brief left open
 
 - A figure is judged to the places that it's typed with, up to four. So 17, 16.7 and 16.67 are all
@@ -128,9 +158,8 @@ edited by hand could have been played.
 - A draft is right if it's right to the nearest whole number. A false one is at least 3 out.
 - The right calculation on the wrong cells loses the mark for cells, and keeps the one for
   arithmetic. If the clicks show the money that the sentence measures, in either year, that
-  calculation is the money over the locked base. Otherwise it sets the other cells against the base.
-- The base of a percentage change in a share is the earlier share, which takes two cells. For points,
-  it's both years' totals. Clicking all five firms in place of each total is accepted too.
+  calculation is the money over the locked base. In a takeover or a comparison, one total beside the
+  firms then cancels out, in either role. Otherwise it sets the other cells against the base.
 - The search tries a shaped table's own slip, each other slip, the right sum on the clicked cells,
   pairs of slips, and other short arrangements of up to four clicked cells. A match can be a
   coincidence, so the page says "may have".

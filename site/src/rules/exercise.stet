@@ -96,7 +96,9 @@ pub proof fn a_wrong_base_is_never_praised(exercise: Exercise, attempt: Attempt,
   claim if not question.measure.spans_years and base.has(cell) { cell.year() == question.year }
 
   // Nor does it use any cell of the other year, even a total that would cancel out.
-  claim if not question.measure.spans_years and attempt.picks.others.has(cell) { cell.year() == question.year }
+  claim if not question.measure.spans_years and attempt.picks.others.has(cell) {
+    cell.year() == question.year
+  }
 
   // No firm is left out of a share's market, or counted in it twice.
   claim if question.measure.is_share() and cell is :sales(_, year) and year == question.year {
@@ -104,7 +106,9 @@ pub proof fn a_wrong_base_is_never_praised(exercise: Exercise, attempt: Attempt,
   }
 
   // For a change in a share, each year's market is there just once: as its total, or as every firm.
-  claim if question.measure is :share_points | :share_growth and cell is :sales(row, year) and row != question.firm {
+  claim if question.measure is :share_points | :share_growth
+      and cell is :sales(row, year)
+      and row != question.firm {
     attempt.picks.all().has(cell) != attempt.picks.all().has(:total(year))
   }
 

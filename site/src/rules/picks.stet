@@ -43,8 +43,8 @@ pub fn needed_picks(question: Question) -> Picks {
   }
 }
 
-// Two firms in one year can be compared by their shares as well as by their sales, and a total can
-// be added up from its column.
+// Two firms in one year can be compared by their shares as well as by their sales, and each total
+// can be added up from its column.
 fn sound_picks(question: Question) -> List<Picks> {
   claim every way in result { way.are_sound(question) }
   claim every route: Route {
@@ -52,22 +52,35 @@ fn sound_picks(question: Question) -> List<Picks> {
   }
 
   direct = needed_picks(question)
-  base = added_up(direct.base)
-  others = added_up(direct.others).filter(cell => not base.has(cell))
-  var ways: List<Picks> = [direct, Picks { base, others }]
-  if question.measure is :comparison | :takeover {
-    ways.push(Picks { ..direct, base: direct.base + [Cell.total(question.year)] })
+  if question.measure.compares_firms() {
+    in_base = Picks { ..direct, base: direct.base + [Cell.total(question.year)] }
+    in_others = Picks { ..direct, others: direct.others + [Cell.total(question.year)] }
+    prove in_base.follow(question, Route { spare_total: :in_base })
+    prove in_others.follow(question, Route { spare_total: :in_others })
+    return [direct, in_base, in_others]
   }
 
-  ways
+  (earlier, later) = (direct.adding_up(:earlier), direct.adding_up(:later))
+  both = earlier.adding_up(:later)
+  prove earlier.follow(question, Route { adds_up_earlier: true })
+  prove later.follow(question, Route { adds_up_later: true })
+  prove both.follow(question, Route { adds_up_earlier: true, adds_up_later: true })
+  [direct, earlier, later, both]
 }
 
-fn added_up(cells: [Cell]) -> List<Cell> {
+fn Picks.adding_up(self, year: Year) -> Picks {
+  base = added_up(@base, year)
+  Picks { base, others: added_up(@others, year).filter(cell => not base.has(cell)) }
+}
+
+fn added_up(cells: [Cell], year: Year) -> List<Cell> {
   claim every cell: Cell {
-    result.has(cell) == (cell is :sales(_, year) and (cells.has(cell) or cells.has(:total(year))))
+    result.has(cell)
+      == (cell != :total(year)
+        and (cells.has(cell) or (cell.year() == year and cells.has(:total(year)))))
   }
 
-  cells.flat_map(cell => if cell is :total(year) { firm_cells(year) } else { [cell] })
+  cells.flat_map(cell => if cell == :total(year) { firm_cells(year) } else { [cell] })
 }
 
 fn are_same(these: [Cell], those: [Cell]) -> Bool {
@@ -76,7 +89,13 @@ fn are_same(these: [Cell], those: [Cell]) -> Bool {
   these.all(cell => those.has(cell)) and those.all(cell => these.has(cell))
 }
 
-// The sound picks that these are marked against: those with the same base, if there are any.
+fn count_differences(these: [Cell], those: [Cell]) -> Int {
+  claim result >= 0 and (result == 0) == are_same(these, those)
+
+  these.count(cell => not those.has(cell)) + those.count(cell => not these.has(cell))
+}
+
+// The sound picks that these are marked against: the nearest with the same base, if there are any.
 pub fn Picks.corrected(self, question: Question) -> Picks {
   claim result.are_sound(question)
   claim every route: Route {
@@ -88,7 +107,8 @@ pub fn Picks.corrected(self, question: Question) -> Picks {
     if @follow(question, route) { result.follow(question, route) }
   }
 
-  sound_picks(question).first_where(way => are_same(way.base, @base)) else needed_picks(question)
+  ways = sound_picks(question).filter(way => are_same(way.base, @base))
+  ways.min_by(way => count_differences(way.others, @others)) else needed_picks(question)
 }
 
 pub type Choice = right | wrong_base | part_of_base | wrong_others
@@ -126,10 +146,14 @@ pub fn Picks.followed_through(self, question: Question) -> Calculation? {
 // base. Some of its cells may be in the base, since those can't be clicked again.
 fn Picks.measured(self, question: Question) -> Calculation? {
   if question.measure == :share_growth { return none }
+
+  // If one total makes shares of both firms, it cancels out here as it does in the base.
+  cancels = question.measure.compares_firms() and @all().count(cell => cell is :total(_)) == 1
+  others = @others.filter(cell => cell is :sales(_, _) or not cancels)
   for reading in [right_calculation(question), calculation_with(question, [:wrong_year])] {
     :percent(part, _) = reading else panic("only points aren't a percentage of something")
     cells = part.cells()
-    if cells.all(cell => @all().has(cell)) and @others.all(cell => cells.has(cell)) { return part }
+    if cells.all(cell => @all().has(cell)) and others.all(cell => cells.has(cell)) { return part }
   }
 
   none

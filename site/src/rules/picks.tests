@@ -131,7 +131,7 @@ fn follows_to(picks: Picks, question: Question, expected: Calculation) -> Bool {
 
 test "cells in each other's roles are followed through from the wrong end" (question: Question) {
   if question.measure is not :growth | :combined_growth | :share_growth | :comparison { return }
-  for way in sound_picks(question)[..2] {
+  for way in sound_picks(question) {
     swapped = Picks { base: way.others, others: way.base }
     expect follows_to(swapped, question, calculation_with(question, [:wrong_end]))
   }

@@ -19,6 +19,7 @@ pub table Measure | spans_years: Bool | is_combined: Bool {
 }
 
 pub fn Measure.is_share(self) -> Bool { self is :share | :combined_share }
+pub fn Measure.compares_firms(self) -> Bool { self is :comparison | :takeover }
 
 pub type Unit = percent | points
 
