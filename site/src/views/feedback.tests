@@ -1,6 +1,10 @@
 import test_tabs { BrowserTab, css }
-import ../driving { check, marks_shown, open_on, pick, pick_for_growth, pick_for_share_growth }
+import ../driving {
+  check, marks_shown, open_on, open_with, pick, pick_for_growth, pick_for_share_growth,
+}
+import ../rules/exercise { Exercise }
 import ../rules/question { Measure }
+import ../rules/samples { about_alder, cement }
 
 with test_tabs
 
@@ -175,4 +179,27 @@ test "a faultless sum on the wrong base loses only the mark for cells" {
   pick(whole_market, ["Market total 2024: 500"], ["Alder 2024: 100", "Alder 2025: 150"])
   check(whole_market, "(150 - 100) / 500 * 100")
   expect marks_shown(whole_market) == ["Cells: wrong", "Arithmetic: right"]
+}
+
+test "2 for 200% is named and recorded as not multiplied by 100" {
+  var market = cement()
+  market.firms[0].later = 300
+  tab = open_with(Exercise { market, question: about_alder(:growth) })
+  pick(tab, ["Alder 2024: 100"], ["Alder 2025: 300"])
+  check(tab, "2")
+  expect tab.texts(css(".wrong-working strong")) == ["Not multiplied by 100."]
+  expect tab.texts(css(".wrong-working li")) == ["(300 − 100) ÷ 100 = 2"]
+  expect tab.texts(css(".watch-list li > *"))
+    == ["Not multiplied by 100", "Made once · 0 of 2 shaped tables passed"]
+}
+
+test "2 for 233.3% names no slip" {
+  tab = answered(
+    :comparison,
+    ["Brandt 2025: 45"],
+    ["Alder 2025: 150", "Market total 2025: 625"],
+    "2",
+  )
+  expect marks_shown(tab) == ["Cells: right", "Arithmetic: wrong"]
+  expect tab.count(css(".wrong-working strong, .watch-list li")) == 0
 }
