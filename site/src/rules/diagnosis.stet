@@ -52,6 +52,22 @@ pub fn diagnose(
     }
   }
 
+  // A wrong whole number that's exactly a hundredth of the answer wasn't multiplied by 100,
+  // whatever was clicked. Only a shaped table's own slip comes before that.
+  spec answer = question.answer(market)
+  spec is_hundredth =
+    figure.places == 0 and 100 * figure.units.value() * answer.bottom() == answer.top()
+  spec is_trapped =
+    trap is some(slip) and reproduces(calculation_with(question, [slip]), market, figure)
+  claim if is_hundredth and answer.top() != 0 and not is_trapped {
+    result is some(found) and found.slips == [:unscaled]
+  }
+
+  // No other whole number is put down to that, except on a table that was shaped for it.
+  claim if figure.places == 0 and result is some(found) and found.slips.has(:unscaled) {
+    is_hundredth or trap == :unscaled
+  }
+
   if figure.is_rounding_of(question.answer(market)) { return none }
   if trap is some(slip) and slips_for(question.measure).has(slip) {
     expected = with_slips(question, [slip])
