@@ -32,8 +32,6 @@ The brief doesn't settle these. The first can give a learner a false record.
    alternative is to give the mark for any known calculation that suits their cells.
 4. **Should a calculation with no name get shaped tables?** Today it's shown and then forgotten, as
    when a change is divided by the midpoint. The alternative is to give the common ones names.
-5. **Should "2" for 200% count as not multiplying by 100?** Today a whole number does only on that
-   slip's own shaped tables. Elsewhere the page says that no calculation gives it.
 7. **Should a reload keep a half-typed sum?** Today it keeps the cells, but not the sum or the verdict.
 
 ## The rules that it keeps
@@ -69,7 +67,10 @@ The brief doesn't settle these. The first can give a learner a false record.
   is what school arithmetic on fractions gives. The wrong working is that of the slips that are named,
   and those are slips that this kind of question allows. The search finds nothing for a right figure.
   It finds some explanation for every wrong figure that a single slip gives, except a whole number
-  that comes of not multiplying by 100. That explanation may have no name.
+  that's only near a hundredth of the answer. That explanation may have no name.
+- Proved: a wrong whole number that's exactly a hundredth of the answer, such as 2 for 200%, is named
+  "Not multiplied by 100" whatever was clicked, unless a shaped table's own slip gives it too. No other
+  whole number is given that name, except on that slip's own shaped tables.
 - Only tested: that each slip's calculation fits its name, which of several explanations is chosen,
   that clicked cells which amount to a slip get its name, and finding pairs of slips and calculations
   with no name.
@@ -160,9 +161,9 @@ Wrong cells are corrected to the nearest way that has the same base, or else to 
   arithmetic. If the clicks show the money that the sentence measures, in either year, that
   calculation is the money over the locked base. In a takeover or a comparison, one total beside the
   firms then cancels out, in either role. Otherwise it sets the other cells against the base.
-- The search tries a shaped table's own slip, each other slip, the right sum on the clicked cells,
-  pairs of slips, and other short arrangements of up to four clicked cells. A match can be a
-  coincidence, so the page says "may have".
+- The search tries a shaped table's own slip, a whole number that's a hundredth of the answer, each
+  other slip, the right sum on the clicked cells, pairs of slips, and other short arrangements of up
+  to four clicked cells. A match can be a coincidence, so the page says "may have".
 - Only named slips get shaped tables. While any is uncleared, every other table is shaped, and they
   take turns. Making a slip again restarts its count.
 - A wrong figure doesn't pass a shaped table, even if it earns the mark for arithmetic.

@@ -1,8 +1,9 @@
 // Searches short wrong calculations for one that gives the figure that someone typed.
 import ./calculation { Calculation }
 import ./figure { Figure, is_nearest }
+import ./fraction { Fraction }
 import ./market { Cell, Market }
-import ./method { calculation_with }
+import ./method { calculation_with, not_multiplying_gives_a_hundredth }
 import ./picks { Picks }
 import ./question { Question }
 import ./slip { Slip, slips_for }
@@ -74,6 +75,12 @@ pub fn diagnose(
     if gives(expected, market, figure) { return expected }
   }
 
+  if is_whole_hundredth(figure, question.answer(market)) {
+    proof a_hundredth_is_reproduced(market, question, figure)
+    unscaled = with_slips(question, [:unscaled])
+    if gives(unscaled, market, figure) { return unscaled }
+  }
+
   suspects(market, question, picks).first_where(suspect => {
     gives(suspect, market, figure) and is_believable(suspect, figure)
   })
@@ -83,7 +90,24 @@ fn gives(suspect: Diagnosis, market: Market, figure: Figure) -> Bool {
   suspect.calculation.value(market) is some(exact) and figure.is_rounding_of(exact)
 }
 
-// Nearly any fraction rounds to 0 or 1, so a whole number alone is no sign of that slip.
+fn is_whole_hundredth(figure: Figure, answer: Fraction) -> Bool {
+  claim result
+    == (figure.places == 0 and 100 * figure.units.value() * answer.bottom() == answer.top())
+
+  figure.places == 0 and figure.value().times(Fraction(100)).minus(answer).is_zero()
+}
+
+proof fn a_hundredth_is_reproduced(market: Market, question: Question, figure: Figure) {
+  require is_whole_hundredth(figure, question.answer(market))
+  claim reproduces(calculation_with(question, [:unscaled]), market, figure)
+
+  not_multiplying_gives_a_hundredth(question, market)
+  prove calculation_with(question, [:unscaled]).value(market) is some(exact)
+    and exact.top() == figure.units.value() * exact.bottom()
+}
+
+// Nearly any fraction rounds to 0 or 1, so a whole number that's only near it is no sign of that
+// slip.
 fn is_believable(suspect: Diagnosis, figure: Figure) -> Bool {
   figure.places > 0 or not suspect.slips.has(:unscaled)
 }

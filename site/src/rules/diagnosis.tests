@@ -23,6 +23,18 @@ test "a figure that's only near a slip's isn't put down to it" {
   expect with_right_cells(:share, Figure.whole(0)) is none
 }
 
+test "an exact hundredth is named before any other explanation, whatever was clicked" {
+  // Alder's sales rise by 200%, which is also 2 million.
+  var market = cement()
+  market.firms[0].earlier = 1
+  market.firms[0].later = 3
+  trap = each(none, some(Slip.wrong_end))
+  for picks in ways_to_click() {
+    expect diagnose(market, about_alder(:growth), picks, Figure.whole(2), trap: trap)?.slips
+      == some([:unscaled])
+  }
+}
+
 test "two slips together are found, but only on the cells that were clicked" {
   expect with_right_cells(:growth, tenths(-333))?.slips == some([:wrong_end, :backwards])
   elsewhere = Picks { base: [corvo_2024], others: [corvo_2025] }

@@ -1,4 +1,5 @@
-// Proves that the working that's shown comes to the answer that's marked.
+// Proves that the working that's shown comes to the answer that's marked, or to a hundredth of it
+// if it isn't multiplied by 100.
 part of method
 
 pub proof fn the_working_comes_to_the_answer(question: Question, market: Market) {
@@ -51,4 +52,39 @@ proof fn a_change_of_share(firm: Row, market: Market) {
   spec from = market.at(:sales(firm, :earlier)) * market.at(:total(:later))
   spec to = market.at(:sales(firm, :later)) * market.at(:total(:earlier))
   claim comes_to(:percent(:minus(after, before), before), market, to - from, from)
+}
+
+pub proof fn not_multiplying_gives_a_hundredth(question: Question, market: Market) {
+  spec answer = question.answer(market)
+  claim calculation_with(question, [:unscaled]).value(market) is some(worked)
+    and 100 * worked.top() * answer.bottom() == answer.top() * worked.bottom()
+
+  (part, base) = terms(question, market)
+  the_fraction_has_those_terms(question, market)
+  prove is_percentage(question.answer(market), part, base) and base > 0
+}
+
+spec fn comes_to_fraction(calculation: Calculation, market: Market, part: Int, base: Int) -> Bool {
+  meaning(calculation, market) is some(ratio) and ratio.top * base == part * ratio.bottom
+}
+
+proof fn the_fraction_has_those_terms(question: Question, market: Market) {
+  claim comes_to_fraction(
+    calculation_with(question, [:unscaled]),
+    market,
+    terms(question, market).0,
+    terms(question, market).1,
+  ) by {
+    cases question.measure
+  }
+
+  if question.measure == :share_growth { a_change_of_fraction(question.firm, market) }
+}
+
+proof fn a_change_of_fraction(firm: Row, market: Market) {
+  spec before = Calculation.quotient(:cell(:sales(firm, :earlier)), :cell(:total(:earlier)))
+  spec after = Calculation.quotient(:cell(:sales(firm, :later)), :cell(:total(:later)))
+  spec from = market.at(:sales(firm, :earlier)) * market.at(:total(:later))
+  spec to = market.at(:sales(firm, :later)) * market.at(:total(:earlier))
+  claim comes_to_fraction(:quotient(:minus(after, before), before), market, to - from, from)
 }
