@@ -20,20 +20,6 @@ It's written in Stet, whose pages are experimental. It has only been tried in Ch
     stet prove          # proves the claims
     stet release        # writes the site to site/dist
 
-## Questions for the owner
-
-The brief doesn't settle these. The first can give a learner a false record.
-
-2. **Should one match be enough to record a slip?** Today it is, though it can be chance. Depending on
-   the question, from 2% to 24% of the wrong whole numbers within 10 of the answer match a slip or a
-   pair. The alternative is to record a pair, or a whole number, only once the learner agrees.
-3. **Is another kind of calculation bad arithmetic?** Today it is. Someone who's asked for a
-   percentage, locks both totals and works out the points without fault loses both marks. The
-   alternative is to give the mark for any known calculation that suits their cells.
-4. **Should a calculation with no name get shaped tables?** Today it's shown and then forgotten, as
-   when a change is divided by the midpoint. The alternative is to give the common ones names.
-7. **Should a reload keep a half-typed sum?** Today it keeps the cells, but not the sum or the verdict.
-
 ## The rules that it keeps
 
 **A market's total is the sum of its firms' sales.**
@@ -143,7 +129,7 @@ target. The years are 2024 and 2025, and a sentence about one year is shown for 
 
 Wrong cells are corrected to the nearest way that has the same base, or else to the sentence's first.
 
-## What the brief left open
+## Other rules and limits
 
 - A figure is judged to the places that it's typed with, up to four. So 17, 16.7 and 16.67 are all
   right for 16.666…, but 17.0 and 16.6 aren't. An exact half may be rounded either way.
@@ -161,12 +147,19 @@ Wrong cells are corrected to the nearest way that has the same base, or else to 
   arithmetic. If the clicks show the money that the sentence measures, in either year, that
   calculation is the money over the locked base. In a takeover or a comparison, one total beside the
   firms then cancels out, in either role. Otherwise it sets the other cells against the base.
+- Another kind of calculation doesn't keep that mark. So working out points when a percentage is
+  asked for, on the wrong cells, loses both marks.
 - The search tries a shaped table's own slip, a whole number that's a hundredth of the answer, each
   other slip, the right sum on the clicked cells, pairs of slips, and other short arrangements of up
   to four clicked cells. A match can be a coincidence, so the page says "may have".
-- Only named slips get shaped tables. While any is uncleared, every other table is shaped, and they
-  take turns. Making a slip again restarts its count.
-- A wrong figure doesn't pass a shaped table, even if it earns the mark for arithmetic.
+- One match records a slip. It can be chance, but it costs only some practice.
+- Only named slips get shaped tables, so a calculation with no name is shown and then forgotten. While
+  any slip is uncleared, every other table is shaped, and they take turns. Making a slip again restarts
+  its count.
+- A wrong figure doesn't pass a shaped table, even if it earns the mark for arithmetic. The right
+  figure with wrong cells or a wrong verdict neither adds to the count nor restarts it, and the note
+  about the table says why. A pass that's already saved stays, however it was earned.
+- A reload keeps the clicked cells, but not a half-typed sum or a verdict that hasn't been checked.
 
 ## The code
 
