@@ -102,8 +102,6 @@ proof fn a_hundredth_is_reproduced(market: Market, question: Question, figure: F
   claim reproduces(calculation_with(question, [:unscaled]), market, figure)
 
   not_multiplying_gives_a_hundredth(question, market)
-  prove calculation_with(question, [:unscaled]).value(market) is some(exact)
-    and exact.top() == figure.units.value() * exact.bottom()
 }
 
 // Nearly any fraction rounds to 0 or 1, so a whole number that's only near it is no sign of that
