@@ -25,7 +25,7 @@ pub view TrapNote(answer: Answered, slip: Slip) {
         "You didn’t repeat it. It would have given {slipped}, telling the reader that"
       } else if answer.has_right_figure() {
         "Your figure is right, but this table didn’t count, because {what_was_wrong(marks)}. "
-        "That slip would have given {slipped}, telling the reader that"
+        "The slip it was shaped for would have given {slipped}, telling the reader that"
       } else {
         "By itself, that slip would have given {slipped}, telling the reader that"
       }
