@@ -10,8 +10,8 @@ invents a table of firms' sales, and gives you a sentence to fill in or a collea
 If the figure is wrong, the page searches short wrong calculations for one that gives it, and shows
 that beside the right working. It knows 20 slips by name. After one of those, later tables are shaped
 so that the same slip leads somewhere plainly false, such as sales that "fell by 140%". Full marks
-on two such tables clear it. A round has ten tables and ends in a report. Your progress stays in your
-browser.
+on two such tables clear it. A round has ten tables and ends in a report. Between tables you can
+check a colleague's [merger note](#merger-notes). Your progress stays in your browser.
 
 It's written in Stet, whose pages are experimental. It has only been tried in Chromium.
 
@@ -120,14 +120,43 @@ target. The years are 2024 and 2025, and a sentence about one year is shown for 
 | | Alder 2024, 2024 total | all five firms of 2025 |
 | | all five firms of 2024 | Alder 2025, 2025 total |
 | | all five firms of 2024 | all five firms of 2025 |
+| The change in their combined share, in points | 2024 total, 2025 total | both firms in both years |
+| | 2024 total, all five firms of 2025 | Alder 2024, Brandt 2024 |
+| | all five firms of 2024, 2025 total | Alder 2025, Brandt 2025 |
+| | all five firms of both years | none |
 | How much more or less Alder sold than Brandt | Brandt 2025 | Alder 2025 |
 | | Brandt 2025, 2025 total | Alder 2025 |
 | | Brandt 2025 | Alder 2025, 2025 total |
-| What buying Brandt does to Alder's share | Alder 2025 | Brandt 2025 |
+| The percentage by which buying Brandt raises Alder's share | Alder 2025 | Brandt 2025 |
 | | Alder 2025, 2025 total | Brandt 2025 |
 | | Alder 2025 | Brandt 2025, 2025 total |
+| The points that buying Brandt adds to it | 2025 total | Brandt 2025 |
+| | 2025 total | Alder 2025, Brandt 2025 |
+| | all five firms of 2025 | none |
 
 Wrong cells are corrected to the nearest way that has the same base, or else to the sentence's first.
+
+## Merger notes
+
+"Check a merger note" is offered on a marked table and on the report, and leads back there. A note is
+a paragraph of four drafts about one table, in which a firm buys one that's smaller in the later year.
+They give that year's combined share, its change in points, the points that the deal adds, and the
+percentage by which it raises the buyer's share.
+
+- None, one or two drafts are false, in any position, each by a named slip. Each is as fair as an
+  ordinary table's draft, though it needn't be a round figure.
+- The sentences are worked in order, each as a draft is in a round. Earlier figures stay in view, and
+  can't be changed.
+- A deal needs a closer look just when the later year's combined share is 40% or more and the deal
+  adds 5 points or more. The exact shares decide that, whatever was drafted or typed.
+- About half of the notes need one. About one in five is a close call, where whole numbers would give
+  the other conclusion. One decimal place always settles a note that's dealt, so none has a combined
+  share that rounds to 40.0%, or adds what rounds to 5.0 points.
+- Nothing is marked or recorded until the conclusion is given. Your slips are then recorded in order,
+  as on four ordinary tables, and the colleague's aren't. A note is never shaped, and clears nothing.
+- A note has its own tallies, and leaves the round's scores and table number alone. The report counts
+  the right conclusions in all your notes, from every round.
+- A reload keeps a note where it was. Only starting over leaves one unfinished.
 
 ## Other rules and limits
 
@@ -142,6 +171,10 @@ Wrong cells are corrected to the nearest way that has the same base, or else to 
   The other unit is refused, with a message that says which the sentence asks for, and nothing is
   marked or recorded. That goes for "(4%)" too, and a number with both units is always refused.
 - Inside a sum, even "0.04 × 100%", all these units are ignored.
+- The change in a combined share has the slips of one firm's change in points, with the pair taken as
+  one firm, and "One firm left out". So rounding early there means rounding each year's combined share.
+- The points that a deal adds have five slips: "A percentage given as points", "The new share, not the
+  change", "Read from the wrong year", "The other year's market total" and "Not multiplied by 100".
 - A draft is right if it's right to the nearest whole number. A false one is at least 3 out.
 - The right calculation on the wrong cells loses the mark for cells, and keeps the one for
   arithmetic. If the clicks show the money that the sentence measures, in either year, that
