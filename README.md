@@ -27,7 +27,7 @@ It's written in Stet, whose pages are experimental. It has only been tried in Ch
 - Only tested: that the table draws those numbers.
 
 **Rounding happens only at the end.**
-- Proved: the answer to each of the eight kinds of question is an exact fraction, and the right
+- Proved: the answer to each of the ten kinds of question is an exact fraction, and the right
   working comes to exactly that. Rounding gives a nearest figure, and a figure matches just when it's
   a nearest one. No true share reaches 100%, and nor does any true fall.
 - Only tested: reading a typed number or sum, and writing a working out in lines.
@@ -179,7 +179,8 @@ percentage by which it raises the buyer's share.
 - The right calculation on the wrong cells loses the mark for cells, and keeps the one for
   arithmetic. If the clicks show the money that the sentence measures, in either year, that
   calculation is the money over the locked base. In a takeover or a comparison, one total beside the
-  firms then cancels out, in either role. Otherwise it sets the other cells against the base.
+  firms then cancels out, in either role, and so does the buyer beside another cell in the points that
+  a deal adds. Otherwise it sets the other cells against the base.
 - Another kind of calculation doesn't keep that mark. So working out points when a percentage is
   asked for, on the wrong cells, loses both marks.
 - The search tries a shaped table's own slip, a whole number that's a hundredth of the answer, each

@@ -31,7 +31,7 @@ test "a clean round has every measure, no traps and full marks" (seed: u32) {
   var drill = Drill(seed)
   for _ in 0..round_size { play(edit drill) }
   expect drill.stage == :round_over
-  expect Set.of(drill.answers.map(answer => answer.exercise.question.measure)).size == 8
+  expect Set.of(drill.answers.map(answer => answer.exercise.question.measure)).size == 10
   expect drill.answers.all(answer => answer.trap is none and answer.marks().are_full())
 
   drill.start_next_round()

@@ -101,7 +101,9 @@ pub proof fn a_wrong_base_is_never_praised(exercise: Exercise, attempt: Attempt,
   }
 
   // No firm is left out of a share's market, or counted in it twice.
-  claim if question.measure.is_share() and cell is :sales(_, year) and year == question.year {
+  claim if question.measure is :share | :combined_share | :takeover_points
+      and cell is :sales(_, year)
+      and year == question.year {
     base.has(cell) != base.has(:total(year))
   }
 
@@ -110,6 +112,17 @@ pub proof fn a_wrong_base_is_never_praised(exercise: Exercise, attempt: Attempt,
       and cell is :sales(row, year)
       and row != question.firm {
     attempt.picks.all().has(cell) != attempt.picks.all().has(:total(year))
+  }
+
+  // It's the same for a change in a combined share, which never leaves out either firm in either
+  // year.
+  claim if question.measure == :combined_points and cell is :sales(row, year) {
+    clicked = attempt.picks.all()
+    if row == question.firm or row == question.other {
+      clicked.has(cell)
+    } else {
+      clicked.has(cell) != clicked.has(:total(year))
+    }
   }
 
   // "More than its rival" isn't measured against the firm itself.

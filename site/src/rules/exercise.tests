@@ -64,8 +64,8 @@ fn measured(measure: Measure, year: Year) -> (List<Cell>, List<Cell>)? {
     :growth => some(([alder_2025], [alder_2024]))
     :combined_growth => some(([alder_2025, brandt_2025], [alder_2024, brandt_2024]))
     :comparison => some(([alder], [brandt]))
-    :takeover => some(([brandt], []))
-    :share_growth | :share_points => none
+    :takeover | :takeover_points => some(([brandt], []))
+    :share_growth | :share_points | :combined_points => none
   }
 }
 
@@ -78,7 +78,9 @@ test "what's measured, divided by any sum that was locked, keeps the mark for ar
 
     // Except in a share's own base, firms with a total mean their share and not a sum.
     totals = base.count(cell => cell is :total(_))
-    if 0 < totals < base.size and not measure.is_share() { continue }
+    if 0 < totals < base.size and measure is not :share | :combined_share | :takeover_points {
+      continue
+    }
 
     // If the base has what's measured in both years, the sentence's own year is taken.
     others = (added + taken).filter(cell => not base.has(cell))

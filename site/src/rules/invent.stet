@@ -102,7 +102,7 @@ fn draft_with(market: Market, question: Question, slips: [Slip]) -> Int? {
 fn is_quotable(draft: Int, measure: Measure) -> Bool {
   draft != 0
     and draft.abs() < 100
-    and (measure == :share_points or draft % 5 == 0 or draft.abs() is 33 | 67)
+    and (measure.unit() == :points or draft % 5 == 0 or draft.abs() is 33 | 67)
 }
 
 // No slip lands near the answer or near another slip, so a figure shows how it was reached.

@@ -19,10 +19,12 @@ pub fn calculation_with(question: Question, slips: [Slip]) -> Calculation {
     :combined_share => method.combined_share()
     :growth => method.growth([question.firm])
     :combined_growth => method.combined_growth()
-    :share_points => method.share_change(in_points: not slips.has(:percent_for_points))
+    :share_points | :combined_points =>
+      method.share_change(in_points: not slips.has(:percent_for_points))
     :share_growth => method.share_change(in_points: slips.has(:points_for_percent))
     :comparison => method.comparison()
-    :takeover => method.takeover()
+    :takeover => method.takeover(in_points: slips.has(:points_for_percent))
+    :takeover_points => method.takeover(in_points: not slips.has(:percent_for_points))
   }
 }
 
@@ -92,9 +94,9 @@ fn Method.combined_growth(self) -> Calculation {
 }
 
 fn Method.share_change(self, in_points: Bool) -> Calculation {
-  firm = [@question.firm]
-  if @has(:sales_for_share) { return @growth(firm) }
-  (before, after) = (@share(firm, :earlier), @share(firm, :later))
+  rows: List<Row> = if @question.measure.is_combined { @partners() } else { [@question.firm] }
+  if @has(:sales_for_share) { return @growth(rows) }
+  (before, after) = (@share(rows, :earlier), @share(rows, :later))
   if @has(:level_for_change) { return after }
   if in_points { @difference(before, after) } else { @percent_change(before, after) }
 }
@@ -105,10 +107,10 @@ fn Method.comparison(self) -> Calculation {
   @percent_change(sales(rival, year), sales(firm, year))
 }
 
-fn Method.takeover(self) -> Calculation {
+fn Method.takeover(self, in_points: Bool) -> Calculation {
   (buyer, target, year) = (@question.firm, @question.other, @year())
-  if @has(:points_for_percent) { return @share([target], year) }
   if @has(:level_for_change) { return @share([buyer, target], year) }
+  if in_points { return @share([target], year) }
   (alone, merged) = (sales([buyer], year), sales([buyer, target], year))
   (base, compared) = if @has(:wrong_end) { (merged, alone) } else { (alone, merged) }
   @percent(if @has(:ratio_for_change) { compared } else { sales([target], year) }, base)

@@ -82,6 +82,22 @@ test "the slips in a change of share give what was worked out by hand" {
   ]
 }
 
+// Elbe and Dunmore go from 167 of 500 to 209 of 625, which is from 33.4% to 33.44%.
+test "the slips in a change of combined share give what was worked out by hand" {
+  expect slipped_values(about_elbe(:combined_points)) == [
+    "percent_for_points 0.119…",
+    "sales_for_share 25.149…",
+    "level_for_change 33.44",
+    "partner_left_out 3.48",
+    "wrong_total 8.4",
+    "later_total_twice 6.72",
+    "backwards −0.04",
+    "unscaled 0.000…",
+    "rounded_to_whole 0",
+    "rounded_to_tenths 0",
+  ]
+}
+
 test "the slips in setting one firm against another give what was worked out by hand" {
   expect slipped_values(about_alder(:comparison)) == [
     "points_for_percent 16.8",
@@ -99,5 +115,15 @@ test "the slips in setting one firm against another give what was worked out by 
     "level_for_change 31.2",
     "wrong_year 60",
     "unscaled 0.3",
+  ]
+}
+
+test "the slips in the points that a deal adds give what was worked out by hand" {
+  expect slipped_values(about_alder(:takeover_points)) == [
+    "percent_for_points 30",
+    "level_for_change 31.2",
+    "wrong_total 9",
+    "wrong_year 12",
+    "unscaled 0.072",
   ]
 }

@@ -23,9 +23,12 @@ spec fn terms(question: Question, market: Market) -> (Int, Int) {
     :growth => (own - own_before, own_before)
     :combined_growth => (own + theirs - own_before - theirs_before, own_before + theirs_before)
     :share_points => (own * total_before - own_before * total, total * total_before)
+    :combined_points =>
+      ((own + theirs) * total_before - (own_before + theirs_before) * total, total * total_before)
     :share_growth => (own * total_before - own_before * total, own_before * total)
     :comparison => (own - theirs, theirs)
     :takeover => (theirs, own)
+    :takeover_points => (theirs, total)
   }
 }
 

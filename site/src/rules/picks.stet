@@ -1,6 +1,6 @@
 // The cells that someone clicked, and whether they're the ones that a question needs.
 import ./calculation { Calculation }
-import ./market { Cell, Row, Year, firm_cells }
+import ./market { Cell, Year, firm_cells }
 import ./method { calculation_with, right_calculation }
 import ./question { Question }
 import ./sound_cells { Route, are_the_base, are_the_others }
@@ -37,14 +37,20 @@ pub fn needed_picks(question: Question) -> Picks {
     :growth => Picks { base: [own_before], others: [own] }
     :combined_growth => Picks { base: [own_before, theirs_before], others: [own, theirs] }
     :share_points => Picks { base: [total_before, total], others: [own_before, own] }
+    :combined_points => Picks {
+      base: [total_before, total],
+      others: [own_before, theirs_before, own, theirs],
+    }
     :share_growth => Picks { base: [own_before, total_before], others: [own, total] }
     :comparison => Picks { base: [theirs], others: [own] }
     :takeover => Picks { base: [own], others: [theirs] }
+    :takeover_points => Picks { base: [total], others: [theirs] }
   }
 }
 
-// Two firms in one year can be compared by their shares as well as by their sales, and each total
-// can be added up from its column.
+// Two firms in one year can be compared by their shares as well as by their sales, the points that
+// a deal adds can be worked with the buyer or without, and each total can be added up from its
+// column.
 fn sound_picks(question: Question) -> List<Picks> {
   claim every way in result { way.are_sound(question) }
   claim every route: Route {
@@ -58,6 +64,15 @@ fn sound_picks(question: Question) -> List<Picks> {
     prove in_base.follow(question, Route { spare_total: :in_base })
     prove in_others.follow(question, Route { spare_total: :in_others })
     return [direct, in_base, in_others]
+  }
+
+  if question.measure == :takeover_points {
+    with_buyer = Picks {
+      ..direct,
+      others: direct.others + [Cell.sales(question.firm, question.year)],
+    }
+
+    return [direct, with_buyer, direct.adding_up(question.year)]
   }
 
   (earlier, later) = (direct.adding_up(:earlier), direct.adding_up(:later))
@@ -128,18 +143,28 @@ pub fn Picks.choice_for(self, question: Question) -> Choice {
 // lets good arithmetic earn its mark when the cells were wrong. It's none if they don't fit.
 pub fn Picks.followed_through(self, question: Question) -> Calculation? {
   if @base.is_empty() { return none }
-  if question.measure == :share_points {
-    return :minus(try @share_in(:later, question.firm), try @share_in(:earlier, question.firm))
+  if question.measure.is_yearly_points() {
+    return :minus(try @share_in(:later, question), try @share_in(:earlier, question))
   }
 
   if @measured(question) is some(part) { return :percent(part, @divisor(question)) }
   if @others.is_empty() { return none }
-  (base, compared) = (amount(@base, question), amount(@others, question))
-  if question.measure is :share | :combined_share | :takeover { return :percent(compared, base) }
+  (base, compared) = (amount(@base, question), amount(@counted_others(question), question))
+  if question.measure is :share | :combined_share | :takeover | :takeover_points {
+    return :percent(compared, base)
+  }
 
   // The sentence's subject decides the direction, even if it was taken for the base.
   subject_is_base = @base.has(:sales(question.firm, question.year))
   :percent(if subject_is_base { :minus(base, compared) } else { :minus(compared, base) }, base)
+}
+
+// In the points that a deal adds, the buyer is in the share both before and after. So it cancels
+// out, unless it's all that was clicked.
+fn Picks.counted_others(self, question: Question) -> List<Cell> {
+  if question.measure != :takeover_points { return @others }
+  bought = @others.filter(cell => Year.all.all(year => cell != :sales(question.firm, year)))
+  if bought.is_empty() { @others } else { bought }
 }
 
 // The money that the sentence measures, in either year, if that's all that was set against the
@@ -149,9 +174,9 @@ fn Picks.measured(self, question: Question) -> Calculation? {
 
   // If one total makes shares of both firms, it cancels out here as it does in the base.
   cancels = question.measure.compares_firms() and @all().count(cell => cell is :total(_)) == 1
-  others = @others.filter(cell => cell is :sales(_, _) or not cancels)
+  others = @counted_others(question).filter(cell => cell is :sales(_, _) or not cancels)
   for reading in [right_calculation(question), calculation_with(question, [:wrong_year])] {
-    :percent(part, _) = reading else panic("only points aren't a percentage of something")
+    :percent(part, _) = reading else panic("only a gap isn't a percentage of something")
     cells = part.cells()
     if cells.all(cell => @all().has(cell)) and others.all(cell => cells.has(cell)) { return part }
   }
@@ -162,9 +187,8 @@ fn Picks.measured(self, question: Question) -> Calculation? {
 // Unless a share is asked for, a total beside some firms makes both sides shares, and cancels out.
 fn Picks.divisor(self, question: Question) -> Calculation {
   firms = @base.filter(cell => cell is :sales(_, _))
-  Calculation.sum_of_cells(
-    if question.measure.is_share() or firms.is_empty() { @base } else { firms }
-  )
+  is_of_market = question.measure.is_share() or question.measure == :takeover_points
+  Calculation.sum_of_cells(if is_of_market or firms.is_empty() { @base } else { firms })
 }
 
 // Firms together with a total stand for their share, and any other cells for their sum. In a
@@ -181,10 +205,10 @@ fn amount(cells: [Cell], question: Question) -> Calculation {
   :percent(Calculation.sum_of_cells(firms), :cell(totals[0]))
 }
 
-fn Picks.share_in(self, year: Year, firm: Row) -> Calculation? {
+fn Picks.share_in(self, year: Year, question: Question) -> Calculation? {
   var part = @others.filter(cell => cell.year() == year)
   if part.is_empty() and firm_cells(year).all(cell => @base.has(cell)) {
-    part = [:sales(firm, year)]
+    part = needed_picks(question).others.filter(cell => cell.year() == year)
   }
 
   if part.is_empty() { return none }

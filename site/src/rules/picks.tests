@@ -1,8 +1,8 @@
 import ./market { Market }
 import ./question { Measure }
 import ./samples {
-  about_alder, alder_2024, alder_2025, brandt_2024, brandt_2025, cement, total_2024, total_2025,
-  ways_to_click,
+  about_alder, alder_2024, alder_2025, brandt_2024, brandt_2025, cement, corvo_2025, total_2024,
+  total_2025, ways_to_click,
 }
 
 test "the needed cells are right, and are just those in the working" (question: Question) {
@@ -58,8 +58,9 @@ test "one click away from the needed cells is wrong, and says how" (question: Qu
         :wrong_base
       }
 
+    is_buyer = question.measure == :takeover_points and cell == :sales(question.firm, question.year)
     expect Picks { ..needed, others: toggled(needed.others, cell) }.choice_for(question)
-      == if makes_a_share { :right } else { :wrong_others }
+      == if makes_a_share or is_buyer { :right } else { :wrong_others }
   }
 }
 
@@ -83,6 +84,12 @@ fn accepted(measure: Measure) -> List<(List<Cell>, List<Cell>)> {
       (firms_2024 + [total_2025], [alder_2025]),
       (firms_2024 + firms_2025, []),
     ]
+    :combined_points => [
+      ([total_2024, total_2025], [alder_2024, brandt_2024, alder_2025, brandt_2025]),
+      (firms_2025 + [total_2024], [alder_2024, brandt_2024]),
+      (firms_2024 + [total_2025], [alder_2025, brandt_2025]),
+      (firms_2024 + firms_2025, []),
+    ]
     :share_growth => [
       ([alder_2024, total_2024], [alder_2025, total_2025]),
       ([alder_2024, total_2024], firms_2025),
@@ -98,6 +105,11 @@ fn accepted(measure: Measure) -> List<(List<Cell>, List<Cell>)> {
       ([alder_2025], [brandt_2025]),
       ([alder_2025, total_2025], [brandt_2025]),
       ([alder_2025], [brandt_2025, total_2025]),
+    ]
+    :takeover_points => [
+      ([total_2025], [brandt_2025]),
+      ([total_2025], [alder_2025, brandt_2025]),
+      (firms_2025, []),
     ]
   }
 }
@@ -156,4 +168,14 @@ test "the total that two firms share cancels out in either role, on any base of 
     expect follows_to(Picks { ..picks, base: picks.base + [total] }, question, expected)
     expect follows_to(Picks { ..picks, others: picks.others + [total] }, question, expected)
   }
+}
+
+test "in the points that a deal adds, the buyer cancels out beside whatever it's taken to buy" {
+  question = about_alder(:takeover_points)
+  wrong_total = Picks { base: [total_2024], others: [alder_2025, brandt_2025] }
+  expect follows_to(wrong_total, question, calculation_with(question, [:wrong_total]))
+  wrong_firm = Picks { base: [total_2025], others: [alder_2025, corvo_2025] }
+  expect follows_to(wrong_firm, question, right_calculation(Question { ..question, other: 2 }))
+  buyer_alone = Picks { base: [total_2025], others: [alder_2025] }
+  expect follows_to(buyer_alone, question, right_calculation(about_alder(:share)))
 }

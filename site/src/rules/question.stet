@@ -16,15 +16,22 @@ pub table Measure | spans_years: Bool | is_combined: Bool {
   comparison      | false             | false
   // How much buying another firm would raise a share, as a percentage of that share.
   takeover        | false             | false
+  // The change in two firms' combined share, in percentage points.
+  combined_points | true              | true
+  // How much buying another firm would raise a share, in percentage points.
+  takeover_points | false             | false
 }
 
 pub fn Measure.is_share(self) -> Bool { self is :share | :combined_share }
 pub fn Measure.compares_firms(self) -> Bool { self is :comparison | :takeover }
 
+// The gap in points between one year's share and the next's.
+pub fn Measure.is_yearly_points(self) -> Bool { self is :share_points | :combined_points }
+
 pub type Unit = percent | points
 
 pub fn Measure.unit(self) -> Unit {
-  if self == :share_points { :points } else { :percent }
+  if @is_yearly_points() or self == :takeover_points { :points } else { :percent }
 }
 
 // `firm` is the sentence's subject. `other` is its partner, rival or target, if the measure has
@@ -54,10 +61,16 @@ pub fn Question.answer(self, market: Market) -> Fraction {
       is_percentage(result, own + others - own_before - others_before, own_before + others_before)
     :share_points =>
       is_percentage(result, own * total_before - own_before * total, total * total_before)
+    :combined_points => is_percentage(
+      result,
+      (own + others) * total_before - (own_before + others_before) * total,
+      total * total_before,
+    )
     :share_growth =>
       is_percentage(result, own * total_before - own_before * total, own_before * total)
     :comparison => is_percentage(result, own - others, others)
     :takeover => is_percentage(result, others, own)
+    :takeover_points => is_percentage(result, others, total)
   }
 
   // The drill never teaches a share of over 100%, or a fall of more than all there was.
@@ -73,11 +86,13 @@ pub fn Question.answer(self, market: Market) -> Fraction {
   match @measure {
     :share | :combined_share => percent(sales, size)
     :growth | :combined_growth => percent_change(sales_before, sales)
-    :share_points => percent(sales, size).minus(percent(sales_before, size_before))
+    :share_points | :combined_points =>
+      percent(sales, size).minus(percent(sales_before, size_before))
     // Over a common denominator, the two shares differ just as their numerators do.
     :share_growth => percent_change(sales_before * size, sales * size_before)
     :comparison => percent_change(other_sales, sales)
     :takeover => percent(other_sales, sales)
+    :takeover_points => percent(other_sales, size)
   }
 }
 

@@ -12,6 +12,8 @@ test "each measure has the answer that was worked out by hand" {
   expect answer_text(about_alder(:combined_growth)) == "21.875"
   expect answer_text(about_alder(:comparison)) == "233.333…"
   expect answer_text(about_alder(:takeover)) == "30"
+  expect answer_text(about_alder(:combined_points)) == "−0.8"
+  expect answer_text(about_alder(:takeover_points)) == "7.2"
 }
 
 test "a fall is negative, and a question can be about the earlier year" {

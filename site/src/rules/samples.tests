@@ -20,6 +20,22 @@ pub fn cement() -> Market {
   }
 }
 
+// The totals are 800 and 1000. Alder and Brandt together go from 34% to 39.7%, of which Brandt has
+// 8.7 points.
+pub fn roof_tiles() -> Market {
+  Market {
+    product: "roof tiles",
+    earlier_year: 2024,
+    firms: [
+      Firm { name: "Alder", earlier: 176, later: 310 },
+      Firm { name: "Brandt", earlier: 96, later: 87 },
+      Firm { name: "Corvo", earlier: 240, later: 281 },
+      Firm { name: "Dunmore", earlier: 190, later: 204 },
+      Firm { name: "Elbe", earlier: 98, later: 118 },
+    ],
+  }
+}
+
 // Two calculations agree on these sales only if they'd agree on any.
 pub fn irregular() -> Market {
   Market {

@@ -30,22 +30,24 @@ pub fn Slip.is_rounding(self) -> Bool { self is :rounded_to_whole | :rounded_to_
 fn can_happen(slip: Slip, measure: Measure) -> Bool {
   match slip {
     :points_for_percent => measure is :share_growth | :comparison | :takeover
-    :percent_for_points | :later_total_twice => measure is :share_points
-    :wrong_end | :ratio_for_change => not measure.is_share() and measure != :share_points
-    :sales_for_share => measure is :share_growth | :share_points
-    :level_for_change => measure is :share_growth | :share_points | :takeover
+    :percent_for_points => measure.unit() == :points
+    :later_total_twice => measure.is_yearly_points()
+    :wrong_end | :ratio_for_change => not measure.is_share() and measure.unit() == :percent
+    :sales_for_share => measure is :share_growth | :share_points | :combined_points
+    :level_for_change => measure is :share_growth | :takeover or measure.unit() == :points
     :rates_added => measure is :combined_growth
-    :averaged | :partner_left_out => measure.is_combined
+    :averaged => measure is :combined_share | :combined_growth
+    :partner_left_out => measure.is_combined
     :counted_twice => measure is :combined_share
     :rivals_only => measure.is_share()
     :market_as_base => measure is :growth | :combined_growth
-    :wrong_total => measure.is_share() or measure == :share_points
+    :wrong_total => measure.is_share() or measure.unit() == :points
     :wrong_year => not measure.spans_years
     :backwards => measure.spans_years or measure == :comparison
     :money_for_percent => measure is :growth | :combined_growth | :comparison
     :unscaled => true
     :rounded_to_whole | :rounded_to_tenths =>
-      measure is :share_growth | :share_points | :combined_share
+      measure is :share_growth | :share_points | :combined_share | :combined_points
   }
 }
 

@@ -34,14 +34,15 @@ fn change(from: F64, to: F64, slip: Slip) -> F64 {
 
 // `now` is the column that the question is about, and `then` is the other one.
 fn modeled(slip: Slip, measure: Measure, now: Column, then: Column) -> F64 {
-  pair = measure is :combined_share | :combined_growth and slip != :partner_left_out
+  pair =
+    measure is :combined_share | :combined_growth | :combined_points and slip != :partner_left_out
   sales = now.own + if pair { now.theirs } else { 0.0 }
   sales_then = then.own + if pair { then.theirs } else { 0.0 }
   (own_share, their_share) = (share(now.own, now.total, slip), share(now.theirs, now.total, slip))
-  share_then = share(then.own, then.total, slip)
+  (share_now, share_then) = (share(sales, now.total, slip), share(sales_then, then.total, slip))
   rates = growth(then.own, now.own) + growth(then.theirs, now.theirs)
   match (measure, slip) {
-    (_, :sales_for_share) => growth(then.own, now.own)
+    (_, :sales_for_share) => growth(sales_then, sales)
     (_, :market_as_base) => percent(sales - sales_then, then.total)
     (_, :rivals_only) => percent(sales, now.total - sales)
     (_, :counted_twice) => percent(sales, now.total + now.theirs)
@@ -53,15 +54,22 @@ fn modeled(slip: Slip, measure: Measure, now: Column, then: Column) -> F64 {
     (:combined_share, :averaged) => (own_share + their_share) / 2.0
     (:share | :combined_share, _) => own_share + if pair { their_share } else { 0.0 }
     (:share_growth, _) => change(share_then, own_share, slip)
-    (:share_points, :percent_for_points) => growth(share_then, own_share)
-    (:share_points, :level_for_change) => own_share
-    (:share_points, :wrong_total) => percent(now.own - then.own, then.total)
-    (:share_points, :later_total_twice) => percent(now.own - then.own, now.total)
-    (:share_points, :backwards) => share_then - own_share
-    (:share_points, _) => own_share - share_then
+    (:share_points | :combined_points, _) => match slip {
+      :percent_for_points => growth(share_then, share_now)
+      :level_for_change => share_now
+      :wrong_total => percent(sales - sales_then, then.total)
+      :later_total_twice => percent(sales - sales_then, now.total)
+      :backwards => share_then - share_now
+      else => share_now - share_then
+    }
     (:comparison, :wrong_year) => growth(then.theirs, then.own)
     (:comparison, :points_for_percent) => own_share - their_share
     (:comparison, _) => change(now.theirs, now.own, slip)
+    (:takeover_points, :percent_for_points) => growth(own_share, own_share + their_share)
+    (:takeover_points, :level_for_change) => own_share + their_share
+    (:takeover_points, :wrong_year) => percent(then.theirs, then.total)
+    (:takeover_points, :wrong_total) => percent(now.theirs, then.total)
+    (:takeover_points, _) => their_share
     (:takeover, :wrong_year) => percent(then.theirs, then.own)
     (:takeover, _) => change(own_share, own_share + their_share, slip)
   }

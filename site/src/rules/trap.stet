@@ -33,9 +33,17 @@ pub fn line_for(slip: Slip, measure: Measure) -> Line {
     return if slip is :rivals_only | :wrong_total { :whole } else { :half }
   }
 
+  if measure == :takeover_points {
+    return match slip {
+      :percent_for_points | :wrong_total => :whole
+      :wrong_year => :half
+      else => :ten_points
+    }
+  }
+
   match slip {
     :wrong_end | :rates_added | :money_for_percent => :all_lost
-    :unscaled if measure == :share_points => :ten_points
+    :unscaled if measure.unit() == :points => :ten_points
     :points_for_percent | :percent_for_points | :market_as_base | :unscaled => :whole
     :rounded_to_whole | :rounded_to_tenths => :whole
     else => :no_change

@@ -40,12 +40,12 @@ fn true_bars(answer: Answered) -> List<Bar> {
     Bar { tone: :base, label: base_label, figure: "100%", from: 100.0, to: 100.0 },
   ]
   var from = if question.measure.is_share() { 0.0 } else { 100.0 }
-  if question.measure == :share_points {
-    share = Question { ..question, measure: :share, year: :earlier }.answer(market)
+  if starting_share(question, names) is some((start, start_label)) {
+    share = start.answer(market)
     from = length(share)
     bars.push(Bar {
       tone: :plain,
-      label: "{names.firm}’s share in {names.earlier}",
+      label: start_label,
       figure: short_text(Figure.rounded(share, 1), :share),
       from,
       to: from,
@@ -54,6 +54,18 @@ fn true_bars(answer: Answered) -> List<Bar> {
 
   figure = short_text(answer.right_figure(), question.measure)
   bars + [Bar { tone: :truth, label, figure, from, to: from + length(question.answer(market)) }]
+}
+
+// The share that points are counted from, and its label.
+fn starting_share(question: Question, names: Names) -> (Question, Text)? {
+  before = Question { ..question, measure: :share, year: :earlier }
+  match question.measure {
+    :share_points => (before, "{names.firm}’s share in {names.earlier}")
+    :combined_points =>
+      (Question { ..before, measure: :combined_share }, "Their share in {names.earlier}")
+    :takeover_points => (Question { ..question, measure: :share }, "{names.firm} alone")
+    else => none
+  }
 }
 
 fn labels(question: Question, names: Names) -> (Text, Text) {
@@ -65,8 +77,10 @@ fn labels(question: Question, names: Names) -> (Text, Text) {
     :combined_growth => ("Their sales in {earlier}", "Their sales in {later}")
     :share_growth => ("{firm}’s share in {earlier}", "{firm}’s share in {later}")
     :share_points => ("Each year’s whole market", "{firm}’s share in {later}")
+    :combined_points => ("Each year’s whole market", "Their share in {later}")
     :comparison => ("{other}’s sales", "{firm}’s sales")
     :takeover => ("{firm} alone", "{firm} with {other}")
+    :takeover_points => ("The whole market in {year}", "{firm} with {other}")
   }
 }
 

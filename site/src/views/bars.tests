@@ -12,5 +12,7 @@ test "the base's bar is labelled with the base, and the other with what's measur
     ("Their sales in 2024", "Their sales in 2025"),
     ("Brandt’s sales", "Alder’s sales"),
     ("Alder alone", "Alder with Brandt"),
+    ("Each year’s whole market", "Their share in 2025"),
+    ("The whole market in 2025", "Alder with Brandt"),
   ]
 }

@@ -15,9 +15,12 @@ pub fn about_base(exercise: Exercise) -> Text {
     :share_growth => "The base is {firm}’s share in {earlier}: its sales over that year’s total."
     :share_points =>
       "Each share has its own year’s total as its base. Points are the gap between the two."
+    :combined_points => "Each year’s total is the base for that year’s combined share. Points are the gap between the two."
     :comparison => "The base is what follows “than”: {other}’s sales in {year}."
     :takeover =>
       "The base is what {firm} has alone. A deal leaves the total as it is, so sales will do."
+    :takeover_points =>
+      "The base is the whole market in {year}. The deal adds {other}’s share of it."
   }
 }
 

@@ -16,5 +16,7 @@ test "each base is explained with the right firm and the right year" {
     "The base is where the pair started: both firms’ sales in 2024, added up.",
     "The base is what follows “than”: Brandt’s sales in 2025.",
     "The base is what Alder has alone. A deal leaves the total as it is, so sales will do.",
+    "Each year’s total is the base for that year’s combined share. Points are the gap between the two.",
+    "The base is the whole market in 2025. The deal adds Brandt’s share of it.",
   ]
 }

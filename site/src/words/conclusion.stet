@@ -12,9 +12,11 @@ pub fn conclusion(exercise: Exercise, line: Line, is_above: Bool) -> Text {
     :combined_growth => "their combined sales {of_change(line, is_above)}"
     :share_growth => "{firm}’s share {of_change(line, is_above)}"
     :share_points => "{firm} {of_points(line, is_above)}"
+    :combined_points => "the pair {of_points(line, is_above)}"
     :comparison => "{firm} sold {of_comparison(line, is_above, other)}"
     :takeover if is_above => "the deal would more than double {firm}’s share"
     :takeover => "the deal would fall short of doubling {firm}’s share"
+    :takeover_points => "the deal would add {of_addition(line, is_above)}"
   }
 }
 
@@ -41,6 +43,15 @@ table of_points(line: Line, is_above: Bool) -> Str {
   :ten_points | false => "barely moved"
   _           | true  => "gained ground"
   _           | false => "lost ground"
+}
+
+table of_addition(line: Line, is_above: Bool) -> Str {
+  :whole | true  => "more than the whole market"
+  :whole | false => "only part of the market"
+  :half  | true  => "most of the market"
+  :half  | false => "less than half of the market"
+  _      | true  => "over a tenth of the market"
+  _      | false => "under a tenth of the market"
 }
 
 fn of_comparison(line: Line, is_above: Bool, rival: Str) -> Text {

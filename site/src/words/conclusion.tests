@@ -25,12 +25,18 @@ test "each kind of trap leads to its own false conclusion" {
     == "A gained more than the whole market"
   expect false_conclusion(:level_for_change, :share_points) == "A gained ground"
   expect false_conclusion(:unscaled, :share_points) == "A barely moved"
+  expect false_conclusion(:percent_for_points, :combined_points)
+    == "the pair gained more than the whole market"
   expect false_conclusion(:wrong_end, :comparison) == "A sold less than nothing"
   expect false_conclusion(:ratio_for_change, :comparison) == "A sold more than B"
   expect false_conclusion(:points_for_percent, :takeover)
     == "the deal would fall short of doubling A’s share"
   expect false_conclusion(:ratio_for_change, :takeover)
     == "the deal would more than double A’s share"
+  expect false_conclusion(:percent_for_points, :takeover_points)
+    == "the deal would add more than the whole market"
+  expect false_conclusion(:level_for_change, :takeover_points)
+    == "the deal would add over a tenth of the market"
 }
 
 // Reads a conclusion as a reader would, and says whether this figure bears it out.
@@ -48,7 +54,8 @@ fn is_borne_out(words: Str, exact: Fraction) -> Bool {
     ("more than twice", figure > 100.0),
     ("short of doubling", figure < 100.0),
     ("less than twice", figure < 100.0),
-    ("gained over a tenth of the market", figure > 10.0),
+    ("over a tenth of the market", figure > 10.0),
+    ("under a tenth of the market", figure < 10.0),
     ("barely moved", figure.abs() < 1.0),
     ("gained ground", figure > 0.0),
     ("lost ground", figure < 0.0),

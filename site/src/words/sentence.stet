@@ -19,17 +19,19 @@ pub fn as_set(exercise: Exercise) -> Sentence {
   measure = exercise.question.measure
   draft = exercise.draft else return sentence(exercise, :unknown, with_unit("___", measure))
   plain = with_figure(exercise, Figure.whole(draft))
+  if measure.unit() == :points { return plain }
   Sentence { ..plain, amount: draft_words(draft, measure) else plain.amount }
 }
 
 pub fn with_figure(exercise: Exercise, figure: Figure) -> Sentence {
   measure = exercise.question.measure
-  number = if measure.is_share() { figure.text() } else { figure.unsigned_text() }
+  has_direction = not measure.is_share() and measure != :takeover_points
+  number = if has_direction { figure.unsigned_text() } else { figure.text() }
   sentence(exercise, if figure.units.negative { :down } else { :up }, with_unit(number, measure))
 }
 
 fn with_unit(number: Str, measure: Measure) -> Text {
-  if measure != :share_points { return "{number}%" }
+  if measure.unit() == :percent { return "{number}%" }
   if number == "1" { "1 percentage point" } else { "{number} percentage points" }
 }
 
@@ -38,17 +40,16 @@ pub fn short_text(figure: Figure, measure: Measure) -> Text {
 }
 
 table draft_words(draft: Int, measure: Measure) -> Text? {
-  _         | :share_points => none
-  10 or -10 | _             => "a tenth"
-  20 or -20 | _             => "a fifth"
-  25 or -25 | _             => "a quarter"
-  33 or -33 | _             => "a third"
-  40 or -40 | _             => "two fifths"
-  50 or -50 | :comparison   => none
-  50 or -50 | _             => "half"
-  67 or -67 | _             => "two thirds"
-  75 or -75 | _             => "three quarters"
-  _         | _             => none
+  10 or -10 | _           => "a tenth"
+  20 or -20 | _           => "a fifth"
+  25 or -25 | _           => "a quarter"
+  33 or -33 | _           => "a third"
+  40 or -40 | _           => "two fifths"
+  50 or -50 | :comparison => none
+  50 or -50 | _           => "half"
+  67 or -67 | _           => "two thirds"
+  75 or -75 | _           => "three quarters"
+  _         | _           => none
 }
 
 pub data Names { firm: Text, other: Text, year: Int, earlier: Int, later: Int }
@@ -73,9 +74,11 @@ fn sentence(exercise: Exercise, direction: Direction, amount: Str) -> Sentence {
     :growth => ("{firm}’s sales {direction.verb} by ", period)
     :combined_growth => ("The combined sales of {firm} and {other} {direction.verb} by ", period)
     :share_growth | :share_points => ("{firm}’s market share {direction.verb} by ", period)
+    :combined_points => ("The combined share of {firm} and {other} {direction.verb} by ", period)
     :comparison => ("In {year}, {firm} sold ", " {direction.comparative} than {other}.")
     :takeover =>
       ("On {year} sales, buying {other} would {direction.effect} {firm}’s share by ", ".")
+    :takeover_points => ("On {year} sales, buying {other} would add ", " to {firm}’s share.")
   }
 
   Sentence { before, amount, after }

@@ -19,6 +19,8 @@ test "each measure has its sentence" {
     "The combined sales of Alder and Brandt rose by 21.9% between 2024 and 2025.",
     "In 2025, Alder sold 233.3% more than Brandt.",
     "On 2025 sales, buying Brandt would raise Alder’s share by 30.0%.",
+    "The combined share of Alder and Brandt fell by 0.8 percentage points between 2024 and 2025.",
+    "On 2025 sales, buying Brandt would add 7.2 percentage points to Alder’s share.",
   ]
 }
 
@@ -27,6 +29,7 @@ test "a blank doesn't give the direction away, and a minus sign makes it a fall"
     == "Alder’s sales rose or fell by ___% between 2024 and 2025."
   expect with_figure(about(:comparison), tenths(-125)).text()
     == "In 2025, Alder sold 12.5% less than Brandt."
+  expect with_figure(about(:takeover_points), tenths(-125)).amount == "−12.5 percentage points"
 }
 
 test "a draft says a round percentage in words, but never points" {
@@ -34,6 +37,7 @@ test "a draft says a round percentage in words, but never points" {
     == "Alder’s market share fell by a fifth between 2024 and 2025."
   expect as_set(about(:share_growth, draft: 15)).amount == "15%"
   expect as_set(about(:share_points, draft: 20)).amount == "20 percentage points"
+  expect as_set(about(:combined_points, draft: 20)).amount == "20 percentage points"
   expect as_set(about(:share_points, draft: -1)).amount == "1 percentage point"
 }
 
