@@ -1,5 +1,6 @@
 // Searches short wrong calculations for one that gives the figure that someone typed.
 import ./calculation { Calculation }
+import ./exercise { Exercise }
 import ./figure { Figure, is_nearest }
 import ./fraction { Fraction }
 import ./market { Cell, Market }
@@ -84,6 +85,33 @@ pub fn diagnose(
   suspects(market, question, picks).first_where(suspect => {
     gives(suspect, market, figure) and is_believable(suspect, figure)
   })
+}
+
+// The slip that a colleague made, if their draft is false.
+pub fn diagnose_draft(exercise: Exercise) -> Diagnosis? {
+  // It's named only if it reproduces the draft, and the working that's shown is that slip's.
+  claim if result is some(found) {
+    exercise.right_verdict() == :falls
+      and exercise.draft is some(draft)
+      and reproduces(found.calculation, exercise.market, Figure.whole(draft))
+      and found.slips.size == 1
+      and identical(found.calculation, calculation_with(exercise.question, found.slips))
+  }
+
+  claim if exercise.right_verdict() == :falls and is_drafted_by_a_slip(exercise) { result is not none }
+
+  if exercise.right_verdict() != :falls { return none }
+  figure = Figure.whole(try exercise.draft)
+  slips_for(exercise.question.measure)
+    .map(slip => with_slips(exercise.question, [slip]))
+    .first_where(suspect => gives(suspect, exercise.market, figure))
+}
+
+pub spec fn is_drafted_by_a_slip(exercise: Exercise) -> Bool {
+  Exercise { market, question, draft } = exercise
+  draft is some(figure) and any slip in slips_for(question.measure) {
+    reproduces(calculation_with(question, [slip]), market, Figure.whole(figure))
+  }
 }
 
 fn gives(suspect: Diagnosis, market: Market, figure: Figure) -> Bool {

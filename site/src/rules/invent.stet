@@ -1,5 +1,6 @@
 // Makes up exercises. Tables are proposed at random, and plain checks decide which will do.
 import random { Rng }
+import ./diagnosis { is_drafted_by_a_slip }
 import ./exercise { Exercise }
 import ./figure { Figure, is_nearest }
 import ./fraction { Fraction }
@@ -66,10 +67,23 @@ pub fn invent_draft(edit rng: Rng, measure: Measure) -> Exercise {
   loop {
     question = invent_question(edit rng, measure)
     market = invent_market(edit rng, calm)
-    slips = if is_true { List<Slip>() } else { rng.sample(drafting_slips(measure), 1) }
-    draft = draft_with(market, question, slips) else continue
+    draft = propose_draft(edit rng, market, question, is_true) else continue
+    if not is_round(draft, measure) { continue }
     if tells_methods_apart(market, question) { return Exercise { market, question, draft } }
   }
+}
+
+// Returns none if this table has no such draft that's clear-cut.
+pub fn propose_draft(edit rng: Rng, market: Market, question: Question, is_true: Bool) -> Int? {
+  claim if result is some(draft) {
+    exercise = Exercise { market, question, draft }
+    is_clear_cut(draft, question.answer(market))
+      and (exercise.right_verdict() == :stands) == is_true
+      and (is_true or is_drafted_by_a_slip(exercise))
+  }
+
+  slips = if is_true { List<Slip>() } else { rng.sample(drafting_slips(question.measure), 1) }
+  draft_with(market, question, slips)
 }
 
 // A false draft comes from one of the commonest slips, so that it's tempting to agree with.
@@ -88,7 +102,7 @@ fn draft_with(market: Market, question: Question, slips: [Slip]) -> Int? {
   claim if result is some(draft) { is_clear_cut(draft, question.answer(market)) }
 
   draft = try whole_figure_with(market, question, slips)
-  if not is_quotable(draft, question.measure) { return none }
+  if draft == 0 or draft.abs() >= 100 { return none }
   error = Fraction(draft).distance_to(question.answer(market))
   if slips.is_empty() {
     // It's within 0.4, since a figure that came out as 20.5 could be argued either way.
@@ -99,15 +113,13 @@ fn draft_with(market: Market, question: Question, slips: [Slip]) -> Int? {
 }
 
 // People put round figures in their drafts, such as "a fifth".
-fn is_quotable(draft: Int, measure: Measure) -> Bool {
-  draft != 0
-    and draft.abs() < 100
-    and (measure.unit() == :points or draft % 5 == 0 or draft.abs() is 33 | 67)
+fn is_round(draft: Int, measure: Measure) -> Bool {
+  measure.unit() == :points or draft % 5 == 0 or draft.abs() is 33 | 67
 }
 
 // No slip lands near the answer or near another slip, so a figure shows how it was reached.
 // Rounding early can't help landing near the answer.
-fn tells_methods_apart(market: Market, question: Question) -> Bool {
+pub fn tells_methods_apart(market: Market, question: Question) -> Bool {
   claim if result { hides_no_slip(market, question) }
 
   var values: List<Fraction> = [question.answer(market)]

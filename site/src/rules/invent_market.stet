@@ -1,6 +1,6 @@
 // Makes up tables of sales. Floats only choose the whole numbers that go in them.
 import random { Rng }
-import ./market { Firm, Market, Sales, firm_count }
+import ./market { Firm, Market, Row, Sales, firm_count }
 
 const products: List<Text> = [
   "cement", "baby formula", "ferry crossings", "hearing aids", "pet insurance", "cinema tickets",
@@ -18,6 +18,7 @@ const firm_names: List<Text> = [
 pub data Climate { market_swing: F64, firm_swing: F64 }
 
 pub const calm = Climate { market_swing: 1.3, firm_swing: 1.45 }
+pub const breezy = Climate { market_swing: 1.6, firm_swing: 1.55 }
 pub const stormy = Climate { market_swing: 2.4, firm_swing: 2.4 }
 
 pub fn invent_market(edit rng: Rng, climate: Climate) -> Market {
@@ -36,6 +37,18 @@ pub fn invent_market(edit rng: Rng, climate: Climate) -> Market {
     product: products[rng.below(products.size)],
     earlier_year: u16(2018 + rng.below(8)),
     firms,
+  }
+}
+
+// Resizes two firms to about these percentages of the later year's market. Each keeps its growth.
+pub fn give_shares(edit market: Market, one: (Row, F64), another: (Row, F64)) {
+  rest = market.at(:total(:later)) - market.firms[one.0].later - market.firms[another.0].later
+  per_point = F64(rest) / (100.0 - one.1 - another.1)
+  for (row, share) in [one, another] {
+    edit firm = market.firms[row]
+    scale = share * per_point / F64(firm.later)
+    firm.earlier = as_sales(F64(firm.earlier) * scale)
+    firm.later = as_sales(F64(firm.later) * scale)
   }
 }
 
