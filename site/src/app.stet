@@ -28,17 +28,18 @@ view Page() {
 
 view Desk() {
   live answer = session.drill.marked_answer()
+  live work = session.drill.work()
 
   <main class="desk">
     <ClaimCard exercise={session.drill.exercise} answer={@answer}/>
     <div class="evidence">
-      <SalesTable/>
+      <SalesTable market={session.drill.exercise.market} work={@work} answer={@answer}/>
       if @answer is some(answer) { <BaseChart answer={answer}/> }
     </div>
     if @answer is some(answer) {
       <Feedback answer={answer}/>
-    } else {
-      <Steps/>
+    } else if @work is some(work) {
+      <Steps work={work}/>
     }
   </main>
 }

@@ -12,6 +12,7 @@ import ./question { Measure }
 import ./score { Answered, Score }
 import ./slip { Slip }
 import ./trap { invent_trap, is_trap_for, measure_to_expose }
+import ./work { Work }
 
 pub const round_size = 10
 
@@ -73,11 +74,12 @@ pub fn Drill.table_number(self) -> Int {
   if @stage is :marked | :round_over { @answers.size } else { @answers.size + 1 }
 }
 
-pub fn Drill.can_toggle(self, cell: Cell) -> Bool {
-  @stage == :choosing_base or (@stage == :calculating and not @picks.base.has(cell))
+// This is none unless a sentence is waiting for its answer.
+pub fn Drill.work(self) -> Work? {
+  if @stage is :marked | :round_over { return none }
+  Work { exercise: @exercise, picks: @picks, is_locked: @stage == :calculating }
 }
 
-// Until the base is locked, a click chooses a cell of the base. After that, it chooses another.
 pub fn Drill.toggle(edit self, cell: Cell) {
   claim if old @stage != :choosing_base { identical(@picks.base, old @picks.base) }
   claim identical(self, Drill { ..old self, picks: @picks })
@@ -92,9 +94,7 @@ pub fn Drill.toggle(edit self, cell: Cell) {
     }
   }
 
-  if not @can_toggle(cell) { return }
-  edit cells = if @stage == :choosing_base { @picks.base } else { @picks.others }
-  if cells.has(cell) { cells.retain(other => other != cell) } else { cells.push(cell) }
+  if @work() is some(work) { @picks = work.picks_after(cell) }
 }
 
 pub fn Drill.lock_base(edit self) {
@@ -107,13 +107,10 @@ pub fn Drill.lock_base(edit self) {
   if @stage == :choosing_base and not @picks.base.is_empty() { @stage = :calculating }
 }
 
-// No question can be answered from a single cell.
-pub fn Drill.has_enough_cells(self) -> Bool { @picks.base.size + @picks.others.size >= 2 }
-
 pub fn Drill.submit(edit self, figure: Figure, verdict: Verdict?) {
   // No figure is taken before the base is locked, and none is taken twice.
   claim if old @stage != :calculating { identical(self, old self) }
-  claim if old @stage == :calculating and (old self).has_enough_cells() {
+  claim if old @stage == :calculating and (old @picks).are_enough() {
     @stage == :marked and @answers.size == old @answers.size + 1
   }
 
@@ -141,7 +138,7 @@ pub fn Drill.submit(edit self, figure: Figure, verdict: Verdict?) {
     }
   }
 
-  if @stage != :calculating or not @has_enough_cells() { return }
+  if @stage != :calculating or not @picks.are_enough() { return }
   answer = Answered {
     exercise: @exercise,
     attempt: Attempt { picks: @picks, figure, verdict },

@@ -9,6 +9,9 @@ pub data Picks { base: List<Cell> = [], others: List<Cell> = [] }
 
 pub fn Picks.all(self) -> List<Cell> { @base + @others }
 
+// No question can be answered from a single cell.
+pub fn Picks.are_enough(self) -> Bool { @base.size + @others.size >= 2 }
+
 pub type Role = base | used | unused
 
 pub fn Picks.role_of(self, cell: Cell) -> Role {

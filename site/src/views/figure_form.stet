@@ -1,24 +1,30 @@
 import ../rules/entry { read_figure }
 import ../rules/exercise { Verdict }
 import ../rules/figure { Figure }
+import ../rules/picks { Picks }
 import ../rules/question { Unit }
+import ../rules/work { Work }
 import ../session
 import ../words/sentence
 
 const operators: List<Text> = ["+", "−", "÷", "(", ")", "× 100"]
 
-pub view FigureForm() {
+pub view FigureForm(work: Work) {
   var typed = ""
   var verdict: Verdict? = none
 
   // Half a sum isn't a mistake, so nothing is complained of until they ask for a check.
   var has_tried = false
 
-  live exercise = session.drill.exercise
+  live exercise = work.exercise
   live unit = @exercise.question.measure.unit()
   live figure: Figure? = read_figure(@typed, @unit) catch _ { none }
-  live problem =
-    find_problem(@typed, @unit, lacks_verdict: @exercise.draft is not none and @verdict is none)
+  live problem = find_problem(
+    work.picks,
+    @typed,
+    @unit,
+    lacks_verdict: @exercise.draft is not none and @verdict is none,
+  )
 
   fn check() {
     @has_tried = true
@@ -35,6 +41,7 @@ pub view FigureForm() {
       on.input={@has_tried = false}
     />
     <Keypad
+      work={work}
       on.press={
         @typed = "{@typed} {value}".trim()
         @has_tried = false
@@ -55,22 +62,20 @@ pub view FigureForm() {
   </form>
 }
 
-fn find_problem(typed: Str, unit: Unit, lacks_verdict: Bool) -> Text? {
-  if not session.drill.has_enough_cells() { return "Click the other cells that you used." }
+fn find_problem(picks: Picks, typed: Str, unit: Unit, lacks_verdict: Bool) -> Text? {
+  if not picks.are_enough() { return "Click the other cells that you used." }
   if typed.is_blank() { return "Type your figure." }
   _ = read_figure(typed, unit) catch misreading { return misreading.message }
   if lacks_verdict { "Say whether the draft is right." } else { none }
 }
 
-view Keypad(on.press: Text) {
-  live drill = session.drill
-
+view Keypad(work: Work, on.press: Text) {
   <div class="keypad" role="group" aria-label="Keypad">
-    for i, cell in @drill.picks.all() key i {
-      number = "{@drill.exercise.market.at(cell)}"
+    for i, cell in work.picks.all() key i {
+      number = "{work.exercise.market.at(cell)}"
       <button
         type="button"
-        class={if @drill.picks.base.has(cell) { "base-key" } else { "part-key" }}
+        class={if work.picks.base.has(cell) { "base-key" } else { "part-key" }}
         on.click={on.press(number)}
       >
         {number}

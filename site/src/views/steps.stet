@@ -1,29 +1,28 @@
 import icons { Icon }
-import ../rules/market { Cell }
+import ../rules/market { Cell, Market }
+import ../rules/work { Work }
 import ../session
 import ./figure_form { FigureForm }
 
-pub view Steps() {
-  live is_locked = session.drill.stage != :choosing_base
-
+pub view Steps(work: Work) {
   <ol class="steps">
-    <BaseStep/>
-    <li class="others-step" class.waiting={not @is_locked}>
-      <h2 tabindex="-1" autofocus={@is_locked}>"Click the other cells you use"</h2>
-      if @is_locked {
-        <CellList cells={session.drill.picks.others} label="Your other cells"/>
+    <BaseStep work={work}/>
+    <li class="others-step" class.waiting={not work.is_locked}>
+      <h2 tabindex="-1" autofocus={work.is_locked}>"Click the other cells you use"</h2>
+      if work.is_locked {
+        <CellList market={work.exercise.market} cells={work.picks.others} label="Your other cells"/>
       }
     </li>
-    <li class.waiting={not @is_locked}>
+    <li class.waiting={not work.is_locked}>
       <h2>"Work out the true figure"</h2>
-      if @is_locked { <FigureForm/> } else { <p>"No sums until the base is locked."</p> }
+      if work.is_locked { <FigureForm work={work}/> } else { <p>"No sums until the base is locked."</p> }
     </li>
   </ol>
 }
 
-view BaseStep() {
-  live base = session.drill.picks.base
-  live is_open = session.drill.stage == :choosing_base
+view BaseStep(work: Work) {
+  live base = work.picks.base
+  live is_open = not work.is_locked
 
   <li class="base-step">
     <h2>"Percent of what?"</h2>
@@ -33,7 +32,7 @@ view BaseStep() {
         "That may be one cell, a sum of cells, the two cells of a share, or a cell for each year."
       </p>
     }
-    <CellList cells={@base} label="Your base"/>
+    <CellList market={work.exercise.market} cells={@base} label="Your base"/>
     if @is_open {
       <button class="primary" disabled={@base.is_empty()} on.click={session.lock_base()}>
         <Icon name={icons.lock}/>"Lock in the base"
@@ -42,12 +41,10 @@ view BaseStep() {
   </li>
 }
 
-view CellList(cells: List<Cell>, label: Str) {
-  live market = session.drill.exercise.market
-
+view CellList(market: Market, cells: List<Cell>, label: Str) {
   <ul class="chips" aria-label={label}>
     for i, cell in cells key i {
-      <li>"{@market.cell_name(cell)} " <b>"{@market.at(cell)}"</b></li>
+      <li>"{market.cell_name(cell)} " <b>"{market.at(cell)}"</b></li>
     }
     if cells.is_empty() { <li class="none-yet">"No cells yet"</li> }
   </ul>
