@@ -6,10 +6,14 @@ import ./exercise { Attempt, Exercise, Verdict }
 import ./figure { Figure, is_nearest }
 import ./habits { Habits, is_one_pass_on }
 import ./invent { invent_blank, invent_draft, is_fair }
+import ./invent_paragraph { invent_paragraph, is_well_set }
 import ./market { Cell }
+import ./merger { Conclusion }
+import ./note { Note }
+import ./paragraph { Paragraph }
 import ./picks { Picks }
 import ./question { Measure }
-import ./score { Answered, Score }
+import ./score { Answered, Score, Tally }
 import ./slip { Slip }
 import ./trap { invent_trap, is_trap_for, measure_to_expose }
 import ./work { Work }
@@ -33,9 +37,15 @@ pub type Drill {
   trap: Slip? = none,
   // The measures still to be asked before any is repeated.
   deck: List<Measure>,
+  // While a merger note is open, the round waits behind it.
+  pub readonly note: Note? = none,
+  // The conclusions of all the notes so far.
+  pub readonly conclusions: Tally = Tally { right: 0, out_of: 0 },
 }
-  // Only an answer changes what's known of a slip, so the end of a round forgets none.
-  claim every method except [submit] {
+  claim @note is none or @stage is :marked | :round_over
+  // Only an answer or a note's conclusion changes what's known of a slip, so the end of a round
+  // forgets none.
+  claim every method except [submit, conclude_note] {
     every slip: Slip { @habits.record_of(slip) == (old @habits).record_of(slip) }
   }
   // Until a table is marked, no step can swap it for another, or unlock or change a locked base.
@@ -49,6 +59,21 @@ pub type Drill {
       @stage is :calculating | :marked and identical(@picks.base, old @picks.base)
     }
   }
+  // Nothing that's done in a note touches the round.
+  claim every pub method {
+    if old @note is not none {
+      identical(self, Drill { ..old self, note: @note, habits: @habits, conclusions: @conclusions })
+    }
+  }
+  // Until a note has its conclusion, no step can leave it or swap it, and nothing is recorded.
+  claim every pub method {
+    if old @note is some(was) and was.conclusion is none {
+      @note is some(now)
+        and identical(now.paragraph, was.paragraph)
+        and (now.conclusion is not none or identical(self, Drill { ..old self, note: @note }))
+    }
+  }
+  claim every method except [conclude_note] { @conclusions == old @conclusions }
 
 pub Drill is Json
 
@@ -76,13 +101,14 @@ pub fn Drill.table_number(self) -> Int {
 
 // This is none unless a sentence is waiting for its answer.
 pub fn Drill.work(self) -> Work? {
+  if @note is some(note) { return note.work() }
   if @stage is :marked | :round_over { return none }
   Work { exercise: @exercise, picks: @picks, is_locked: @stage == :calculating }
 }
 
 pub fn Drill.toggle(edit self, cell: Cell) {
   claim if old @stage != :choosing_base { identical(@picks.base, old @picks.base) }
-  claim identical(self, Drill { ..old self, picks: @picks })
+  claim if old @note is none { identical(self, Drill { ..old self, picks: @picks }) }
   claim every other: Cell {
     is_clicked = other == cell
     if old @stage == :choosing_base {
@@ -94,22 +120,24 @@ pub fn Drill.toggle(edit self, cell: Cell) {
     }
   }
 
+  if edit @note is some(note) { return note.toggle(cell) }
   if @work() is some(work) { @picks = work.picks_after(cell) }
 }
 
 pub fn Drill.lock_base(edit self) {
-  claim if old @stage != :choosing_base { identical(self, old self) }
-  claim identical(self, Drill { ..old self, stage: @stage })
+  claim if old @note is none and old @stage != :choosing_base { identical(self, old self) }
+  claim if old @note is none { identical(self, Drill { ..old self, stage: @stage }) }
   claim if old @stage == :choosing_base {
     @stage == if @picks.base.is_empty() { :choosing_base } else { :calculating }
   }
 
+  if edit @note is some(note) { return note.lock_base() }
   if @stage == :choosing_base and not @picks.base.is_empty() { @stage = :calculating }
 }
 
 pub fn Drill.submit(edit self, figure: Figure, verdict: Verdict?) {
   // No figure is taken before the base is locked, and none is taken twice.
-  claim if old @stage != :calculating { identical(self, old self) }
+  claim if old @note is none and old @stage != :calculating { identical(self, old self) }
   claim if old @stage == :calculating and (old @picks).are_enough() {
     @stage == :marked and @answers.size == old @answers.size + 1
   }
@@ -121,7 +149,9 @@ pub fn Drill.submit(edit self, figure: Figure, verdict: Verdict?) {
     trap: old @trap,
   }
 
-  claim if @stage == old @stage {
+  claim if old @note is not none {
+    identical(self, Drill { ..old self, note: @note })
+  } else if @stage == old @stage {
     identical(self, old self)
   } else {
     identical(@answers, old @answers + [given]) and has_learned(old @habits, given, @habits)
@@ -138,6 +168,7 @@ pub fn Drill.submit(edit self, figure: Figure, verdict: Verdict?) {
     }
   }
 
+  if edit @note is some(note) { return note.submit(figure, verdict) }
   if @stage != :calculating or not @picks.are_enough() { return }
   answer = Answered {
     exercise: @exercise,
@@ -199,13 +230,14 @@ fn learn_from(edit habits: Habits, answer: Answered) {
 
 // The answer to the exercise that's showing, once there is one.
 pub fn Drill.marked_answer(self) -> Answered? {
-  if @stage == :marked { @answers.last() } else { none }
+  if @stage == :marked and @note is none { @answers.last() } else { none }
 }
 
 pub fn Drill.go_on(edit self) {
-  claim if old @stage != :marked { identical(self, old self) }
+  spec can_go_on = old @stage == :marked and old @note is none
+  claim if not can_go_on { identical(self, old self) }
   claim identical(@answers, old @answers) and identical(@earlier_rounds, old @earlier_rounds)
-  claim if old @stage == :marked {
+  claim if can_go_on {
     if @answers.size < 10 {
       is_dealt_after(old self, self)
     } else {
@@ -213,30 +245,100 @@ pub fn Drill.go_on(edit self) {
     }
   }
 
-  claim if old @stage == :marked and @answers.size < 10 and (old self).owes_a_trap() {
+  claim if can_go_on and @answers.size < 10 and (old self).owes_a_trap() {
     @trap is not none or invent_trap returned none
   }
 
-  if @stage != :marked { return }
+  if @stage != :marked or @note is not none { return }
   if @answers.size >= round_size { @stage = :round_over } else { @deal() }
 }
 
 pub fn Drill.start_next_round(edit self) {
-  claim if old @stage != :round_over { identical(self, old self) }
-  claim if old @stage == :round_over {
+  spec can_start = old @stage == :round_over and old @note is none
+  claim if not can_start { identical(self, old self) }
+  claim if can_start {
     is_dealt_after(old self, self)
       and @answers.is_empty()
       and @earlier_rounds == old @earlier_rounds + [Score.of(old @answers)]
   }
 
-  claim if old @stage == :round_over and (old self).owes_a_trap() {
-    @trap is not none or invent_trap returned none
-  }
+  claim if can_start and (old self).owes_a_trap() { @trap is not none or invent_trap returned none }
 
-  if @stage != :round_over { return }
+  if @stage != :round_over or @note is not none { return }
   @earlier_rounds.push(Score.of(@answers))
   @answers.clear()
   @deal()
+}
+
+pub fn Drill.start_note(edit self) {
+  claim if old @note is none and old @stage is :marked | :round_over {
+    @note is some(note)
+      and is_well_set(note.paragraph)
+      and identical(self, Drill { ..old self, note: Note(note.paragraph) })
+  } else {
+    identical(self, old self)
+  }
+
+  // The tables count up through the seed's streams and the notes count down, so that a note makes
+  // no difference to which table is next.
+  var rng = random.stream(@seed, -1 - @conclusions.out_of)
+  @start_note_on(invent_paragraph(edit rng))
+}
+
+pub fn Drill.start_note_on(edit self, paragraph: Paragraph) {
+  if @note is none and @stage is :marked | :round_over { @note = Note(paragraph) }
+}
+
+pub fn Drill.conclude_note(edit self, conclusion: Conclusion) {
+  // A note is counted once, and its own slips are recorded then.
+  claim if old @note is some(was) and was.attempts.size == 4 and was.conclusion is none {
+    is_right = conclusion == was.paragraph.merger.right_conclusion()
+    @note?.review() is some(review)
+      and @note?.conclusion == conclusion
+      and @conclusions.out_of == old @conclusions.out_of + 1
+      and @conclusions.right == old @conclusions.right + (if is_right { 1 } else { 0 })
+      and has_learned_in_order(old @habits, review.answers, @habits)
+  } else {
+    identical(self, old self)
+  }
+
+  // Nobody is let off a slip by a note, or comes any nearer to that.
+  claim every slip: Slip {
+    @habits.passes(slip) <= (old @habits).passes(slip)
+      and (@habits.is_watching(slip) or not (old @habits).is_watching(slip))
+  }
+
+  edit note = @note else return
+  if not note.awaits_conclusion() { return }
+  note.conclude(conclusion)
+  review = note.review() else panic("it has just been concluded")
+  for answer in review.answers { learn_from(edit @habits, answer) }
+  @conclusions.out_of += 1
+  if review.has_right_conclusion() { @conclusions.right += 1 }
+}
+
+// A slip that was made starts its count again, in the last kind of sentence that it was made in. No
+// other changes.
+spec fn has_learned_in_order(before: Habits, answers: [Answered], after: Habits) -> Bool {
+  every slip: Slip {
+    if answers.last_where(answer => answer.slips().has(slip)) is some(last) {
+      after.record_of(slip) is some(habit)
+        and habit.traps_passed == 0
+        and habit.measure == last.exercise.question.measure
+    } else {
+      after.record_of(slip) == before.record_of(slip)
+    }
+  }
+}
+
+pub fn Drill.close_note(edit self) {
+  claim if (old @note)?.conclusion is none {
+    identical(self, old self)
+  } else {
+    identical(self, Drill { ..old self, note: none })
+  }
+
+  if @note?.conclusion is not none { @note = none }
 }
 
 // A new table starts clean. If it's called a trap, it is one, for a slip that isn't yet cleared,
@@ -265,6 +367,7 @@ spec fn Drill.owes_a_trap(self) -> Bool {
 
 // While there's a habit to clear, every other table is a trap.
 fn Drill.deal(edit self) {
+  proved require @note is none
   claim if @trap is some(slip) { is_trap_for(@exercise, slip) }
   claim is_dealt_after(old self, self)
 

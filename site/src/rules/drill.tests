@@ -1,8 +1,7 @@
 import ./entry { read_figure }
 import ./method { calculation_with }
 import ./picks { needed_picks }
-import ./samples { alder_2024, alder_2025, total_2024, total_2025 }
-import ./score { Tally }
+import ./samples { alder_2024, alder_2025, alder_buys_brandt, total_2024, total_2025 }
 import ./slip { slips_for }
 
 fn pick(edit drill: Drill, picks: Picks) {
@@ -13,7 +12,7 @@ fn pick(edit drill: Drill, picks: Picks) {
 
 // Picks the right cells, and gives the figure that these slips lead to.
 fn answer_with(edit drill: Drill, slips: [Slip], verdict: Verdict? = none) {
-  exercise = copy drill.exercise
+  exercise = drill.work()?.exercise else panic("nothing is being worked")
   pick(edit drill, needed_picks(exercise.question))
   exact = calculation_with(exercise.question, slips).value(exercise.market) else panic("no value")
   drill.submit(
@@ -151,4 +150,90 @@ test "a round is compared with the one just before it" {
     drill.start_next_round()
     expect drill.last_round()?.arithmetic.right == 9 + round
   }
+}
+
+// Answers each sentence with the figure that its slips give, and concludes rightly.
+fn check_note(edit drill: Drill, slips: [List<Slip>] = [[], [], [], []]) {
+  drill.start_note_on(alder_buys_brandt())
+  for made in slips { answer_with(edit drill, made) }
+  drill.conclude_note(:no_closer_look)
+  drill.close_note()
+}
+
+fn counts(drill: Drill) -> List<(Slip, Size, Size)> {
+  drill.habits.queue.map(habit => (habit.slip, habit.times_made, habit.traps_passed))
+}
+
+test "a note's slips are recorded in order, and lead to tables of the kinds that they were made in" {
+  var drill = Drill(1)
+  answer_with(edit drill, [])
+  check_note(edit drill, [[], [:partner_left_out], [:level_for_change], []])
+  drill.go_on()
+  for _ in 0..3 { play(edit drill) }
+  expect drill.answers.filter_map(answer => (try answer.trap, answer.exercise.question.measure))
+    == [(:level_for_change, :takeover_points), (:partner_left_out, :combined_points)]
+}
+
+test "a note clears nothing, and a slip that's made twice in one counts twice" {
+  var drill = Drill(1)
+  answer_with(edit drill, [])
+  check_note(edit drill, [[], [:percent_for_points], [], []])
+  drill.go_on()
+  answer_with(edit drill, [])
+  expect counts(drill) == [(:percent_for_points, 1, 1)]
+  check_note(edit drill)
+  expect counts(drill) == [(:percent_for_points, 1, 1)]
+  check_note(edit drill, [[], [:percent_for_points], [:percent_for_points], []])
+  expect counts(drill) == [(:percent_for_points, 3, 0)]
+}
+
+test "a faultless note makes no difference to the round, and the next note is another" (seed: u32) {
+  var drill = Drill(seed)
+  answer_with(edit drill, [])
+  before = copy drill
+  drill.start_note()
+  first = drill.note?.paragraph else panic("there's no note")
+  for _ in 0..4 { answer_with(edit drill, []) }
+  drill.conclude_note(first.merger.right_conclusion())
+  drill.close_note()
+  expect drill == Drill { ..before, conclusions: Tally { right: 1, out_of: 1 } }
+  drill.start_note()
+  expect drill.note is some(second) and second.paragraph != first
+}
+
+test "a step in a note that comes too early, or twice, does nothing" {
+  var drill = Drill(1)
+  drill.start_note()
+  expect drill.note is none
+  answer_with(edit drill, [])
+  drill.start_note_on(alder_buys_brandt())
+  for _ in 0..4 {
+    before = copy drill
+    drill.lock_base()
+    drill.submit(Figure.whole(1), :stands)
+    drill.conclude_note(:closer_look)
+    drill.close_note()
+    drill.start_note()
+    drill.go_on()
+    expect drill == before
+    answer_with(edit drill, [:unscaled])
+  }
+
+  expect drill.habits.queue.is_empty()
+  drill.conclude_note(:closer_look)
+  drill.conclude_note(:no_closer_look)
+  expect drill.conclusions == Tally { right: 0, out_of: 1 }
+  expect counts(drill) == [(:unscaled, 4, 0)]
+}
+
+test "a note that's saved comes back the same, unless it was concluded before it was worked" {
+  var drill = Drill(1)
+  answer_with(edit drill, [])
+  drill.start_note()
+  answer_with(edit drill, [])
+  pick(edit drill, Picks { base: [total_2024] })
+  saved = json.encode(drill)
+  expect json.try_decode<Drill>(saved) == drill
+  early = saved.replace(`"is_locked":true`, `"is_locked":true,"conclusion":"closer_look"`)
+  expect early != saved and json.try_decode<Drill>(early.replace(`,"conclusion":null`, "")) is none
 }

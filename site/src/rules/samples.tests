@@ -1,6 +1,8 @@
 import big { Integer }
 import ./figure { Figure }
 import ./market { Cell, Firm, Market, Year, firm_cells }
+import ./merger { Merger }
+import ./paragraph { Paragraph }
 import ./picks { Picks }
 import ./question { Measure, Question }
 
@@ -34,6 +36,11 @@ pub fn roof_tiles() -> Market {
       Firm { name: "Elbe", earlier: 98, later: 118 },
     ],
   }
+}
+
+// Only the second draft is false. It gives the percentage by which the combined share rose.
+pub fn alder_buys_brandt() -> Paragraph {
+  Paragraph { merger: Merger { market: roof_tiles(), buyer: 0, target: 1 }, drafts: [40, 17, 9, 28] }
 }
 
 // Two calculations agree on these sales only if they'd agree on any.
