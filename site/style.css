@@ -42,6 +42,11 @@ mark { padding: 0 0.25em; border-radius: 0.2em; background: var(--base); color: 
 
 .evidence { display: grid; grid-template-columns: minmax(0, 1fr); gap: 1rem }
 
+.paragraph {
+  margin: 0.4rem 0;
+  font: clamp(1.1rem, 2vw, 1.4rem) / 1.55 var(--font-heading);
+}
+
 .sheet {
   padding: 1rem 1.25rem;
   border: 1px solid var(--border);

@@ -5,6 +5,7 @@ import ./views/base_chart { BaseChart }
 import ./views/claim_card { ClaimCard }
 import ./views/feedback { Feedback }
 import ./views/masthead { Masthead }
+import ./views/note_desk { NoteDesk }
 import ./views/report { Report }
 import ./views/sales_table { SalesTable }
 import ./views/steps { Steps }
@@ -17,7 +18,9 @@ claim before session.start_over() { dialog.confirm returned true }
 view Page() {
   <div class="page">
     <Masthead/>
-    if session.drill.stage == :round_over {
+    if session.drill.note is some(note) {
+      <NoteDesk note={note} key={(session.drill.seed, note.attempts.size)}/>
+    } else if session.drill.stage == :round_over {
       <Report/>
     } else {
       <Desk key={(session.drill.seed, session.drill.dealt)}/>

@@ -7,7 +7,7 @@ import ./rules/figure { Figure }
 import ./rules/method { calculation_with }
 import ./rules/picks { Picks, needed_picks }
 import ./rules/question { Measure }
-import ./rules/samples { about_alder, cement }
+import ./rules/samples { about_alder, alder_buys_brandt, cement }
 import ./rules/slip { Slip }
 
 // Opens the page on a question about the sample table.
@@ -40,7 +40,7 @@ pub fn pick_for_share_growth(tab: BrowserTab) {
 
 pub fn check(tab: BrowserTab, figure: Str) {
   tab.type("Your figure", figure)
-  tab.click("Check")
+  tab.click(css("form button.primary"))
 }
 
 pub fn marks_shown(tab: BrowserTab) -> List<Text> {
@@ -49,8 +49,12 @@ pub fn marks_shown(tab: BrowserTab) -> List<Text> {
   })
 }
 
+pub fn saved_drill(tab: BrowserTab) -> Drill {
+  json.decode<Drill>(tab.stored(:local, "drill") else "")
+}
+
 fn showing(tab: BrowserTab) -> Exercise {
-  json.decode<Drill>(tab.stored(:local, "drill") else "").exercise
+  saved_drill(tab).work()?.exercise else panic("nothing is being worked")
 }
 
 fn pick_cells(tab: BrowserTab, picks: Picks) {
@@ -91,4 +95,29 @@ pub fn answer_with(tab: BrowserTab, slips: [Slip]) {
 pub fn play(tab: BrowserTab, slips: [Slip] = []) {
   answer_with(tab, slips)
   tab.click("Next")
+}
+
+// Opens the sample note from the marked table or the report that's showing.
+pub fn open_sample_note(tab: BrowserTab) {
+  var drill = saved_drill(tab)
+  drill.start_note_on(alder_buys_brandt())
+  tab.store(:local, "drill", json.encode(drill))
+  tab.reload()
+}
+
+pub fn open_on_note() -> BrowserTab {
+  tab = open_on(:growth)
+  answer_with(tab, [])
+  open_sample_note(tab)
+  tab
+}
+
+// Answers a note's next sentences with the right cells and verdicts, and these figures.
+pub fn give_figures(tab: BrowserTab, figures: [Str]) {
+  for figure in figures {
+    pick_needed(tab)
+    is_true = showing(tab).right_verdict() == :stands
+    tab.click(if is_true { "The draft is right" } else { "The draft is wrong" })
+    check(tab, figure)
+  }
 }

@@ -5,6 +5,7 @@ import ./rules/drill { Drill }
 import ./rules/exercise { Verdict }
 import ./rules/figure { Figure }
 import ./rules/market { Cell }
+import ./rules/merger { Conclusion }
 
 var first_drill = new_drill()
 live saved = storage.slot("drill", @first_drill)
@@ -19,4 +20,9 @@ pub fn lock_base() { @saved.change(it => it.lock_base()) }
 pub fn submit(figure: Figure, verdict: Verdict?) { @saved.change(it => it.submit(figure, verdict)) }
 pub fn go_on() { @saved.change(it => it.go_on()) }
 pub fn start_next_round() { @saved.change(it => it.start_next_round()) }
+
+pub fn start_note() { @saved.change(it => it.start_note()) }
+pub fn conclude_note(conclusion: Conclusion) { @saved.change(it => it.conclude_note(conclusion)) }
+pub fn close_note() { @saved.change(it => it.close_note()) }
+
 pub fn start_over() { @saved.set(new_drill()) }

@@ -98,7 +98,9 @@ pub fn diagnose_draft(exercise: Exercise) -> Diagnosis? {
       and identical(found.calculation, calculation_with(exercise.question, found.slips))
   }
 
-  claim if exercise.right_verdict() == :falls and is_drafted_by_a_slip(exercise) { result is not none }
+  claim if exercise.right_verdict() == :falls and is_drafted_by_a_slip(exercise) {
+    result is not none
+  }
 
   if exercise.right_verdict() != :falls { return none }
   figure = Figure.whole(try exercise.draft)

@@ -52,7 +52,10 @@ pub fn Note.toggle(edit self, cell: Cell) {
 }
 
 pub fn Note.lock_base(edit self) {
-  claim identical(self, Note { ..old self, is_locked: old @is_locked or not @picks.base.is_empty() })
+  claim identical(self, Note {
+    ..old self,
+    is_locked: old @is_locked or not @picks.base.is_empty(),
+  })
 
   if not @picks.base.is_empty() { @is_locked = true }
 }
@@ -101,10 +104,11 @@ pub fn Note.review(self) -> Review? {
       and review.conclusion == @conclusion
       and review.answers.size == 4
       and every position in 0..4 {
-        identical(
-          review.answers[position],
-          Answered { exercise: @paragraph.exercise(position), attempt: @attempts[position], trap: none },
-        )
+        identical(review.answers[position], Answered {
+          exercise: @paragraph.exercise(position),
+          attempt: @attempts[position],
+          trap: none,
+        })
       }
   }
 

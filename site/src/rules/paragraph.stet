@@ -8,9 +8,9 @@ pub const sentence_count = 4
 pub type Position = Int where 0 <= it < sentence_count
 
 pub table measure_at(position: Position) -> Measure {
-  0 => :combined_share
-  1 => :combined_points
-  2 => :takeover_points
+  0    => :combined_share
+  1    => :combined_points
+  2    => :takeover_points
   else => :takeover
 }
 

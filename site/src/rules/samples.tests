@@ -40,7 +40,10 @@ pub fn roof_tiles() -> Market {
 
 // Only the second draft is false. It gives the percentage by which the combined share rose.
 pub fn alder_buys_brandt() -> Paragraph {
-  Paragraph { merger: Merger { market: roof_tiles(), buyer: 0, target: 1 }, drafts: [40, 17, 9, 28] }
+  Paragraph {
+    merger: Merger { market: roof_tiles(), buyer: 0, target: 1 },
+    drafts: [40, 17, 9, 28],
+  }
 }
 
 // Two calculations agree on these sales only if they'd agree on any.

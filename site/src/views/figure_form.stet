@@ -9,7 +9,7 @@ import ../words/sentence
 
 const operators: List<Text> = ["+", "−", "÷", "(", ")", "× 100"]
 
-pub view FigureForm(work: Work) {
+pub view FigureForm(work: Work, submit_label: Str) {
   var typed = ""
   var verdict: Verdict? = none
 
@@ -56,7 +56,7 @@ pub view FigureForm(work: Work) {
     </p>
     if @exercise.draft is not none { <VerdictChoice verdict={edit @verdict}/> }
     <div class="row">
-      <button class="primary">"Check"</button>
+      <button class="primary">{submit_label}</button>
       if @has_tried and @problem is some(problem) { <p role="alert">{problem}</p> }
     </div>
   </form>

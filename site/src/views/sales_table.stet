@@ -30,7 +30,12 @@ pub view SalesTable(market: Market, work: Work? = none, answer: Answered? = none
   live picks = work?.picks else answer?.attempt.picks else Picks {}
 
   // Until the answer is marked, the table mustn't give away which cells are needed.
-  live shown = if answer is some(marked) { @picks.corrected(marked.exercise.question) } else { @picks }
+  live shown = if answer is some(marked) {
+    @picks.corrected(marked.exercise.question)
+  } else {
+    @picks
+  }
+
   live title = "Sales of {market.product}"
   live table = data_table.table(lines_of(market), line => line.name, columns_of(market))
 
@@ -40,7 +45,13 @@ pub view SalesTable(market: Market, work: Work? = none, answer: Answered? = none
       view cell(line, field) {
         if Year.from_name(field) is some(year) {
           cell = line.cell(year)
-          <CellButton market={market} cell={cell} picked={@picks.role_of(cell)} shown={@shown.role_of(cell)} is_open={work?.can_toggle(cell) else false}/>
+          <CellButton
+            market={market}
+            cell={cell}
+            picked={@picks.role_of(cell)}
+            shown={@shown.role_of(cell)}
+            is_open={work?.can_toggle(cell) else false}
+          />
         } else {
           {line.name}
         }

@@ -4,7 +4,7 @@ import ../rules/work { Work }
 import ../session
 import ./figure_form { FigureForm }
 
-pub view Steps(work: Work) {
+pub view Steps(work: Work, submit_label: Str = "Check") {
   <ol class="steps">
     <BaseStep work={work}/>
     <li class="others-step" class.waiting={not work.is_locked}>
@@ -15,7 +15,11 @@ pub view Steps(work: Work) {
     </li>
     <li class.waiting={not work.is_locked}>
       <h2>"Work out the true figure"</h2>
-      if work.is_locked { <FigureForm work={work}/> } else { <p>"No sums until the base is locked."</p> }
+      if work.is_locked {
+        <FigureForm work={work} submit_label={submit_label}/>
+      } else {
+        <p>"No sums until the base is locked."</p>
+      }
     </li>
   </ol>
 }
