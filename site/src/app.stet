@@ -6,6 +6,7 @@ import ./views/claim_card { ClaimCard }
 import ./views/feedback { Feedback }
 import ./views/masthead { Masthead }
 import ./views/note_desk { NoteDesk }
+import ./views/note_review { NoteReview }
 import ./views/report { Report }
 import ./views/sales_table { SalesTable }
 import ./views/steps { Steps }
@@ -18,7 +19,9 @@ claim before session.start_over() { dialog.confirm returned true }
 view Page() {
   <div class="page">
     <Masthead/>
-    if session.drill.note is some(note) {
+    if session.drill.note?.review() is some(review) {
+      <NoteReview review={review}/>
+    } else if session.drill.note is some(note) {
       <NoteDesk note={note} key={(session.drill.seed, note.attempts.size)}/>
     } else if session.drill.stage == :round_over {
       <Report/>

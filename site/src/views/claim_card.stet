@@ -20,7 +20,7 @@ pub view ClaimCard(exercise: Exercise, answer: Answered?) {
 }
 
 // The sentence as it was written, which is struck out and corrected if it's false.
-view Proofread(answer: Answered) {
+pub view Proofread(answer: Answered) {
   exercise = answer.exercise
   (written, is_true) = if exercise.draft is none {
     (sentence.with_figure(exercise, answer.attempt.figure), answer.has_right_figure())

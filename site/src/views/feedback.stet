@@ -8,8 +8,6 @@ import ./trap_note { TrapNote }
 import ./working { RightWorking, WrongWorking }
 
 pub view Feedback(answer: Answered) {
-  live marks = answer.marks()
-
   <section class="feedback">
     <header>
       // The focus comes here and not to the button, so that a second Enter can't skip the marks.
@@ -18,17 +16,23 @@ pub view Feedback(answer: Answered) {
         "Next"<Icon name={icons.arrow_right}/>
       </button>
     </header>
-    <ul class="marks">
-      <Mark title="Cells" is_right={@marks.cells} note={advice.about_cells(answer)}/>
-      <Mark title="Arithmetic" is_right={@marks.arithmetic} note={advice.about_arithmetic(answer)}/>
-      if @marks.verdict is some(is_right) {
-        <Mark title="Verdict" is_right={is_right} note={advice.about_verdict(answer)}/>
-      }
-    </ul>
+    <MarkList answer={answer}/>
     if answer.trap is some(slip) { <TrapNote answer={answer} slip={slip}/> }
     if not answer.has_right_figure() { <WrongWorking answer={answer}/> }
     <RightWorking answer={answer}/>
   </section>
+}
+
+pub view MarkList(answer: Answered) {
+  live marks = answer.marks()
+
+  <ul class="marks">
+    <Mark title="Cells" is_right={@marks.cells} note={advice.about_cells(answer)}/>
+    <Mark title="Arithmetic" is_right={@marks.arithmetic} note={advice.about_arithmetic(answer)}/>
+    if @marks.verdict is some(is_right) {
+      <Mark title="Verdict" is_right={is_right} note={advice.about_verdict(answer)}/>
+    }
+  </ul>
 }
 
 fn headline(answer: Answered) -> Text {

@@ -15,11 +15,7 @@ pub view Report() {
       <h2 class="eyebrow">"End of round {@drill.round_number()}"</h2>
       <p class="summary">{summary(@drill.answers)}</p>
     </header>
-    <div class="tallies">
-      for i, (name, tally) in @score.by_name() key i {
-        <TallyCard name={name} tally={tally} earlier={@drill.last_round()?.by_name()[i].1}/>
-      }
-    </div>
+    <Tallies score={@score} earlier={@drill.last_round()}/>
     <AnswerTable answers={@drill.answers}/>
     // It's at the foot, where a double click on the last table's Next can't reach it.
     <button class="primary" on.click={session.start_next_round()}>
@@ -32,6 +28,14 @@ fn summary(answers: [Answered]) -> Text {
   wrong = answers.count(answer => not answer.has_right_figure())
   if wrong == 0 { return "Every one of your figures was fit to publish." }
   "{wrong} of your {answers.size} figures would have needed a correction."
+}
+
+pub view Tallies(score: Score, earlier: Score? = none) {
+  <div class="tallies">
+    for i, (name, tally) in score.by_name() key i {
+      <TallyCard name={name} tally={tally} earlier={earlier?.by_name()[i].1}/>
+    }
+  </div>
 }
 
 view TallyCard(name: Str, tally: Tally, earlier: Tally?) {

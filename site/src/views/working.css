@@ -2,7 +2,7 @@ section { display: grid; gap: 0.45rem }
 p { margin: 0 }
 strong, b { color: var(--ink) }
 
-.wrong-working { --ink: var(--wrong) }
+.wrong-working, .draft-working { --ink: var(--wrong) }
 .right-working { --ink: var(--right) }
 
 .lines {

@@ -1,8 +1,12 @@
-// The calculation behind a wrong figure, and the one behind the right one.
+// The calculation behind a wrong figure or a false draft, and the one behind the right one.
 import ../rules/calculation { Calculation }
+import ../rules/diagnosis { diagnose_draft }
+import ../rules/exercise { Exercise }
+import ../rules/figure { Figure }
 import ../rules/market { Market }
 import ../rules/method { right_calculation }
 import ../rules/score { Answered }
+import ../rules/slip { Slip }
 import ../words/advice
 import ../words/sentence { short_text }
 
@@ -12,9 +16,7 @@ pub view WrongWorking(answer: Answered) {
   <section class="sheet wrong-working">
     <h3 class="eyebrow">"How you may have got there"</h3>
     if answer.diagnosis() is some(found) {
-      for slip in found.slips {
-        <p><strong>"{slip.title}."</strong>" {advice.about_slip(slip)}"</p>
-      }
+      for slip in found.slips { <SlipAdvice slip={slip}/> }
       if found.slips.is_empty() {
         <p>"This calculation on the cells you clicked gives your figure."</p>
       }
@@ -25,6 +27,22 @@ pub view WrongWorking(answer: Answered) {
       </p>
     }
   </section>
+}
+
+// This shows nothing if the draft is true.
+pub view DraftWorking(exercise: Exercise) {
+  found = diagnose_draft(exercise) else return
+  drafted = short_text(Figure.whole(exercise.draft else return), exercise.question.measure)
+
+  <section class="sheet draft-working">
+    <h3 class="eyebrow">"Your colleague’s slip"</h3>
+    for slip in found.slips { <SlipAdvice slip={slip}/> }
+    <Lines calculation={found.calculation} market={exercise.market} figure={drafted}/>
+  </section>
+}
+
+view SlipAdvice(slip: Slip) {
+  <p><strong>"{slip.title}."</strong>" {advice.about_slip(slip)}"</p>
 }
 
 pub view RightWorking(answer: Answered) {
