@@ -135,6 +135,13 @@ test "the guide says what clears a slip" {
   )
 }
 
+test "the guide explains merger notes, and gives the rule" {
+  tab = open_on(:growth)
+  tab.click("Guide")
+  expect tab.has_text(css(".guide"), "is 40% or more and the deal adds 5 points or more.")
+  expect tab.has_text(css(".guide"), "Nothing is marked until you’ve given your conclusion")
+}
+
 test "starting over asks first, and then forgets the scores and the slips" {
   tab = open_on(:growth)
   play(tab, slips: [:wrong_end])

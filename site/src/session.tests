@@ -32,6 +32,33 @@ test "a saved drill that's damaged gives way to a new one" {
   expect tab.is_visible("Round 1 · Table 1 of 10")
 }
 
+test "a drill that was saved before there were notes still opens, and can have one" {
+  exercise = `{"market":{"product":"cement","earlier_year":2018,"firms":[`
+    + `{"name":"Corvo","earlier":304,"later":329},{"name":"Elbe","earlier":365,"later":533},`
+    + `{"name":"Halden","earlier":365,"later":430},{"name":"Kestrel","earlier":145,"later":202},`
+    + `{"name":"Orsini","earlier":34,"later":36}]},`
+    + `"question":{"measure":"growth","firm":3,"other":1,"year":"later"}}`
+  picks = `{"base":[{"sales":[3,"earlier"]}],"others":[{"sales":[3,"later"]}]}`
+  old_drill = `{"seed":1,"dealt":1,"exercise":`
+    + exercise
+    + `,"stage":"marked","picks":`
+    + picks
+    + `,"answers":[{"exercise":`
+    + exercise
+    + `,"attempt":{"picks":`
+    + picks
+    + `,"figure":{"units":"282","places":1}}}],"earlier_rounds":[],"habits":{"queue":[`
+    + `{"slip":"wrong_end","measure":"growth","times_made":1,"traps_passed":0}]},"deck":["share",`
+    + `"share_growth","share_points","combined_share","combined_growth","comparison","takeover"]}`
+  tab = open_tab("/")
+  tab.store(:local, "drill", old_drill)
+  tab.reload()
+  expect marks_shown(tab) == ["Cells: right", "Arithmetic: wrong"]
+  tab.click("Check a merger note")
+  expect tab.has_text(css(".draft"), "Sentence 1 of 4")
+  expect tab.texts(css(".watch-list b")) == ["Measured from the wrong end"]
+}
+
 test "the page finds even the rarest shape of table" {
   question = Question { measure: :combined_share, firm: 3, other: 4 }
   tab = open_with(Exercise { market: cement(), question })

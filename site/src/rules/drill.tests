@@ -237,3 +237,13 @@ test "a note that's saved comes back the same, unless it was concluded before it
   early = saved.replace(`"is_locked":true`, `"is_locked":true,"conclusion":"closer_look"`)
   expect early != saved and json.try_decode<Drill>(early.replace(`,"conclusion":null`, "")) is none
 }
+
+test "the count of right conclusions outlasts the round" {
+  var drill = Drill(1)
+  answer_with(edit drill, [])
+  check_note(edit drill)
+  drill.go_on()
+  for _ in 1..round_size { play(edit drill) }
+  drill.start_next_round()
+  expect drill.round_number() == 2 and drill.conclusions == Tally { right: 1, out_of: 1 }
+}

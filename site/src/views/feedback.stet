@@ -3,6 +3,7 @@ import icons { Icon }
 import ../rules/score { Answered }
 import ../session
 import ../words/advice
+import ./note_offer { NoteOffer }
 import ./tick { Tick }
 import ./trap_note { TrapNote }
 import ./working { RightWorking, WrongWorking }
@@ -20,6 +21,7 @@ pub view Feedback(answer: Answered) {
     if answer.trap is some(slip) { <TrapNote answer={answer} slip={slip}/> }
     if not answer.has_right_figure() { <WrongWorking answer={answer}/> }
     <RightWorking answer={answer}/>
+    <div class="row"><NoteOffer/></div>
   </section>
 }
 

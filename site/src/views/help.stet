@@ -2,6 +2,7 @@ import icons { Icon }
 import widgets/dialog
 import widgets/tooltips
 import ../session
+import ../words/merger_words
 
 action ask_to_start_over() {
   skip if running
@@ -59,6 +60,20 @@ view Guide() {
       "plainly false. Full marks on two of those clear it: the right cells, the right figure, and "
       "the right verdict if there’s a draft. The right figure with the wrong cells or verdict "
       "neither adds to your count nor restarts it."
+    </p>
+    <h2>"Merger notes"</h2>
+    <p>
+      "From a marked table or a report, you can check a colleague’s note about one deal. It has four "
+      "drafts, of which up to two are false. Work each in order, as you would any draft, and then say "
+      "whether the deal needs a closer look."
+    </p>
+    <p>
+      {merger_words.rule} " So 39.7% is under 40%, even where “two fifths” is a fair way to put it."
+    </p>
+    <p>
+      "Nothing is marked until you’ve given your conclusion, and you can’t change an earlier answer "
+      "or go back to the round before then. Your own slips are recorded as usual, but a note never "
+      "clears one. It has its own tallies, and leaves the round’s scores alone."
     </p>
   </article>
 }

@@ -1,6 +1,6 @@
 .report { display: grid; grid-template-columns: minmax(0, 1fr); gap: 1rem }
 header { outline: none }
-button { justify-self: start }
+.notes { margin: 0 }
 
 .summary, .tally {
   margin: 0.3rem 0 0;

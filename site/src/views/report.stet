@@ -4,6 +4,7 @@ import extra/data_table
 import ../rules/score { Answered, Score, Tally }
 import ../session
 import ../words/sentence
+import ./note_offer { NoteOffer }
 import ./tick { Tick }
 
 pub view Report() {
@@ -16,11 +17,15 @@ pub view Report() {
       <p class="summary">{summary(@drill.answers)}</p>
     </header>
     <Tallies score={@score} earlier={@drill.last_round()}/>
+    <p class="notes">{about_notes(@drill.conclusions)}</p>
     <AnswerTable answers={@drill.answers}/>
-    // It's at the foot, where a double click on the last table's Next can't reach it.
-    <button class="primary" on.click={session.start_next_round()}>
-      "Start round {@drill.round_number() + 1}"
-    </button>
+    // They're at the foot, where a double click on the last table's Next can't reach them.
+    <div class="row">
+      <button class="primary" on.click={session.start_next_round()}>
+        "Start round {@drill.round_number() + 1}"
+      </button>
+      <NoteOffer/>
+    </div>
   </main>
 }
 
@@ -28,6 +33,11 @@ fn summary(answers: [Answered]) -> Text {
   wrong = answers.count(answer => not answer.has_right_figure())
   if wrong == 0 { return "Every one of your figures was fit to publish." }
   "{wrong} of your {answers.size} figures would have needed a correction."
+}
+
+fn about_notes(conclusions: Tally) -> Text {
+  if conclusions.out_of == 0 { return "You haven’t checked a merger note yet." }
+  "Of all your merger notes, {conclusions.text()} had the right conclusion."
 }
 
 pub view Tallies(score: Score, earlier: Score? = none) {

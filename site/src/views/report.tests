@@ -29,6 +29,7 @@ test "a round ends in a report, and the next is compared with it" {
   // The drafts are the second trap, and three of the seven ordinary tables.
   expect tab.texts(css(".tally")) == ["9 of 10", "10 of 10", "4 of 4"]
   expect tab.is_visible("1 of your 10 figures would have needed a correction.")
+  expect tab.is_visible("You haven’t checked a merger note yet.")
   expect tab.count(css(".true-sentence")) == 10
   expect tab.texts(css(".true-sentence"))[0] == "Alder’s sales rose by 50.0% between 2024 and 2025."
   expect tab.texts(css(".typed.wrong > *")) == ["33.3%", "Measured from the wrong end"]
