@@ -30,7 +30,7 @@ view Draft(note: Note) {
 
   <section class="draft" tabindex="-1" autofocus={@current is not none}>
     <h2 class="eyebrow">
-      "A colleague’s merger note · "
+      "Merger note · "
       if @current is some(position) {
         "Sentence {position + 1} of {sentence_count}"
       } else {
