@@ -65,11 +65,12 @@ pub type Drill {
       identical(self, Drill { ..old self, note: @note, habits: @habits, conclusions: @conclusions })
     }
   }
-  // Until a note has its conclusion, no step can leave it or swap it, and nothing is recorded.
+  // Until a note has its conclusion, no step can leave it or take any of it back, and nothing is
+  // recorded.
   claim every pub method {
     if old @note is some(was) and was.conclusion is none {
       @note is some(now)
-        and identical(now.paragraph, was.paragraph)
+        and now.carries_on_from(was)
         and (now.conclusion is not none or identical(self, Drill { ..old self, note: @note }))
     }
   }
@@ -271,7 +272,7 @@ pub fn Drill.start_next_round(edit self) {
 }
 
 pub fn Drill.start_note(edit self) {
-  claim if old @note is none and old @stage is :marked | :round_over {
+  claim if (old @note) is none and (old @stage) is :marked | :round_over {
     @note is some(note)
       and is_well_set(note.paragraph)
       and identical(self, Drill { ..old self, note: Note(note.paragraph) })
@@ -312,7 +313,7 @@ pub fn Drill.conclude_note(edit self, conclusion: Conclusion) {
   if not note.awaits_conclusion() { return }
   note.conclude(conclusion)
   review = note.review() else panic("it has just been concluded")
-  for answer in review.answers { learn_from(edit @habits, answer) }
+  learn_in_order(edit @habits, review.answers)
   @conclusions.out_of += 1
   if review.has_right_conclusion() { @conclusions.right += 1 }
 }
@@ -321,13 +322,27 @@ pub fn Drill.conclude_note(edit self, conclusion: Conclusion) {
 // other changes.
 spec fn has_learned_in_order(before: Habits, answers: [Answered], after: Habits) -> Bool {
   every slip: Slip {
-    if answers.last_where(answer => answer.slips().has(slip)) is some(last) {
-      after.record_of(slip) is some(habit)
-        and habit.traps_passed == 0
-        and habit.measure == last.exercise.question.measure
-    } else {
-      after.record_of(slip) == before.record_of(slip)
-    }
+    now = after.record_of(slip)
+    (now == before.record_of(slip) or any answer in answers { answer.slips().has(slip) })
+      and every at, answer in answers {
+        if answer.slips().has(slip) {
+          now is some(habit)
+            and habit.traps_passed == 0
+            and (habit.measure == answer.exercise.question.measure
+              or any later in at + 1..answers.size { answers[later].slips().has(slip) })
+        }
+      }
+  }
+}
+
+fn learn_in_order(edit habits: Habits, answers: [Answered]) {
+  proved require answers.all(answer => answer.trap is none)
+  claim has_learned_in_order(old habits, answers, habits)
+
+  for at, answer in answers {
+    invariant has_learned_in_order(old habits, answers[..at], habits)
+
+    learn_from(edit habits, answer)
   }
 }
 

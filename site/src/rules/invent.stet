@@ -1,6 +1,6 @@
 // Makes up exercises. Tables are proposed at random, and plain checks decide which will do.
 import random { Rng }
-import ./diagnosis { is_drafted_by_a_slip }
+import ./diagnosis { is_drafted_by_a_slip, reproduces }
 import ./exercise { Exercise }
 import ./figure { Figure, is_nearest }
 import ./fraction { Fraction }
@@ -76,18 +76,22 @@ pub fn invent_draft(edit rng: Rng, measure: Measure) -> Exercise {
 // Returns none if this table has no such draft that's clear-cut.
 pub fn propose_draft(edit rng: Rng, market: Market, question: Question, is_true: Bool) -> Int? {
   claim if result is some(draft) {
-    exercise = Exercise { market, question, draft }
     is_clear_cut(draft, question.answer(market))
-      and (exercise.right_verdict() == :stands) == is_true
-      and (is_true or is_drafted_by_a_slip(exercise))
+      and is_nearest(Figure.whole(draft), question.answer(market)) == is_true
+      and (is_true or is_drafted_by_a_slip(Exercise { market, question, draft }))
   }
 
-  slips = if is_true { List<Slip>() } else { rng.sample(drafting_slips(question.measure), 1) }
-  draft_with(market, question, slips)
+  if is_true { return draft_with(market, question, []) }
+  slip = rng.choice(drafting_slips(question.measure)) else panic("every measure has slips")
+  draft_with(market, question, [slip])
 }
 
 // A false draft comes from one of the commonest slips, so that it's tempting to agree with.
-fn drafting_slips(measure: Measure) -> List<Slip> { slips_for(measure)[..3] }
+fn drafting_slips(measure: Measure) -> List<Slip> {
+  claim every slip in result { slips_for(measure).has(slip) }
+
+  slips_for(measure)[..3]
+}
 
 pub fn whole_figure_with(market: Market, question: Question, slips: [Slip]) -> Int? {
   claim if result is some(whole) {
@@ -100,6 +104,13 @@ pub fn whole_figure_with(market: Market, question: Question, slips: [Slip]) -> I
 
 fn draft_with(market: Market, question: Question, slips: [Slip]) -> Int? {
   claim if result is some(draft) { is_clear_cut(draft, question.answer(market)) }
+  claim if result is some(draft) {
+    is_nearest(Figure.whole(draft), question.answer(market)) == slips.is_empty()
+  }
+
+  claim if result is some(draft) {
+    reproduces(calculation_with(question, slips), market, Figure.whole(draft))
+  }
 
   draft = try whole_figure_with(market, question, slips)
   if draft == 0 or draft.abs() >= 100 { return none }

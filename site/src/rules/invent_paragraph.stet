@@ -1,12 +1,14 @@
 // Makes up merger notes. As with any table, floats only propose one, and exact checks decide.
 import random { Rng }
 import ./diagnosis { is_drafted_by_a_slip }
+import ./exercise { Exercise }
 import ./figure { Figure, is_nearest }
 import ./fraction { Fraction }
 import ./invent { invent_question, is_fair, propose_draft, tells_methods_apart }
 import ./invent_market { breezy, give_shares, invent_market }
+import ./market { Market }
 import ./merger { Conclusion, Merger, conclusion_from, points_threshold, share_threshold }
-import ./paragraph { Paragraph, Position, measure_at, sentence_count }
+import ./paragraph { Paragraph, measure_at, sentence_count }
 import ./question { Question }
 
 const most_false_drafts = 2
@@ -35,18 +37,32 @@ spec fn is_fit_for_a_note(merger: Merger) -> Bool {
     and is_clear_of(merger.added_points(), 5)
 }
 
-spec fn is_false_at(paragraph: Paragraph, position: Position) -> Bool {
-  paragraph.exercise(position).right_verdict() == :falls
+// It's as fair as an ordinary table's draft, and if it's false, a named slip gives it.
+spec fn is_well_drafted(exercise: Exercise) -> Bool {
+  is_fair(exercise) and (not is_false(exercise) or is_drafted_by_a_slip(exercise))
+}
+
+spec fn is_false(exercise: Exercise) -> Bool {
+  exercise.draft is some(draft)
+    and not is_nearest(Figure.whole(draft), exercise.question.answer(exercise.market))
+}
+
+spec fn has_at_most_two_false(paragraph: Paragraph) -> Bool {
+  every first in 0..4 {
+    every second in first + 1..4 {
+      every third in second + 1..4 {
+        not is_false(paragraph.exercise(first))
+          or not is_false(paragraph.exercise(second))
+          or not is_false(paragraph.exercise(third))
+      }
+    }
+  }
 }
 
 pub spec fn is_well_set(paragraph: Paragraph) -> Bool {
   is_fit_for_a_note(paragraph.merger)
-    and [0, 1, 2, 3].count(position => is_false_at(paragraph, position)) <= 2
-    and every position in 0..4 {
-      is_fair(paragraph.exercise(position))
-        and (not is_false_at(paragraph, position)
-          or is_drafted_by_a_slip(paragraph.exercise(position)))
-    }
+    and has_at_most_two_false(paragraph)
+    and every position in 0..4 { is_well_drafted(paragraph.exercise(position)) }
 }
 
 // Nobody whose figures are right to one decimal place is led by them to the wrong conclusion.
@@ -63,12 +79,11 @@ pub fn invent_paragraph(edit rng: Rng) -> Paragraph {
   // These are chosen before the search, so that the ones that are hard to find are no rarer for it.
   kind = Kind.all[rng.weighted(Kind.all.map(kind => kind.weight)) else panic("there are weights")]
   false_count = rng.below(most_false_drafts + 1)
-  var are_true = List.filled_by(sentence_count, position => position >= false_count)
-  rng.shuffle(edit are_true)
+  false_at = rng.sample(List.filled_by(sentence_count, position => position), false_count)
   loop {
     merger = propose_merger(edit rng, kind)
     if not is_of_kind(merger, kind) { continue }
-    return propose_paragraph(edit rng, merger, are_true) else continue
+    return propose_paragraph(edit rng, merger, false_at) else continue
   }
 }
 
@@ -104,13 +119,36 @@ fn keeps_clear_of(figure: Fraction, threshold: Int) -> Bool {
   Fraction(1).is_below(figure.distance_to(Fraction(threshold)).times(Fraction(20)))
 }
 
-fn propose_paragraph(edit rng: Rng, merger: Merger, are_true: [Bool]) -> Paragraph? {
+fn propose_paragraph(edit rng: Rng, merger: Merger, false_at: [Int]) -> Paragraph? {
+  proved require is_fit_for_a_note(merger) and false_at.size <= 2
+  claim if result is some(paragraph) { is_well_set(paragraph) }
+
   var drafts = List<Int>()
   for position in 0..sentence_count {
+    invariant drafts.size == position
+    invariant every done in 0..position {
+      exercise = Exercise {
+        market: merger.market,
+        question: merger.question(measure_at(done)),
+        draft: drafts[done],
+      }
+
+      is_well_drafted(exercise) and is_false(exercise) == false_at.has(done)
+    }
+
     question = merger.question(measure_at(position))
-    if not tells_methods_apart(merger.market, question) { return none }
-    drafts.push(try propose_draft(edit rng, merger.market, question, are_true[position]))
+    drafts.push(try propose_sentence(edit rng, merger.market, question, not false_at.has(position)))
   }
 
   Paragraph { merger, drafts }
+}
+
+fn propose_sentence(edit rng: Rng, market: Market, question: Question, is_true: Bool) -> Int? {
+  claim if result is some(draft) {
+    exercise = Exercise { market, question, draft }
+    is_well_drafted(exercise) and is_false(exercise) != is_true
+  }
+
+  if not tells_methods_apart(market, question) { return none }
+  propose_draft(edit rng, market, question, is_true)
 }

@@ -1,5 +1,4 @@
 import ./diagnosis { diagnose, diagnose_draft }
-import ./exercise { Exercise }
 import ./method { calculation_with }
 import ./picks { needed_picks }
 import ./slip { Slip, slips_for }

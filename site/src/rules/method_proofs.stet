@@ -46,15 +46,22 @@ proof fn the_working_has_those_terms(question: Question, market: Market) {
     cases question.measure
   }
 
-  if question.measure == :share_growth { a_change_of_share(question.firm, market) }
+  if question.measure == :share_growth { a_change_of_share(question, market) }
+  if question.measure == :combined_points { a_change_of_combined_share(question, market) }
 }
 
-proof fn a_change_of_share(firm: Row, market: Market) {
+proof fn a_change_of_share(question: Question, market: Market) {
+  require question.measure == :share_growth
+
+  spec firm = question.firm
   spec before = Calculation.percent(:cell(:sales(firm, :earlier)), :cell(:total(:earlier)))
   spec after = Calculation.percent(:cell(:sales(firm, :later)), :cell(:total(:later)))
   spec from = market.at(:sales(firm, :earlier)) * market.at(:total(:later))
   spec to = market.at(:sales(firm, :later)) * market.at(:total(:earlier))
-  claim comes_to(:percent(:minus(after, before), before), market, to - from, from)
+  spec change = Calculation.percent(:minus(after, before), before)
+  claim identical(right_calculation(question), change)
+    and terms(question, market) == (to - from, from)
+  claim comes_to(change, market, to - from, from)
 }
 
 pub proof fn not_multiplying_gives_a_hundredth(question: Question, market: Market) {
@@ -82,6 +89,7 @@ proof fn the_fraction_has_those_terms(question: Question, market: Market) {
   }
 
   if question.measure == :share_growth { a_change_of_fraction(question.firm, market) }
+  if question.measure == :combined_points { a_change_of_combined_share(question, market) }
 }
 
 proof fn a_change_of_fraction(firm: Row, market: Market) {
@@ -90,4 +98,23 @@ proof fn a_change_of_fraction(firm: Row, market: Market) {
   spec from = market.at(:sales(firm, :earlier)) * market.at(:total(:later))
   spec to = market.at(:sales(firm, :later)) * market.at(:total(:earlier))
   claim comes_to_fraction(:quotient(:minus(after, before), before), market, to - from, from)
+}
+
+proof fn a_change_of_combined_share(question: Question, market: Market) {
+  require question.measure == :combined_points
+
+  spec before = Calculation.plus(
+    :cell(:sales(question.firm, :earlier)),
+    :cell(:sales(question.other, :earlier)),
+  )
+  spec after =
+    Calculation.plus(:cell(:sales(question.firm, :later)), :cell(:sales(question.other, :later)))
+  spec total_before = Calculation.cell(:total(:earlier))
+  spec total = Calculation.cell(:total(:later))
+  spec in_points = Calculation.minus(:percent(after, total), :percent(before, total_before))
+  spec as_fraction = Calculation.minus(:quotient(after, total), :quotient(before, total_before))
+  claim identical(right_calculation(question), in_points)
+  claim identical(calculation_with(question, [:unscaled]), as_fraction)
+  claim comes_to(in_points, market, terms(question, market).0, terms(question, market).1)
+  claim comes_to_fraction(as_fraction, market, terms(question, market).0, terms(question, market).1)
 }

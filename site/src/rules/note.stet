@@ -19,19 +19,19 @@ pub type Note {
 }
   claim @attempts.size <= sentence_count
   claim @conclusion is none or @attempts.size == sentence_count
-  // No step changes the paragraph, an earlier answer or a conclusion that's been given.
-  claim every pub method {
-    identical(@paragraph, old @paragraph)
-      and @attempts.size >= old @attempts.size
-      and identical(@attempts[..old @attempts.size], (old @attempts)[..])
-      and (old @conclusion is none or @conclusion == old @conclusion)
-  }
-  // Until a sentence is answered, no step can unlock or change its locked base.
-  claim every pub method {
-    if old @is_locked and @attempts.size == old @attempts.size {
-      @is_locked and identical(@picks.base, old @picks.base)
+  claim every pub method { @carries_on_from(old self) }
+
+// It has the same paragraph, the same earlier answers and any conclusion that was given. Until its
+// sentence is answered, a base that was locked is still locked, and unchanged.
+pub spec fn Note.carries_on_from(self, was: Note) -> Bool {
+  identical(@paragraph, was.paragraph)
+    and @attempts.size >= was.attempts.size
+    and identical(@attempts[..was.attempts.size], was.attempts[..])
+    and (was.conclusion is none or @conclusion == was.conclusion)
+    and if was.is_locked and @attempts.size == was.attempts.size {
+      @is_locked and identical(@picks.base, was.picks.base)
     }
-  }
+}
 
 pub Note is Json
 

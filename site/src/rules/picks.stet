@@ -75,7 +75,10 @@ fn sound_picks(question: Question) -> List<Picks> {
       others: direct.others + [Cell.sales(question.firm, question.year)],
     }
 
-    return [direct, with_buyer, direct.adding_up(question.year)]
+    by_column = direct.adding_up(question.year)
+    prove with_buyer.follow(question, Route { with_buyer: true })
+    prove by_column.follow(question, Route { adds_up_earlier: true, adds_up_later: true })
+    return [direct, with_buyer, by_column]
   }
 
   (earlier, later) = (direct.adding_up(:earlier), direct.adding_up(:later))
