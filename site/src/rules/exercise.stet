@@ -75,8 +75,8 @@ fn Exercise.follows_from_cells(self, attempt: Attempt) -> Bool {
 }
 
 pub proof fn cells_are_marked_alone(exercise: Exercise, one: Attempt, another: Attempt) {
-  claim if identical(one.picks, another.picks) {
-    exercise.mark(one).cells == exercise.mark(another).cells
+  claim if exercise.mark(one) returns first and exercise.mark(another) returns second {
+    if identical(one.picks, another.picks) { first.cells == second.cells }
   }
 }
 

@@ -2,13 +2,12 @@
 import random { Rng }
 import ./diagnosis { is_drafted_by_a_slip }
 import ./exercise { Exercise }
-import ./figure { Figure, is_nearest }
+import ./figure { Figure, is_nearest, units_in_one }
 import ./fraction { Fraction }
 import ./invent { invent_question, is_fair, propose_draft, tells_methods_apart }
 import ./invent_market { breezy, give_shares, invent_market }
-import ./market { Market }
-import ./merger { Conclusion, Merger, conclusion_from, points_threshold, share_threshold }
-import ./paragraph { Paragraph, measure_at, sentence_count }
+import ./merger { Conclusion, Merger, conclusion_from, points_threshold, reaches, share_threshold }
+import ./paragraph { Paragraph, Position, measure_at, sentence_count }
 import ./question { Question }
 
 const most_false_drafts = 2
@@ -48,21 +47,18 @@ spec fn is_false(exercise: Exercise) -> Bool {
 }
 
 spec fn has_at_most_two_false(paragraph: Paragraph) -> Bool {
-  every first in 0..4 {
-    every second in first + 1..4 {
-      every third in second + 1..4 {
-        not is_false(paragraph.exercise(first))
-          or not is_false(paragraph.exercise(second))
-          or not is_false(paragraph.exercise(third))
-      }
-    }
-  }
+  (a, b) = (is_false(paragraph.exercise(0)), is_false(paragraph.exercise(1)))
+  (c, d) = (is_false(paragraph.exercise(2)), is_false(paragraph.exercise(3)))
+  Int(a) + Int(b) + Int(c) + Int(d) <= 2
 }
 
 pub spec fn is_well_set(paragraph: Paragraph) -> Bool {
   is_fit_for_a_note(paragraph.merger)
     and has_at_most_two_false(paragraph)
-    and every position in 0..4 { is_well_drafted(paragraph.exercise(position)) }
+    and is_well_drafted(paragraph.exercise(0))
+    and is_well_drafted(paragraph.exercise(1))
+    and is_well_drafted(paragraph.exercise(2))
+    and is_well_drafted(paragraph.exercise(3))
 }
 
 // Nobody whose figures are right to one decimal place is led by them to the wrong conclusion.
@@ -71,6 +67,21 @@ pub proof fn one_decimal_settles_it(paragraph: Paragraph, share: Figure, points:
   require is_nearest(share, paragraph.merger.combined_share())
   require is_nearest(points, paragraph.merger.added_points())
   claim conclusion_from(share.value(), points.value()) == paragraph.merger.right_conclusion()
+
+  stays_on_its_side(share, paragraph.merger.combined_share(), 40)
+  stays_on_its_side(points, paragraph.merger.added_points(), 5)
+}
+
+proof fn stays_on_its_side(figure: Figure, exact: Fraction, threshold: Int) {
+  require figure.places >= 1 and is_nearest(figure, exact) and is_clear_of(exact, threshold)
+  claim reaches(figure.value(), threshold) == reaches(exact, threshold)
+
+  scale = units_in_one(figure.places)
+  gap = exact.top() - threshold * exact.bottom()
+  rounded_gap = figure.units.value() - threshold * scale
+  prove -exact.bottom() <= 2 * (gap * scale - rounded_gap * exact.bottom()) <= exact.bottom()
+  prove 2 * (gap * scale).abs() > exact.bottom() by { cases figure.places }
+  prove (rounded_gap >= 0) == (gap >= 0)
 }
 
 pub fn invent_paragraph(edit rng: Rng) -> Paragraph {
@@ -123,32 +134,27 @@ fn propose_paragraph(edit rng: Rng, merger: Merger, false_at: [Int]) -> Paragrap
   proved require is_fit_for_a_note(merger) and false_at.size <= 2
   claim if result is some(paragraph) { is_well_set(paragraph) }
 
-  var drafts = List<Int>()
-  for position in 0..sentence_count {
-    invariant drafts.size == position
-    invariant every done in 0..position {
-      exercise = Exercise {
-        market: merger.market,
-        question: merger.question(measure_at(done)),
-        draft: drafts[done],
-      }
-
-      is_well_drafted(exercise) and is_false(exercise) == false_at.has(done)
-    }
-
-    question = merger.question(measure_at(position))
-    drafts.push(try propose_sentence(edit rng, merger.market, question, not false_at.has(position)))
-  }
-
+  drafts: List<Int> = [
+    try propose_sentence(edit rng, merger, 0, is_true: not false_at.has(0)),
+    try propose_sentence(edit rng, merger, 1, is_true: not false_at.has(1)),
+    try propose_sentence(edit rng, merger, 2, is_true: not false_at.has(2)),
+    try propose_sentence(edit rng, merger, 3, is_true: not false_at.has(3)),
+  ]
   Paragraph { merger, drafts }
 }
 
-fn propose_sentence(edit rng: Rng, market: Market, question: Question, is_true: Bool) -> Int? {
+fn propose_sentence(edit rng: Rng, merger: Merger, position: Position, is_true: Bool) -> Int? {
   claim if result is some(draft) {
-    exercise = Exercise { market, question, draft }
+    exercise = Exercise {
+      market: merger.market,
+      question: merger.question(measure_at(position)),
+      draft,
+    }
+
     is_well_drafted(exercise) and is_false(exercise) != is_true
   }
 
-  if not tells_methods_apart(market, question) { return none }
-  propose_draft(edit rng, market, question, is_true)
+  question = merger.question(measure_at(position))
+  if not tells_methods_apart(merger.market, question) { return none }
+  propose_draft(edit rng, merger.market, question, is_true)
 }
