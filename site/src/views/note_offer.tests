@@ -1,5 +1,7 @@
 import test_tabs { BrowserTab, css }
-import ../driving { answer_with, give_figures, open_on, open_on_note, open_sample_note, play }
+import ../driving {
+  answer_with, give_figures, open_on, open_on_note, open_sample_note, pick_needed, play,
+}
 
 with test_tabs
 
@@ -53,4 +55,23 @@ test "a note fits a small phone, even with the longest figure that can be typed"
 
   tab.click("No closer look")
   expect not tab.overflows_horizontally(css("html"))
+}
+
+test "a double click doesn't start a note, conclude one or skip its marks" {
+  set_time_limit(2m)
+  tab = open_on(:growth)
+  tab.resize(each(340, 1200), 700)
+  pick_needed(tab)
+  tab.type("Your figure", "50")
+  tab.double_click("Check")
+  expect tab.count(css(".draft")) == 0 and tab.is_visible("Ready to publish")
+
+  open_sample_note(tab)
+  give_figures(tab, ["39.7", "5.7", "8.7"])
+  pick_needed(tab)
+  tab.type("Your figure", "28.1")
+  tab.click("The draft is right")
+  tab.double_click("Lock in this answer")
+  tab.double_click("No closer look")
+  expect tab.name_of(css(".conclusion .tick")) == "Conclusion: right"
 }
