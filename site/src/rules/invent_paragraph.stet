@@ -69,6 +69,8 @@ pub proof fn one_decimal_settles_it(paragraph: Paragraph, share: Figure, points:
   claim conclusion_from(share.value(), points.value()) == paragraph.merger.right_conclusion()
 
   stays_on_its_side(share, paragraph.merger.combined_share(), 40)
+
+  // The same goes for the other threshold.
   stays_on_its_side(points, paragraph.merger.added_points(), 5)
 }
 
@@ -79,8 +81,7 @@ proof fn stays_on_its_side(figure: Figure, exact: Fraction, threshold: Int) {
   scale = units_in_one(figure.places)
   gap = exact.top() - threshold * exact.bottom()
   rounded_gap = figure.units.value() - threshold * scale
-  prove -exact.bottom() <= 2 * (gap * scale - rounded_gap * exact.bottom()) <= exact.bottom()
-  prove 2 * (gap * scale).abs() > exact.bottom() by { cases figure.places }
+  prove 2 * (gap * scale).abs() > exact.bottom()
   prove (rounded_gap >= 0) == (gap >= 0)
 }
 
