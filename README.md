@@ -62,8 +62,8 @@ It's written in Stet, whose pages are experimental. It has only been tried in Ch
   with no name.
 
 **Later tables expose the same error.**
-- Proved: every slip that's named is recorded, and its count restarts. Only an answer changes those
-  records, so the end of a round forgets none. A shaped table is passed just by full marks: the mark
+- Proved: every slip of yours that's named is recorded, and its count restarts. Only an answer or a
+  note's conclusion changes those records, so the end of a round forgets none. A shaped table is passed just by full marks: the mark
   for cells, the right figure, and the right verdict if it has a draft. Nothing else adds to a slip's
   count, and a right figure never restarts one. A pass counts only for the table's own slip, and it
   takes two to clear one.
@@ -88,6 +88,35 @@ It's written in Stet, whose pages are experimental. It has only been tried in Ch
 - Proved: on each one that's dealt, every slip but rounding early lands more than 1 from the answer.
   Its draft is within 0.4 of the answer, or else at least 3 out.
 - Only tested: that such a table is found, and that it tells the slips from one another.
+
+**A note's right conclusion comes from the exact shares.**
+- Proved: a deal needs a closer look just when the two firms' later sales are at least 40% of that
+  year's total and the target's are at least 5%, compared as whole numbers of sales. In a market of the
+  same size, selling more never gets a deal out of one. The count of right conclusions goes by that
+  rule, takes each note once, and is changed by nothing else.
+- Proved: on a note that's dealt, figures that are right to one decimal place or more give the right
+  conclusion.
+- Only tested: how many notes need a closer look or are close calls, and the figures and the mark that
+  the page shows for a conclusion.
+
+**Nothing in a note is marked until its conclusion is given.**
+- Proved: until then a note has no review, which is what holds its marked answers, and nothing else in
+  the drill changes: no score, slip or count. No step of the drill leaves the note, swaps it, or changes
+  an earlier answer. The conclusion is taken just once, after all four sentences.
+- Only tested: that the page shows no mark, and reads the same after right answers as after wrong ones.
+
+**Every sentence of a note keeps the rules of a single table.**
+- Proved: each is marked against its own draft, as a table that wasn't shaped, so all that's proved
+  above about marks and named slips holds for it. No figure is taken before its own base is locked, and
+  that base can't be changed. Nothing that's done in a note touches the round's table or scores.
+- Proved: your slips are recorded at the conclusion, each under the last kind of sentence that it was
+  made in. No other slip's record changes, and none comes any nearer to being cleared.
+- Proved: in a note that's dealt, the target is the smaller firm in the later year, each draft is fair
+  in the sense above, and at most two are false. A named slip gives each false one, and the slip that's
+  shown for it does give it.
+- Only tested: that a note is found, that it has the right four sentences, that false drafts turn up in
+  every position, that the drill passes clicks and figures on to the note, how many times a slip is
+  counted, and the order in which a note's slips are tried.
 
 The proofs stop at the edge of site/src/rules/, except for one that the page asks before it starts
 over, which replaces the whole drill. They're about calls that return, so they don't rule out a panic
@@ -156,6 +185,8 @@ percentage by which it raises the buyer's share.
   as on four ordinary tables, and the colleague's aren't. A note is never shaped, and clears nothing.
 - A note has its own tallies, and leaves the round's scores and table number alone. The report counts
   the right conclusions in all your notes, from every round.
+- A note's slips lead to shaped tables in the usual turn, so after a note that was opened from a shaped
+  table, an ordinary one still comes first.
 - A reload keeps a note where it was. Only starting over leaves one unfinished.
 
 ## Other rules and limits
@@ -193,12 +224,13 @@ percentage by which it raises the buyer's share.
 - A wrong figure doesn't pass a shaped table, even if it earns the mark for arithmetic. The right
   figure with wrong cells or a wrong verdict neither adds to the count nor restarts it, and the note
   about the table says why. A pass that's already saved stays, however it was earned.
+- A drill that was saved before the two newest sentences finishes its turn of the old eight first.
 - A reload keeps the clicked cells, but not a half-typed sum or a verdict that hasn't been checked.
 
 ## The code
 
 site/src/rules/ has the rules and their claims, with no vars or views, and drill.stet there ties them
-together. site/src/words/ has the sentences and the advice, site/src/views/ draws the page, and
+together, with note.stet for a merger note. site/src/words/ has the sentences and the advice, site/src/views/ draws the page, and
 site/src/session.stet keeps the drill in the browser. saved/ records the layout of what's kept.
 
 Among the rules, sound_cells.stet and meaning.stet are only for the claims, and slip.tests has a plain
@@ -206,4 +238,5 @@ model of the slips. Each says again what some code does, on purpose, so don't me
 
 It uses Stet's look, extra/data_table, the dialog and tooltips widgets and the icons. It leaves
 extra/data_table/grid, which selects one block of cells, since the drill picks scattered cells in two
-roles. The bars are drawn by hand, since this copy of Stet has no part for charts.
+roles. It leaves the tabs widget for a note's marks, so that all four sentences can be read down one
+page. The bars are drawn by hand, since this copy of Stet has no part for charts.
