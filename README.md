@@ -189,6 +189,21 @@ percentage by which it raises the buyer's share.
   table, an ordinary one still comes first.
 - A reload keeps a note where it was. Only starting over leaves one unfinished.
 
+### Carrying an earlier answer
+
+Once a sentence's base is locked, its keypad has a key for each earlier sentence of that note, in order,
+with the name and figure that "Your figures" shows. A round's tables have none.
+
+- A key stands for your own answer, right or wrong, as one number with its sign and no unit. It picks
+  no cell, and changes no earlier answer.
+- It stands for that answer before the page rounded it, since rounding happens only at the end. After
+  (310 + 87) ÷ 999 × 100 the key shows 39.7%, and counts as 39.739…. After a typed 39.7 it counts as
+  39.7, so your own early rounding is carried too.
+- In your sum it's written in square brackets, as `[39.739…]`. One that would look the same as an
+  earlier key gets a prime, as in `[8.7′]`.
+- Pressed alone, it gives the figure that it shows, to the same places.
+- An answer that was saved before there were such keys has only its figure, so its key counts as that.
+
 ## Other rules and limits
 
 - A figure is judged to the places that it's typed with, up to four. So 17, 16.7 and 16.67 are all
