@@ -4,6 +4,7 @@ import json { Json }
 import random { Rng }
 import ./exercise { Attempt, Exercise, Verdict }
 import ./figure { Figure, is_nearest }
+import ./fraction { Fraction }
 import ./habits { Habits, is_one_pass_on }
 import ./invent { invent_blank, invent_draft, is_fair }
 import ./invent_paragraph { invent_paragraph, is_well_set }
@@ -136,7 +137,7 @@ pub fn Drill.lock_base(edit self) {
   if @stage == :choosing_base and not @picks.base.is_empty() { @stage = :calculating }
 }
 
-pub fn Drill.submit(edit self, figure: Figure, verdict: Verdict?) {
+pub fn Drill.submit(edit self, figure: Figure, verdict: Verdict?, unrounded: Fraction? = none) {
   // No figure is taken before the base is locked, and none is taken twice.
   claim if old @note is none and old @stage != :calculating { identical(self, old self) }
   claim if old @stage == :calculating and (old @picks).are_enough() {
@@ -169,7 +170,7 @@ pub fn Drill.submit(edit self, figure: Figure, verdict: Verdict?) {
     }
   }
 
-  if edit @note is some(note) { return note.submit(figure, verdict) }
+  if edit @note is some(note) { return note.submit(figure, verdict, unrounded) }
   if @stage != :calculating or not @picks.are_enough() { return }
   answer = Answered {
     exercise: @exercise,

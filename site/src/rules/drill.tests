@@ -18,6 +18,7 @@ fn answer_with(edit drill: Drill, slips: [Slip], verdict: Verdict? = none) {
   drill.submit(
     Figure.rounded(exact, 1),
     if verdict is none { exercise.right_verdict() } else { verdict },
+    unrounded: exact,
   )
 }
 
@@ -236,6 +237,30 @@ test "a note that's saved comes back the same, unless it was concluded before it
   expect json.try_decode<Drill>(saved) == drill
   early = saved.replace(`"is_locked":true`, `"is_locked":true,"conclusion":"closer_look"`)
   expect early != saved and json.try_decode<Drill>(early.replace(`,"conclusion":null`, "")) is none
+}
+
+fn earlier_values(drill: Drill) -> List<Text> {
+  work = drill.work() else panic("nothing is being worked")
+  work.earlier.map(attempt => figure.unrounded_text(attempt.value()))
+}
+
+test "a sentence is given its own note's earlier answers, before they were rounded" {
+  var drill = Drill(1)
+  answer_with(edit drill, [])
+  drill.start_note_on(alder_buys_brandt())
+  expect earlier_values(drill).is_empty()
+  answer_with(edit drill, [:unscaled])
+  answer_with(edit drill, [])
+  expect earlier_values(json.decode<Drill>(json.encode(drill))) == ["0.397", "5.7"]
+
+  for _ in 0..2 { answer_with(edit drill, []) }
+  drill.conclude_note(:closer_look)
+  drill.close_note()
+  drill.go_on()
+  expect earlier_values(drill).is_empty()
+  answer_with(edit drill, [])
+  drill.start_note()
+  expect earlier_values(drill).is_empty()
 }
 
 test "the count of right conclusions outlasts the round" {

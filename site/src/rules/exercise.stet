@@ -1,5 +1,6 @@
 // One table with one sentence about it, and the marks for an attempt at that.
 import ./figure { Figure, is_nearest }
+import ./fraction { Fraction }
 import ./market { Cell, Market }
 import ./picks { Picks, needed_picks }
 import ./question { Question }
@@ -22,7 +23,17 @@ pub fn Exercise.right_verdict(self) -> Verdict? {
   if Figure.whole(try @draft).is_rounding_of(@question.answer(@market)) { :stands } else { :falls }
 }
 
-pub data Attempt { picks: Picks, figure: Figure, verdict: Verdict? = none }
+// `unrounded` is what the figure was rounded from. It's never marked, and only a note keeps it, for
+// its later sums.
+pub data Attempt {
+  picks: Picks,
+  figure: Figure,
+  verdict: Verdict? = none,
+  unrounded: Fraction? = none,
+}
+
+// An answer that was saved with nothing but its figure is worth just that.
+pub fn Attempt.value(self) -> Fraction { @unrounded else @figure.value() }
 
 // `verdict` is none if there was no draft to judge.
 pub data Marks { cells: Bool, arithmetic: Bool, verdict: Bool? }

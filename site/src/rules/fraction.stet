@@ -1,10 +1,13 @@
 // Exact fractions. Everything is worked out in these, so that nothing is rounded along the way.
 import big { Integer }
+import json { Json }
 
 // A fraction isn't reduced, so two equal ones may have different parts. Use `is_below` or
 // `is_zero` to compare them.
 pub type Fraction { pub readonly numerator: Integer, pub readonly denominator: Integer }
   claim @denominator.value() > 0
+
+pub Fraction is Json
 
 pub spec fn Fraction.top(self) -> Int { @numerator.value() }
 pub spec fn Fraction.bottom(self) -> Int { @denominator.value() }

@@ -2,6 +2,7 @@
 import json { Json }
 import ./exercise { Attempt, Verdict }
 import ./figure { Figure }
+import ./fraction { Fraction }
 import ./market { Cell }
 import ./merger { Conclusion, Merger }
 import ./paragraph { Paragraph, Position, sentence_count }
@@ -41,7 +42,12 @@ pub fn Note.new(paragraph: Paragraph) -> Note { Note { paragraph } }
 pub fn Note.position(self) -> Position? { Position.of(@attempts.size) }
 
 pub fn Note.work(self) -> Work? {
-  Work { exercise: @paragraph.exercise(try @position()), picks: @picks, is_locked: @is_locked }
+  Work {
+    exercise: @paragraph.exercise(try @position()),
+    picks: @picks,
+    is_locked: @is_locked,
+    earlier: @attempts,
+  }
 }
 
 pub fn Note.toggle(edit self, cell: Cell) {
@@ -60,10 +66,13 @@ pub fn Note.lock_base(edit self) {
   if not @picks.base.is_empty() { @is_locked = true }
 }
 
-pub fn Note.submit(edit self, figure: Figure, verdict: Verdict?) {
+pub fn Note.submit(edit self, figure: Figure, verdict: Verdict?, unrounded: Fraction?) {
   // No figure is taken before its own base is locked, and the next sentence starts clean.
   claim if old @is_locked and (old @picks).are_enough() and old @attempts.size < 4 {
-    identical(@attempts, old @attempts + [Attempt { picks: old @picks, figure, verdict }])
+    identical(
+      @attempts,
+      old @attempts + [Attempt { picks: old @picks, figure, verdict, unrounded }],
+    )
       and @picks == Picks {}
       and not @is_locked
       and @conclusion is none
@@ -72,7 +81,7 @@ pub fn Note.submit(edit self, figure: Figure, verdict: Verdict?) {
   }
 
   if @position() is none or not @is_locked or not @picks.are_enough() { return }
-  @attempts.push(Attempt { picks: @picks, figure, verdict })
+  @attempts.push(Attempt { picks: @picks, figure, verdict, unrounded })
   @picks = Picks {}
   @is_locked = false
 }

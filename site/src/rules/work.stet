@@ -1,9 +1,10 @@
 // A sentence that's being worked, in a round or in a note. It has no marks.
-import ./exercise { Exercise }
+import ./exercise { Attempt, Exercise }
 import ./market { Cell }
 import ./picks { Picks }
 
-pub data Work { exercise: Exercise, picks: Picks, is_locked: Bool }
+// `earlier` has the answers to a note's earlier sentences, which its sum may use.
+pub data Work { exercise: Exercise, picks: Picks, is_locked: Bool, earlier: List<Attempt> = [] }
 
 pub fn Work.can_toggle(self, cell: Cell) -> Bool { not @is_locked or not @picks.base.has(cell) }
 
