@@ -202,6 +202,8 @@ with the name and figure that "Your figures" shows. A round's tables have none.
 - In your sum it's written in square brackets, as `[39.739…]`. One that would look the same as an
   earlier key gets a prime, as in `[8.7′]`.
 - Pressed alone, it gives the figure that it shows, to the same places.
+- It counts as that figure's length toward a sum's 200 characters. Keys that are multiplied up into a
+  fraction of some 900 digits are refused as too long too, so that the drill can always be saved.
 - An answer that was saved before there were such keys has only its figure, so its key counts as that.
 
 ## Other rules and limits

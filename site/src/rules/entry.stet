@@ -1,12 +1,17 @@
 // Reads what's typed as a figure: a number, or a sum that's worked out exactly and rounded once.
 import big { Integer }
 import scan { Scanner }
+import ./carried { Carried, with_figures, with_values }
 import ./figure { Figure, max_places, units_in_one }
 import ./fraction { Fraction }
 import ./question { Unit }
 
 // This also keeps brackets from being nested too deeply to read.
 const max_length = 200
+
+// Carried answers can be multiplied together, sentence after sentence, until the result has too
+// many digits to be read back from a saved drill. No sum without them comes near this.
+const max_bits = 3000
 
 const number_bytes = ascii_set("0123456789.,")
 
@@ -29,13 +34,9 @@ pub table Misreading | message: Str {
 }
 
 // `asked` is the sentence's own unit.
-pub fn read_figure(typed: Str, asked: Unit) -> Figure {
-  if typed.char_count() > max_length { fail Misreading.too_long }
-  (text, units) = without_units(respelled(typed))
-  var input = scan.new(text)
-  _ = input.eat_token("=")
-  exact = read_sum(edit input)
-  if input.skip_to_token() is not none { fail Misreading.unreadable }
+pub fn read_figure(typed: Str, asked: Unit, carried: [Carried] = []) -> Figure {
+  exact = read_unrounded(typed, carried)
+  (text, units) = without_units(respelled(with_figures(typed, carried)))
 
   // A sum may rightly have the other unit in it, as 24% − 20% does.
   if has_one_number(text) and units.any(unit => unit != asked) {
@@ -44,6 +45,18 @@ pub fn read_figure(typed: Str, asked: Unit) -> Figure {
 
   places = typed_places(text) else places_for(exact)
   if places <= max_places { Figure.rounded(exact, places) } else { shortened(exact) }
+}
+
+pub fn read_unrounded(typed: Str, carried: [Carried]) -> Fraction {
+  if with_figures(typed, carried).char_count() > max_length { fail Misreading.too_long }
+  (text, _) = without_units(respelled(with_values(typed, carried)))
+  var input = scan.new(text)
+  _ = input.eat_token("=")
+  exact = read_sum(edit input)
+  if input.skip_to_token() is not none { fail Misreading.unreadable }
+  bits = max(exact.numerator.magnitude.bit_length(), exact.denominator.magnitude.bit_length())
+  if bits > max_bits { fail Misreading.too_long }
+  exact
 }
 
 // A long number has already been rounded once. If that left it halfway between two figures, as

@@ -1,0 +1,39 @@
+// A note's earlier answers, as they're written in a later sum. Digits can't give an answer such as
+// a third exactly, so each is written as a symbol that stands for it.
+import ./exercise { Attempt }
+import ./figure { Figure, unrounded_text }
+import ./fraction { Fraction }
+
+// `figure` is what's shown for the answer, and `value` is what it counts as.
+pub data Carried { symbol: Text, figure: Figure, value: Fraction }
+
+pub fn carry(earlier: [Attempt]) -> List<Carried> {
+  digits = earlier.map(attempt => unrounded_text(attempt.value()))
+  List.filled_by(earlier.size, position => {
+    // Two answers may differ only in the digits that aren't written.
+    primes = "′".repeat(digits[..position].count(other => other == digits[position]))
+    Carried {
+      symbol: "[{digits[position]}{primes}]",
+      figure: earlier[position].figure,
+      value: earlier[position].value(),
+    }
+  })
+}
+
+// The sum as it would be with each answer's figure keyed in. This gives its form, but not its
+// value.
+pub fn with_figures(typed: Str, carried: [Carried]) -> Text {
+  var text: Text = typed
+  for answer in carried { text = text.replace(answer.symbol, answer.figure.text()) }
+  text
+}
+
+// The brackets keep each answer one number, whatever is beside it.
+pub fn with_values(typed: Str, carried: [Carried]) -> Text {
+  var text: Text = typed
+  for answer in carried {
+    text = text.replace(answer.symbol, "({answer.value.numerator}/{answer.value.denominator})")
+  }
+
+  text
+}
