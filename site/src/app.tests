@@ -140,6 +140,7 @@ test "the guide explains merger notes, and gives the rule" {
   tab.click("Guide")
   expect tab.has_text(css(".guide"), "is 40% or more and the deal adds 5 points or more.")
   expect tab.has_text(css(".guide"), "Nothing is marked until you’ve given your conclusion")
+  expect tab.has_text(css(".guide"), "Each answer becomes a key on the keypad")
 }
 
 test "starting over asks first, and then forgets the scores and the slips" {

@@ -4,6 +4,7 @@ import storage
 import ./rules/drill { Drill }
 import ./rules/exercise { Verdict }
 import ./rules/figure { Figure }
+import ./rules/fraction { Fraction }
 import ./rules/market { Cell }
 import ./rules/merger { Conclusion }
 
@@ -17,7 +18,10 @@ fn new_drill() -> Drill { Drill(u32(Random.below(1 << 32))) }
 pub fn toggle(cell: Cell) { @saved.change(it => it.toggle(cell)) }
 pub fn lock_base() { @saved.change(it => it.lock_base()) }
 
-pub fn submit(figure: Figure, verdict: Verdict?) { @saved.change(it => it.submit(figure, verdict)) }
+pub fn submit(figure: Figure, verdict: Verdict?, unrounded: Fraction?) {
+  @saved.change(it => it.submit(figure, verdict, unrounded: unrounded))
+}
+
 pub fn go_on() { @saved.change(it => it.go_on()) }
 pub fn start_next_round() { @saved.change(it => it.start_next_round()) }
 

@@ -59,6 +59,26 @@ test "a drill that was saved before there were notes still opens, and can have o
   expect tab.texts(css(".watch-list b")) == ["Measured from the wrong end"]
 }
 
+test "a note that was saved before there were keys has one for each figure" {
+  tab = open_on(:growth)
+  answer_with(tab, [])
+  old_note = `"note":{"paragraph":{"merger":{"market":{"product":"roof tiles","earlier_year":2024,`
+    + `"firms":[{"name":"Alder","earlier":176,"later":310},{"name":"Brandt","earlier":96,"later":87},`
+    + `{"name":"Corvo","earlier":240,"later":281},{"name":"Dunmore","earlier":190,"later":204},`
+    + `{"name":"Elbe","earlier":98,"later":118}]},"buyer":0,"target":1},"drafts":[40,17,9,28]},`
+    + `"attempts":[{"picks":{"base":[{"total":"later"}],"others":[{"sales":[0,"later"]},`
+    + `{"sales":[1,"later"]}]},"figure":{"units":"397","places":1},"verdict":"stands"},`
+    + `{"picks":{"base":[{"total":"earlier"},{"total":"later"}],"others":[{"sales":[0,"earlier"]},`
+    + `{"sales":[1,"earlier"]},{"sales":[0,"later"]},{"sales":[1,"later"]}]},`
+    + `"figure":{"units":"-57","places":1},"verdict":"falls"}],`
+    + `"picks":{"base":[{"total":"later"}],"others":[{"sales":[1,"later"]}]},"is_locked":true},`
+  round = tab.stored(:local, "drill") else panic("nothing was saved")
+  tab.store(:local, "drill", round.replace(`"conclusions"`, old_note + `"conclusions"`))
+  tab.reload()
+  for key in ["Combined share 39.7%", "−", "Its change −5.7 points"] { tab.click(key) }
+  expect tab.has_text(css("form q"), "add 45.4 percentage points")
+}
+
 test "the page finds even the rarest shape of table" {
   question = Question { measure: :combined_share, firm: 3, other: 4 }
   tab = open_with(Exercise { market: cement(), question })

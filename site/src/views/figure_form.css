@@ -17,6 +17,22 @@ q { color: var(--foreground) }
 .base-key { background: var(--base); color: var(--on-base) }
 .part-key { background: var(--part) }
 
+/* These aren't amber or blue, since they aren't cells. */
+.answer-keys { display: flex; flex-wrap: wrap; gap: 0.3rem; width: 100%; margin-top: 0.2rem }
+.answer-keys small { width: 100%; color: var(--muted-foreground) }
+
+.answer-keys button {
+  display: block;
+  max-width: 100%;
+  height: auto;
+  padding: 0.35rem 0.8rem;
+  border: 1px solid var(--foreground);
+  border-radius: 1.1rem;
+  font-weight: 400;
+  white-space: normal;
+  overflow-wrap: anywhere;
+}
+
 .verdicts { display: grid; grid-template-columns: 1fr 1fr; gap: 0.3rem 0.5rem }
 .verdicts small { grid-column: 1 / -1; color: var(--muted-foreground) }
 

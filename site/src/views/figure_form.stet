@@ -1,10 +1,13 @@
-import ../rules/entry { read_figure }
+import ../rules/carried { Carried, carry }
+import ../rules/entry { read_figure, read_unrounded }
 import ../rules/exercise { Verdict }
 import ../rules/figure { Figure }
+import ../rules/paragraph { measure_at }
 import ../rules/picks { Picks }
 import ../rules/question { Unit }
 import ../rules/work { Work }
 import ../session
+import ../words/merger_words
 import ../words/sentence
 
 const operators: List<Text> = ["+", "−", "÷", "(", ")", "× 100"]
@@ -18,17 +21,21 @@ pub view FigureForm(work: Work, submit_label: Str) {
 
   live exercise = work.exercise
   live unit = @exercise.question.measure.unit()
-  live figure: Figure? = read_figure(@typed, @unit) catch _ { none }
+  live carried = carry(work.earlier)
+  live figure: Figure? = read_figure(@typed, @unit, carried: @carried) catch _ { none }
   live problem = find_problem(
     work.picks,
     @typed,
     @unit,
+    @carried,
     lacks_verdict: @exercise.draft is not none and @verdict is none,
   )
 
   fn check() {
     @has_tried = true
-    if @figure is some(figure) and @problem is none { session.submit(figure, @verdict) }
+    if @figure is some(figure) and @problem is none {
+      session.submit(figure, @verdict, read_unrounded(@typed, @carried))
+    }
   }
 
   <form on.submit={check()}>
@@ -42,6 +49,7 @@ pub view FigureForm(work: Work, submit_label: Str) {
     />
     <Keypad
       work={work}
+      carried={@carried}
       on.press={
         @typed = "{@typed} {value}".trim()
         @has_tried = false
@@ -62,14 +70,20 @@ pub view FigureForm(work: Work, submit_label: Str) {
   </form>
 }
 
-fn find_problem(picks: Picks, typed: Str, unit: Unit, lacks_verdict: Bool) -> Text? {
+fn find_problem(
+  picks: Picks,
+  typed: Str,
+  unit: Unit,
+  carried: [Carried],
+  lacks_verdict: Bool,
+) -> Text? {
   if not picks.are_enough() { return "Click the other cells that you used." }
   if typed.is_blank() { return "Type your figure." }
-  _ = read_figure(typed, unit) catch misreading { return misreading.message }
+  _ = read_figure(typed, unit, carried: carried) catch misreading { return misreading.message }
   if lacks_verdict { "Say whether the draft is right." } else { none }
 }
 
-view Keypad(work: Work, on.press: Text) {
+view Keypad(work: Work, carried: List<Carried>, on.press: Text) {
   <div class="keypad" role="group" aria-label="Keypad">
     for i, cell in work.picks.all() key i {
       number = "{work.exercise.market.at(cell)}"
@@ -84,6 +98,23 @@ view Keypad(work: Work, on.press: Text) {
     for operator in operators {
       <button type="button" on.click={on.press(operator)}>{operator}</button>
     }
+    if not carried.is_empty() {
+      <AnswerKeys carried={carried} on.press={on.press(value)}/>
+    }
+  </div>
+}
+
+view AnswerKeys(carried: List<Carried>, on.press: Text) {
+  <div class="answer-keys">
+    for position, answer in carried key position {
+      <button type="button" on.click={on.press(answer.symbol)}>
+        "{merger_words.subject_at(position)} "
+        <b>{sentence.short_text(answer.figure, measure_at(position))}</b>
+      </button>
+    }
+    <small>
+      "These keys pick no cells. Still click every cell that this sentence rests on."
+    </small>
   </div>
 }
 

@@ -71,6 +71,12 @@ view Guide() {
       {merger_words.rule} " So 39.7% is under 40%, even where “two fifths” is a fair way to put it."
     </p>
     <p>
+      "Each answer becomes a key on the keypad for the note’s later sums. It stands for your own "
+      "answer, right or wrong, and picks no cells, so still click every cell that the sentence rests "
+      "on. If you gave a sum, its key carries the result unrounded. If you typed a rounded figure, "
+      "it carries only that, which can spoil a later answer."
+    </p>
+    <p>
       "Nothing is marked until you’ve given your conclusion, and you can’t change an earlier answer "
       "or go back to the round before then. Your own slips are recorded as usual, but a note never "
       "clears one. It has its own tallies, and leaves the round’s scores alone."
