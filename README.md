@@ -199,8 +199,8 @@ with the name and figure that "Your figures" shows. A round's tables have none.
 - It stands for that answer before the page rounded it, since rounding happens only at the end. After
   (310 + 87) ÷ 999 × 100 the key shows 39.7%, and counts as 39.739…. After a typed 39.7 it counts as
   39.7, so your own early rounding is carried too.
-- In your sum it's written in square brackets, as `[39.739…]`. One that would look the same as an
-  earlier key gets a prime, as in `[8.7′]`.
+- In your sum it's written as its figure in square brackets, `[39.7]`. One that would look the same as
+  an earlier key gets a prime, as in `[8.7′]`.
 - Pressed alone, it gives the figure that it shows, to the same places.
 - It counts as that figure's length toward a sum's 200 characters. Keys that are multiplied up into a
   fraction of some 900 digits are refused as too long too, so that the drill can always be saved.

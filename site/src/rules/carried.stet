@@ -1,16 +1,16 @@
 // A note's earlier answers, as they're written in a later sum. Digits can't give an answer such as
 // a third exactly, so each is written as a symbol that stands for it.
 import ./exercise { Attempt }
-import ./figure { Figure, unrounded_text }
+import ./figure { Figure }
 import ./fraction { Fraction }
 
 // `figure` is what's shown for the answer, and `value` is what it counts as.
 pub data Carried { symbol: Text, figure: Figure, value: Fraction }
 
 pub fn carry(earlier: [Attempt]) -> List<Carried> {
-  digits = earlier.map(attempt => unrounded_text(attempt.value()))
+  digits = earlier.map(attempt => attempt.figure.text())
   List.filled_by(earlier.size, position => {
-    // Two answers may differ only in the digits that aren't written.
+    // Two answers that differ may have been rounded to the same figure.
     primes = "′".repeat(digits[..position].count(other => other == digits[position]))
     Carried {
       symbol: "[{digits[position]}{primes}]",

@@ -69,9 +69,10 @@ test "a unit that's typed after a key is held to the sentence's own" {
 }
 
 test "answers that look alike are told apart" {
-  earlier: List<Str> = ["8.7121", "8.7122", "8.7124"]
-  expect carry(answered(earlier)).map(key => key.symbol) == ["[8.712…]", "[8.712…′]", "[8.712…′′]"]
-  expect ["#1", "#2", "#3"].map(key => says(earlier, key)) == ["8.7121", "8.7122", "8.7124"]
+  earlier: List<Str> = ["871 ÷ 100", "8.7", "868 ÷ 100"]
+  expect carry(answered(earlier)).map(key => key.symbol) == ["[8.7]", "[8.7′]", "[8.7′′]"]
+  expect ["#1", "#2", "#3"].map(key => says(earlier, "{key} × 1000"))
+    == ["8710.0", "8700.0", "8680.0"]
 }
 
 test "a symbol means nothing without its key" {

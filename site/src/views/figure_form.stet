@@ -113,7 +113,7 @@ view AnswerKeys(carried: List<Carried>, on.press: Text) {
       </button>
     }
     <small>
-      "These keys pick no cells. Still click every cell that this sentence rests on."
+      "These carry your answers in full, but pick no cells. Still click every cell that this sentence rests on."
     </small>
   </div>
 }
