@@ -202,8 +202,9 @@ with the name and figure that "Your figures" shows. A round's tables have none.
 - In your sum it's written as its figure in square brackets, `[39.7]`. One that would look the same as
   an earlier key gets a prime, as in `[8.7′]`.
 - Pressed alone, it gives the figure that it shows, to the same places.
-- It counts as that figure's length toward a sum's 200 characters. Keys that are multiplied up into a
-  fraction of some 900 digits are refused as too long too, so that the drill can always be saved.
+- It counts as that figure's length toward a sum's 200 characters. A sum is also refused as too long
+  if it would take over 1000 with its keys written out as exact fractions, so that the drill can always
+  be saved. A note that's worked from its cells needs about a tenth of that.
 - An answer that was saved before there were such keys has only its figure, so its key counts as that.
 
 ## Other rules and limits

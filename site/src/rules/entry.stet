@@ -9,9 +9,10 @@ import ./question { Unit }
 // This also keeps brackets from being nested too deeply to read.
 const max_length = 200
 
-// Carried answers can be multiplied together, sentence after sentence, until the result has too
-// many digits to be read back from a saved drill. No sum without them comes near this.
-const max_bits = 3000
+// This is for a sum with its carried answers written out as fractions. Multiplied together,
+// sentence after sentence, they could otherwise stall the page, or be too long to read back once
+// saved.
+const max_full_length = 1000
 
 const number_bytes = ascii_set("0123456789.,")
 
@@ -49,13 +50,13 @@ pub fn read_figure(typed: Str, asked: Unit, carried: [Carried] = []) -> Figure {
 
 pub fn read_unrounded(typed: Str, carried: [Carried]) -> Fraction {
   if with_figures(typed, carried).char_count() > max_length { fail Misreading.too_long }
-  (text, _) = without_units(respelled(with_values(typed, carried)))
+  in_full = with_values(typed, carried)
+  if in_full.char_count() > max_full_length { fail Misreading.too_long }
+  (text, _) = without_units(respelled(in_full))
   var input = scan.new(text)
   _ = input.eat_token("=")
   exact = read_sum(edit input)
   if input.skip_to_token() is not none { fail Misreading.unreadable }
-  bits = max(exact.numerator.magnitude.bit_length(), exact.denominator.magnitude.bit_length())
-  if bits > max_bits { fail Misreading.too_long }
   exact
 }
 
