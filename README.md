@@ -203,8 +203,8 @@ with the name and figure that "Your figures" shows. A round's tables have none.
   an earlier key gets a prime, as in `[8.7′]`.
 - Pressed alone, it gives the figure that it shows, to the same places.
 - It counts as that figure's length toward a sum's 200 characters. A sum is also refused as too long
-  if it would take over 1000 with its keys written out as exact fractions, so that the drill can always
-  be saved. A note that's worked from its cells needs about a tenth of that.
+  if it would take over 1000 with its keys written out as exact fractions, or if its result has over 200
+  digits before the point, so that it can always be saved and drawn. No ordinary sum comes near either.
 - An answer that was saved before there were such keys has only its figure, so its key counts as that.
 
 ## Other rules and limits

@@ -110,11 +110,17 @@ test "a dealt note that's worked rightly with its keys is right throughout" (see
   }
 }
 
+test "keys can't make a figure longer than one that can be typed, which the bars couldn't draw" {
+  tiny = "0.{"0".repeat(99)}1"
+  expect says([tiny], "0.9 ÷ #1 ÷ #1") == "9{"0".repeat(199)}.0"
+  expect says([tiny], each("1 ÷ #1 ÷ #1", "−1 ÷ #1 ÷ #1 ÷ #1 ÷ #1")) fails :too_long
+}
+
 test "keys can't be piled up into an answer that's too long to save" {
   tiny = "0.{"0".repeat(196)}1"
-  largest = answered([tiny, "1 ÷ #1 ÷ #1 ÷ #1 ÷ #1"])[1]
-  expect largest.figure.text() == "1{"0".repeat(4 * 197)}.0"
-  expect json.decode<Fraction>(json.encode(largest.value())) == largest.value()
+  longest = answered([tiny, "#1 × #1 × #1 × #1"])[1].value()
+  expect "{longest.denominator}" == "1{"0".repeat(4 * 197)}"
+  expect json.decode<Fraction>(json.encode(longest)) == longest
   expect says([tiny], "1{"÷#1".repeat(33)}") fails :too_long
   expect says([tiny, "#1 × #1 × #1 × #1"], "#2{"×#2".repeat(32)}") fails :too_long
 }

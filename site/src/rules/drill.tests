@@ -263,6 +263,17 @@ test "a sentence is given its own note's earlier answers, before they were round
   expect earlier_values(drill).is_empty()
 }
 
+test "a saved answer whose denominator isn't positive isn't read" {
+  var drill = Drill(1)
+  answer_with(edit drill, [])
+  drill.start_note_on(alder_buys_brandt())
+  answer_with(edit drill, [])
+  saved = json.encode(drill)
+  damaged =
+    saved.replace(`"denominator":"1000"`, each(`"denominator":"0"`, `"denominator":"-1000"`))
+  expect damaged != saved and json.try_decode<Drill>(damaged) is none
+}
+
 test "the count of right conclusions outlasts the round" {
   var drill = Drill(1)
   answer_with(edit drill, [])

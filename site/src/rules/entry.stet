@@ -57,6 +57,10 @@ pub fn read_unrounded(typed: Str, carried: [Carried]) -> Fraction {
   _ = input.eat_token("=")
   exact = read_sum(edit input)
   if input.skip_to_token() is not none { fail Misreading.unreadable }
+
+  // Keys give no figure that's larger than any that can be typed, since the bars rely on that.
+  too_large = Fraction.of(Integer.from_int(10).pow(max_length), 1)
+  if not exact.distance_to(Fraction(0)).is_below(too_large) { fail Misreading.too_long }
   exact
 }
 

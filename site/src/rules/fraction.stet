@@ -6,6 +6,8 @@ import json { Json }
 // `is_zero` to compare them.
 pub type Fraction { pub readonly numerator: Integer, pub readonly denominator: Integer }
   claim @denominator.value() > 0
+  // This says the same, in a way that can be checked as a saved fraction is read.
+  claim not @denominator.negative and not @denominator.is_zero()
 
 pub Fraction is Json
 

@@ -171,6 +171,21 @@ test "a note that's worked rightly with its keys isn't spoiled by their rounding
   expect tab.texts(css(".tally")) == ["4 of 4", "4 of 4", "4 of 4"]
 }
 
+test "a huge figure that's made with keys is still drawn with its marks" {
+  set_time_limit(2m)
+  tab = open_on_note()
+  give_figures(tab, ["9".repeat(95)])
+  pick_needed(tab)
+  enter(tab, "[Combined share] × [Combined share]")
+  lock_in(tab, "wrong")
+  pick_needed(tab)
+  enter(tab, "[Its change]")
+  lock_in(tab, "right")
+  give_figures(tab, ["28.1"])
+  tab.click("No closer look")
+  expect tab.count(css(".chart")) == 4
+}
+
 test "the keys fit a small phone, even with the longest figure that can be typed" {
   set_time_limit(2m)
   tab = open_on_note()
