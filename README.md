@@ -30,7 +30,8 @@ It's written in Stet, whose pages are experimental. It has only been tried in Ch
 - Proved: the answer to each of the ten kinds of question is an exact fraction, and the right
   working comes to exactly that. Rounding gives a nearest figure, and a figure matches just when it's
   a nearest one. No true share reaches 100%, and nor does any true fall.
-- Only tested: reading a typed number or sum, and writing a working out in lines.
+- Only tested: reading a typed number or sum, writing a working out in lines, and that a note which is
+  worked rightly with its keys, from sums, is right throughout.
 
 **A number that's typed with the wrong unit is never marked.**
 - Only tested, with every spelling of both units, and with each sentence's own wording.
@@ -117,6 +118,15 @@ It's written in Stet, whose pages are experimental. It has only been tried in Ch
 - Only tested: that a note is found, that it has the right four sentences, that false drafts turn up in
   every position, that the drill passes clicks and figures on to the note, how many times a slip is
   counted, and the order in which a note's slips are tried.
+
+**A note's key stands for your own answer, and changes no earlier answer or mark for cells.**
+- Proved: a note keeps each answer as the page hands it over. A sentence is offered all of its own
+  note's earlier answers, in order, and a round's table is offered none. Each key has that answer's
+  figure, and the value that was kept with it, right or wrong.
+- Proved, as above: no step changes an earlier answer, and the mark for cells depends only on the cells.
+- Only tested: that the value which the page hands over is your sum's, that a key in a sum is read as
+  that one value, that the page draws each key under the right name, and that a press only adds to the
+  sum.
 
 The proofs stop at the edge of site/src/rules/, except for one that the page asks before it starts
 over, which replaces the whole drill. They're about calls that return, so they don't rule out a panic
@@ -248,8 +258,9 @@ with the name and figure that "Your figures" shows. A round's tables have none.
 ## The code
 
 site/src/rules/ has the rules and their claims, with no vars or views, and drill.stet there ties them
-together, with note.stet for a merger note. site/src/words/ has the sentences and the advice, site/src/views/ draws the page, and
-site/src/session.stet keeps the drill in the browser. saved/ records the layout of what's kept.
+together, with note.stet for a merger note and carried.stet for its keys. site/src/words/ has the
+sentences and the advice, site/src/views/ draws the page, and site/src/session.stet keeps the drill in the
+browser. saved/ records the layout of what's kept.
 
 Among the rules, sound_cells.stet and meaning.stet are only for the claims, and slip.tests has a plain
 model of the slips. Each says again what some code does, on purpose, so don't merge it with that code.

@@ -8,6 +8,15 @@ import ./fraction { Fraction }
 pub data Carried { symbol: Text, figure: Figure, value: Fraction }
 
 pub fn carry(earlier: [Attempt]) -> List<Carried> {
+  // There's one for each earlier answer, in order. It shows that answer's figure, and counts as
+  // what that was rounded from, if that was kept. Neither the table nor the true answer comes into
+  // it.
+  claim result.size == earlier.size
+  claim every position, attempt in earlier {
+    identical(result[position].figure, attempt.figure)
+      and identical(result[position].value, attempt.unrounded else attempt.figure.value())
+  }
+
   digits = earlier.map(attempt => attempt.figure.text())
   List.filled_by(earlier.size, position => {
     // Two answers that differ may have been rounded to the same figure.

@@ -103,6 +103,15 @@ pub fn Drill.table_number(self) -> Int {
 
 // This is none unless a sentence is waiting for its answer.
 pub fn Drill.work(self) -> Work? {
+  // A sum is offered all of its own note's earlier answers, and no others.
+  claim if result is some(work) {
+    if @note is some(note) {
+      identical(work.earlier, note.attempts)
+    } else {
+      work.earlier.is_empty()
+    }
+  }
+
   if @note is some(note) { return note.work() }
   if @stage is :marked | :round_over { return none }
   Work { exercise: @exercise, picks: @picks, is_locked: @stage == :calculating }
@@ -157,6 +166,18 @@ pub fn Drill.submit(edit self, figure: Figure, verdict: Verdict?, unrounded: Fra
     identical(self, old self)
   } else {
     identical(@answers, old @answers + [given]) and has_learned(old @habits, given, @habits)
+  }
+
+  // A note that's ready for an answer keeps this one as it was given, after its earlier ones.
+  claim if old @note is some(was)
+      and was.is_locked
+      and was.picks.are_enough()
+      and was.attempts.size < 4 {
+    @note is some(now)
+      and identical(
+        now.attempts,
+        was.attempts + [Attempt { picks: was.picks, figure, verdict, unrounded }],
+      )
   }
 
   // Nobody is let off a slip, or comes any nearer to that, but by full marks on a table that was
