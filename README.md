@@ -22,72 +22,86 @@ It's written in Stet, whose pages are experimental. It has only been tried in Ch
 
 ## The rules that it keeps
 
+Each rule says which part of it is proved and which is only tested. A **slip** is a wrong method that
+the page knows by name, and a **shaped table** is one that's made to expose a slip of yours. Any other
+table is **ordinary**.
+
+These gaps apply to all the rules:
+- The proofs start from your figure as the page read it. Reading a typed number or sum is only tested.
+- That each slip's calculation fits its name is only tested.
+- Nothing that's drawn or stored is proved, nor that the sentence on show is the one that's marked. Page
+  tests read back the table, the sentences, the working, the bars and the scores.
+- "Start over" is outside the rules, since it replaces the whole drill. It's proved that the page asks
+  you first.
+- The proofs don't rule out a panic or a search that never ends, and they rely on the claims of Stet's
+  big integers.
+
 **A market's total is the sum of its firms' sales.**
 - Proved: the total of either year is the sum of that year's five cells.
 - Only tested: that the table draws those numbers.
 
 **Rounding happens only at the end.**
 - Proved: the answer to each of the ten kinds of question is an exact fraction, and the right
-  working comes to exactly that. Rounding gives a nearest figure, and a figure matches just when it's
-  a nearest one. No true share reaches 100%, and nor does any true fall.
-- Only tested: reading a typed number or sum, writing a working out in lines, and that a note which is
-  worked rightly with its keys, from sums, is right throughout.
+  working comes to exactly that. A figure is right just when the answer rounds to it, and an exact half
+  may go either way. No true share reaches 100%, and nor does any true fall.
+- Only tested: writing a working out in lines, and that a note's keys add no rounding error when each
+  answer was given as a sum.
 
 **A number that's typed with the wrong unit is never marked.**
 - Only tested, with every spelling of both units, and with each sentence's own wording.
 
 **Cells are scored separately from arithmetic.**
-- Proved: the mark for cells is given just when the base and the other cells are those that
-  site/src/rules/sound_cells.stet lists, whatever the figure. So it's never given for a percentage
-  change that's based on the later year, for one year's sentence with any cell of the other year, or
-  for a share's market that has a firm left out, or is both clicked and added up.
-- Proved: the right figure earns the mark for arithmetic whatever was clicked. A wrong one earns it
-  just when the cells were wrong and it follows from them, and never gets full marks. A draft's
-  verdict is marked by whether the draft is right to the nearest whole number. Each score counts its
-  own kind of mark.
-- Only tested: that those cells are the ones in the table below, which calculation is taken to follow
-  from wrong cells, such as the right amount over a wrong base, which sound way they're corrected to,
-  and whether a wrong base is called "only part of the base".
+- Proved: the mark for cells is given just when you clicked one of the accepted ways, whatever your
+  figure. So it's never given for a percentage change that's based on the later year, or for one year's
+  sentence with a cell of the other year. Nor is it given if a share's market leaves out a firm, or is
+  clicked both as a total and firm by firm.
+- Proved: the right figure earns the mark for arithmetic, whatever was clicked. A wrong figure never
+  gets full marks. It earns the mark for arithmetic just when the cells were wrong and it matches the
+  one calculation that the page makes from those cells.
+- Not proved: that this calculation is the right sum on your cells. Some cases are tested, and
+  [REVIEWS.md](REVIEWS.md) has two where it isn't, so that a faultless sum loses the mark.
+- Proved: a draft's verdict is marked by whether the draft is right to the nearest whole number. Each
+  score counts its own kind of mark.
+- Only tested: that [the table below](#the-cells-that-earn-the-mark) lists the accepted ways correctly,
+  which of them wrong cells are corrected to, and when a wrong base is called "only part of the base".
 
 **A wrong method is named only if it reproduces the typed figure.**
-- Proved: whatever the search finds has a value that rounds to the figure, and a calculation's value
-  is what school arithmetic on fractions gives. The wrong working is that of the slips that are named,
-  and those are slips that this kind of question allows. The search finds nothing for a right figure.
-  It finds some explanation for every wrong figure that a single slip gives, except a whole number
-  that's only near a hundredth of the answer. That explanation may have no name.
+- Proved: any wrong working that's found comes to your figure, once it's rounded. If slips are named,
+  it's their working, and they can happen in this kind of question. Nothing is found for a right figure.
+- Proved: a wrong figure that a single slip gives always gets some explanation, though it may have no
+  name. The exception is a whole number that's only near a hundredth of the answer.
 - Proved: a wrong whole number that's exactly a hundredth of the answer, such as 2 for 200%, is named
   "Not multiplied by 100" whatever was clicked, unless a shaped table's own slip gives it too. No other
   whole number is given that name, except on that slip's own shaped tables.
-- Only tested: that each slip's calculation fits its name, which of several explanations is chosen,
-  that clicked cells which amount to a slip get its name, and finding pairs of slips and calculations
-  with no name.
+- Only tested: which of several explanations is chosen, that clicked cells which amount to a slip get
+  its name, and finding pairs of slips and calculations with no name.
 
 **Later tables expose the same error.**
-- Proved: every slip of yours that's named is recorded, and its count restarts. Only an answer or a
-  note's conclusion changes those records, so the end of a round forgets none. A shaped table is passed just by full marks: the mark
-  for cells, the right figure, and the right verdict if it has a draft. Nothing else adds to a slip's
-  count, and a right figure never restarts one. A pass counts only for the table's own slip, and it
-  takes two to clear one.
+- Proved: every slip of yours that's named is recorded, and its count of passes goes back to zero. Only
+  an answer or a note's conclusion changes those records, so the end of a round forgets none.
+- Proved: it takes two passes to clear a slip. A pass is full marks on a table that was shaped for that
+  slip: the right cells, the right figure, and the right verdict if there's a draft. A right figure never
+  costs you a pass that you already have.
 - Proved: on a shaped table, a wrong figure that its slip gives is put down to that slip, whatever
   was clicked and however it was rounded, provided that this kind of question allows the slip.
 - Proved: while a slip is uncleared, an ordinary table is followed by a shaped one, unless the random
   search for it gives up. On a shaped table, the slip's value and the answer are on opposite sides of
-  a line, such as 0% or 100%, and each is more than 5 from it. Which side each is on is worked out
-  correctly.
+  a line, such as 0% or 100%, and each is more than 5 from it. The page works out correctly which is
+  on which side.
 - Only tested: that the search does find a table for every slip, with a question that allows it, the
-  order in which several slips come up, that the second shaped table is a false draft, that the
-  conclusion's words are false, and that the note says why a right figure didn't count.
+  order in which several slips come up, that the second shaped table is a false draft, that what
+  the slip is said to tell the reader is false, and that the page says why a right figure didn't count.
 
 **The base comes before the calculation.**
 - Proved: no figure is taken before the base is locked, or once the table is marked. Until it's
   marked, no step of the drill swaps the table, or unlocks or changes a locked base. Any base that
-  isn't empty can be locked, and a figure is then taken once two cells are clicked.
-- Only tested: that the page has nowhere to type until then, and that a reload or a second tab doesn't
-  unlock the base.
+  isn't empty can be locked, and a figure is then taken once enough cells are clicked.
+- Only tested: that two cells are enough, that the page has nowhere to type until the base is locked,
+  and that a reload or a second tab doesn't unlock it.
 
 **An ordinary table is fair.**
-- Proved: on each one that's dealt, every slip but rounding early lands more than 1 from the answer.
-  Its draft is within 0.4 of the answer, or else at least 3 out.
+- Proved: on each one that's dealt, every slip that can happen in its question lands more than 1 from
+  the answer, except rounding early. If it has a draft, that's within 0.4 of the answer or at least 3 out.
 - Only tested: that such a table is found, and that it tells the slips from one another.
 
 **A note's right conclusion comes from the exact shares.**
@@ -101,9 +115,9 @@ It's written in Stet, whose pages are experimental. It has only been tried in Ch
   the page shows for a conclusion.
 
 **Nothing in a note is marked until its conclusion is given.**
-- Proved: until then a note has no review, which is what holds its marked answers, and nothing else in
-  the drill changes: no score, slip or count. No step of the drill leaves the note, swaps it, or changes
-  an earlier answer. The conclusion is taken just once, after all four sentences.
+- Proved: until then the note gives the page no marked answers, and no score, slip or count changes. No
+  step of the drill leaves the note, swaps it, or changes an earlier answer. The conclusion is taken
+  just once, after all four sentences.
 - Only tested: that the page shows no mark, and reads the same after right answers as after wrong ones.
 
 **Every sentence of a note keeps the rules of a single table.**
@@ -116,23 +130,16 @@ It's written in Stet, whose pages are experimental. It has only been tried in Ch
   in the sense above, and at most two are false. A named slip gives each false one, and the slip that's
   shown for it does give it.
 - Only tested: that a note is found, that it has the right four sentences, that false drafts turn up in
-  every position, that the drill passes clicks and figures on to the note, how many times a slip is
-  counted, and the order in which a note's slips are tried.
+  every position, that your clicks reach the note, how many times a slip is counted, and the order in
+  which a note's slips are tried.
 
 **A note's key stands for your own answer, and changes no earlier answer or mark for cells.**
-- Proved: a note keeps each answer as the page hands it over. A sentence is offered all of its own
-  note's earlier answers, in order, and a round's table is offered none. Each key has that answer's
-  figure, and the value that was kept with it, right or wrong.
+- Proved: a note keeps each answer's figure, and the unrounded value that comes with it. A sentence is
+  offered all of its own note's earlier answers, in order, and a round's table is offered none. Each key
+  has its answer's figure and value, right or wrong.
 - Proved, as above: no step changes an earlier answer, and the mark for cells depends only on the cells.
-- Only tested: that the value which the page hands over is your sum's, that a key in a sum is read as
-  that one value, that the page draws each key under the right name, and that a press only adds to the
-  sum.
-
-The proofs stop at the edge of site/src/rules/, except for one that the page asks before it starts
-over, which replaces the whole drill. They're about calls that return, so they don't rule out a panic
-or a search that never ends, and they rely on the claims of Stet's big integers. Nothing that's drawn
-or stored is proved. Page tests read back the table, the sentences, the working, the bars and the
-scores.
+- Only tested: that the unrounded value is what your sum came to, that a key in a sum is read as that
+  value, that each key is drawn under the right name, and that a press only adds to the sum.
 
 A saved drill is checked at run time, as it's read, for such things as five firms, sales in range and
 no slip listed twice. One that fails gives way to a new drill. Nothing checks that a drill which was
@@ -262,7 +269,8 @@ together, with note.stet for a merger note and carried.stet for its keys. site/s
 sentences and the advice, site/src/views/ draws the page, and site/src/session.stet keeps the drill in the
 browser. saved/ records the layout of what's kept.
 
-Among the rules, sound_cells.stet and meaning.stet are only for the claims, and slip.tests has a plain
+Among the rules, sound_cells.stet gives the accepted ways to click, and meaning.stet gives what a
+calculation comes to by school arithmetic. Both are only for the claims, and slip.tests has a plain
 model of the slips. Each says again what some code does, on purpose, so don't merge it with that code.
 
 It uses Stet's look, extra/data_table, the dialog and tooltips widgets and the icons. It leaves
