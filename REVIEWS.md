@@ -74,3 +74,77 @@ These are documented or look deliberate, but could hurt a user.
   put down to "Money given as a percentage", though Alder wasn't clicked. That costs two shaped tables.
 - **A save that can't be read is dropped without a word.** The page opens at round 1 with no scores or
   slips. I only got there by damaging the save myself. Should it say what happened?
+
+## 2027-01-08, second review, at c456f4c
+
+I found two more bugs, both again in the mark for arithmetic on wrong cells. The code hasn't changed
+since the review above, so its two are still open. I found no panic, no lost work, and no case against
+a proved rule.
+
+### What I tried
+
+All of this was on the built page in Chromium.
+
+- One drill of 4,000 tables and 333 notes, with slips made on purpose, against a model that I wrote
+  separately. I checked the totals, marks, named slips, passes and over 10,000 lines of working. All
+  agreed, except that rounding to one decimal was four times named as rounding to whole numbers, which
+  README.md allows where both give the figure. No step that I timed took over about 0.1 s.
+- The 1,995 shaped tables among those had 68 pairings of a slip and a kind of sentence. I read what each
+  pairing tells the reader, and it was false every time. Of the notes, 171 needed a closer look and 59
+  were close calls, as README.md says.
+- About 40 more choices of cells and sums, set against README.md and the owner's closed tickets.
+- Storage that's full, then freed, or blocked altogether. The page warns and carries on, and saves
+  everything once there's room. Opened as a file, it says that it needs a web server.
+- Enter held down on a figure and on "Start over", double taps on Check at seven touch sizes, dark mode
+  at 320 pixels, and about 30 more odd entries, such as no-break spaces and other scripts' digits.
+
+The examples use the ticket's table, as above. Both bugs also show on dealt tables, 30 times out of 30
+for each input that has a †.
+
+### Bugs
+
+**1. Giving points for a percentage keeps the mark for arithmetic, in a takeover or a comparison.**
+
+- Input†: "On 2025 sales, buying Brandt would raise Alder's share by ___%". Lock the 2025 total, click
+  Brandt 2025, and type `87/1000*100`.
+- Right answer: both marks wrong. README.md says "working out points when a percentage is asked for, on
+  the wrong cells, loses both marks". That's the owner's own ruling, in the ticket at 2429533, and the
+  page keeps to it for a change of share.
+- What it did: Arithmetic right, with "8.7% follows from the cells you chose". Just below, it names the
+  figure "Points given as a percentage".
+- It's the same† for "Alder sold ___% more or less than Brandt", with the total locked, both firms
+  clicked, and `310/1000*100-87/1000*100`.
+- In the takeover, with Alder 2025 clicked as well, 8.7 does lose both marks. But then
+  `(310+87)/1000*100` gets Arithmetic right, though it's named "The new share, not the change".
+- README.md's rule about "the money over the locked base" would give the mark, and a test in
+  exercise.tests expects that. So its two rules disagree here, and I've gone by the owner's.
+
+**2. With a whole column added up, a faultless sum for the wrong firm loses both marks.**
+
+This isn't bug 2 above, since no firm is missing from the column, and the base is an accepted one.
+
+- Input†: "Alder's market share rose or fell by ___ percentage points". Lock all five firms of 2024 and
+  the 2025 total. Click Corvo 2025 by mistake for Alder, and type `281/1000*100-240/800*100`.
+- Right answer: Cells wrong and Arithmetic right, since −1.9 points is the right calculation on Corvo's
+  row. The page marks it that way if the 2024 total is clicked in place of its column.
+- What it did: both marks wrong, and "None of the short calculations that were tried gives −1.9 points".
+  On the same cells, Corvo's 2025 share less Alder's 2024 share, 6.1, gets Arithmetic right.
+- It's the same† for the combined share, with that base and only Alder 2025 clicked. 31 − 22 is named
+  "One firm left out" and loses both marks, though with the two totals it keeps one. 31 − 34, which is
+  one firm's share less two firms', gets Arithmetic right.
+- Both marks also go for the change as a percentage, when Corvo's row is used and either year's column
+  is added up.
+
+### For the owner to decide
+
+- **On a phone, the end of a keyed sum is out of sight.** The field doesn't scroll as keys are pressed,
+  and the keypad can't take one back. At 390 pixels, the last three of the 16 presses for a percentage
+  change of share can't be seen. At 320 pixels it's half of them. Should the field follow the sum?
+- **Locking everything that you divide by can be the wrong base.** The form calls the base "what you'll
+  divide by". For a percentage change of share, locking Alder 2024 and both totals, with a faultless
+  `(310/1000-176/800)/(176/800)*100`, gets "That wasn't the base". Finding a combined share as the total
+  less the three rivals also loses the mark for cells. Neither is on README.md's list, so neither could
+  pass a shaped table. Should they count?
+- **100% inside a sum counts as 100.** For Alder's growth, `(310/176-100%)*100` is sound as written, but
+  it's read as a fall of 9823.9%. README.md says that units in a sum are ignored, and "That says" does
+  show the figure, but nothing on the page says why. Should such a sum be refused?
