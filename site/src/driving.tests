@@ -5,6 +5,7 @@ import ./rules/drill { Drill }
 import ./rules/exercise { Exercise }
 import ./rules/figure { Figure }
 import ./rules/method { calculation_with }
+import ./rules/paragraph { Paragraph }
 import ./rules/picks { Picks, needed_picks }
 import ./rules/question { Measure }
 import ./rules/samples { about_alder, alder_buys_brandt, cement }
@@ -98,17 +99,21 @@ pub fn play(tab: BrowserTab, slips: [Slip] = []) {
 }
 
 // Opens the sample note from the marked table or the report that's showing.
-pub fn open_sample_note(tab: BrowserTab) {
+pub fn open_sample_note(tab: BrowserTab) { open_note(tab, alder_buys_brandt()) }
+
+fn open_note(tab: BrowserTab, paragraph: Paragraph) {
   var drill = saved_drill(tab)
-  drill.start_note_on(alder_buys_brandt())
+  drill.start_note_on(paragraph)
   tab.store(:local, "drill", json.encode(drill))
   tab.reload()
 }
 
-pub fn open_on_note() -> BrowserTab {
+pub fn open_on_note() -> BrowserTab { open_with_note(alder_buys_brandt()) }
+
+pub fn open_with_note(paragraph: Paragraph) -> BrowserTab {
   tab = open_on(:growth)
   answer_with(tab, [])
-  open_sample_note(tab)
+  open_note(tab, paragraph)
   tab
 }
 

@@ -1,7 +1,8 @@
 import json
 import test_tabs { BrowserTab, css }
 import ../driving {
-  answer_with, give_answer, give_figures, open_on, open_on_note, pick, pick_needed, saved_drill,
+  answer_with, give_answer, give_figures, open_on, open_on_note, open_with_note, pick, pick_needed,
+  saved_drill,
 }
 import ../rules/samples { alder_buys_brandt }
 
@@ -169,6 +170,58 @@ test "a note that's worked rightly with its keys isn't spoiled by their rounding
   expect tab.texts(css(".earlier dd")) == ["39.7%", "5.7 points", "8.7 points", "28.1%"]
   tab.click("No closer look")
   expect tab.texts(css(".tally")) == ["4 of 4", "4 of 4", "4 of 4"]
+}
+
+const plenty = "One decimal place is plenty."
+
+const give_the_sum =
+  "Give the sum if you’ll carry this answer, since a typed number is carried as typed."
+
+// The totals are 814 and 719. Carrying 36.9 for the combined share of 36.856… spoils the last
+// answer.
+fn open_on_delicate_note() -> BrowserTab {
+  var paragraph = alder_buys_brandt()
+  paragraph.drafts = [37, -12, 9, 33]
+  for row, (earlier, later) in [(309, 199), (88, 66), (256, 346), (93, 64), (68, 44)] {
+    paragraph.merger.market.firms[row].earlier = earlier
+    paragraph.merger.market.firms[row].later = later
+  }
+
+  open_with_note(paragraph)
+}
+
+test "the form warns against a rounded first answer, and doesn't call one decimal place plenty" {
+  tab = open_on_delicate_note()
+  pick_needed(tab)
+  expect tab.has_text(css("form"), give_the_sum) and not tab.has_text(css("form"), plenty)
+  for figure in ["36.9", "50"] {
+    enter(tab, figure)
+    expect tab.has_text(css("form"), "That says: Together, Alder and Brandt had {figure}% of")
+    expect tab.has_text(css("form"), give_the_sum)
+  }
+}
+
+test "a typed number is carried as typed and a sum in full, as the line by the keys says" {
+  set_time_limit(2m)
+  (first, last, arithmetic) =
+    each(("36.9", "33.3%", "3 of 4"), ("(199 + 66) ÷ 719 × 100", "33.2%", "4 of 4"))
+  tab = open_on_delicate_note()
+  give_figures(tab, [first, "−11.9"])
+  for sum in [
+    "[Combined share] − 199 ÷ 719 × 100",
+    "[Points added] ÷ ( [Combined share] − [Points added] ) × 100",
+  ] {
+    pick_needed(tab)
+    expect tab.texts(css(".answer-keys small")) == [
+      "These carry a sum in full, and a typed number as it was typed. They pick no cells. Still click every cell that this sentence rests on.",
+    ]
+    enter(tab, sum)
+    lock_in(tab, "right")
+  }
+
+  expect tab.texts(css(".earlier dd")) == ["36.9%", "−11.9 points", "9.2 points", last]
+  tab.click("No closer look")
+  expect tab.texts(css(".tally")) == ["4 of 4", arithmetic, "4 of 4"]
 }
 
 test "a huge figure that's made with keys is still drawn with its marks" {
