@@ -172,9 +172,9 @@ test "a note that's worked rightly with its keys isn't spoiled by their rounding
   expect tab.texts(css(".tally")) == ["4 of 4", "4 of 4", "4 of 4"]
 }
 
-const plenty = "One decimal place is plenty."
+const plenty: Text = "One decimal place is plenty."
 
-const give_the_sum =
+const give_the_sum: Text =
   "Give the sum if you’ll carry this answer, since a typed number is carried as typed."
 
 // The totals are 814 and 719. Carrying 36.9 for the combined share of 36.856… spoils the last
@@ -222,6 +222,36 @@ test "a typed number is carried as typed and a sum in full, as the line by the k
   expect tab.texts(css(".earlier dd")) == ["36.9%", "−11.9 points", "9.2 points", last]
   tab.click("No closer look")
   expect tab.texts(css(".tally")) == ["4 of 4", arithmetic, "4 of 4"]
+}
+
+// The advice that shows with an empty field, with each way to write one number, and with a sum.
+fn advice_shown(tab: BrowserTab) -> List<List<Text>> {
+  ["", "39.7", "−50", "4,5", "(39.7)", "0.397 × 100", first_sum].map(typed => {
+    tab.type("Your figure", typed)
+    [plenty, give_the_sum].filter(advice => tab.has_text(css("form"), advice))
+  })
+}
+
+fn advice_for(becomes_a_key: Bool) -> List<List<Text>> {
+  if becomes_a_key { return List.filled(6, [give_the_sum]) + [[]] }
+  [[plenty]] + List.filled(6, [])
+}
+
+test "the form asks for the sum wherever an answer becomes a key, and only elsewhere lets you round" {
+  set_time_limit(2m)
+  round = open_on(:combined_share)
+  pick_needed(round)
+  expect advice_shown(round) == advice_for(becomes_a_key: false)
+  round.close()
+
+  tab = open_on_note()
+  pick_needed(tab)
+  for _ in 0..4 {
+    (shown, key_count) = (advice_shown(tab), keys(tab).size)
+    lock_in(tab, "right")
+    if tab.is_visible("Lock in the base") { pick_needed(tab) }
+    expect shown == advice_for(becomes_a_key: keys(tab).size > key_count)
+  }
 }
 
 test "a huge figure that's made with keys is still drawn with its marks" {
