@@ -215,7 +215,10 @@ with the name and figure that "Your figures" shows. A round's tables have none.
   no cell, and changes no earlier answer.
 - It stands for that answer before the page rounded it, since rounding happens only at the end. After
   (310 + 87) ÷ 999 × 100 the key shows 39.7%, and counts as 39.739…. After a typed 39.7 it counts as
-  39.7, so your own early rounding is carried too.
+  39.7, so your own early rounding is carried too. The line by the keys says so.
+- So a note's first three sentences advise you to give the sum if you'll carry the answer. That stays
+  in view beside a single number, right or wrong, even one written as (39.7) or 0.397 × 100, and goes
+  once the field has a sum. The fourth, like a round's table, says that one decimal place is plenty.
 - In your sum it's written as its figure in square brackets, `[39.7]`. One that would look the same as
   an earlier key gets a prime, as in `[8.7′]`.
 - Pressed alone, it gives the figure that it shows, to the same places.

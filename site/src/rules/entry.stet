@@ -64,6 +64,12 @@ pub fn read_unrounded(typed: Str, carried: [Carried]) -> Fraction {
   exact
 }
 
+// An entry that only restates one number, as "(4%)" and "0.04 × 100" do, isn't a sum.
+pub fn is_sum(typed: Str, carried: [Carried]) -> Bool {
+  (text, _) = without_units(respelled(with_figures(typed, carried))) catch _ { return false }
+  not has_one_number(text) and typed_places(text) is none
+}
+
 // A long number has already been rounded once. If that left it halfway between two figures, as
 // 45.45455 is, nothing says which of them is right, so it gives up one more place.
 fn shortened(typed: Fraction) -> Figure {

@@ -47,6 +47,7 @@ pub fn Note.work(self) -> Work? {
     picks: @picks,
     is_locked: @is_locked,
     earlier: @attempts,
+    will_be_carried: @attempts.size + 1 < sentence_count,
   }
 }
 

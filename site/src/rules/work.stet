@@ -4,7 +4,14 @@ import ./market { Cell }
 import ./picks { Picks }
 
 // `earlier` has the answers to a note's earlier sentences, which its sum may use.
-pub data Work { exercise: Exercise, picks: Picks, is_locked: Bool, earlier: List<Attempt> = [] }
+// `will_be_carried` says that a later sentence's sum may use this one's answer.
+pub data Work {
+  exercise: Exercise,
+  picks: Picks,
+  is_locked: Bool,
+  earlier: List<Attempt> = [],
+  will_be_carried: Bool = false,
+}
 
 pub fn Work.can_toggle(self, cell: Cell) -> Bool { not @is_locked or not @picks.base.has(cell) }
 

@@ -9,6 +9,7 @@ form > input {
 }
 
 p { margin: 0; color: var(--muted-foreground); overflow-wrap: anywhere }
+p + p { margin-top: 0.3rem }
 q { color: var(--foreground) }
 [role="alert"] { color: var(--wrong) }
 

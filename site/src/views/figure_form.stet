@@ -1,5 +1,5 @@
 import ../rules/carried { Carried, carry }
-import ../rules/entry { read_figure, read_unrounded }
+import ../rules/entry { is_sum, read_figure, read_unrounded }
 import ../rules/exercise { Verdict }
 import ../rules/figure { Figure }
 import ../rules/paragraph { measure_at }
@@ -23,6 +23,7 @@ pub view FigureForm(work: Work, submit_label: Str) {
   live unit = @exercise.question.measure.unit()
   live carried = carry(work.earlier)
   live figure: Figure? = read_figure(@typed, @unit, carried: @carried) catch _ { none }
+  live has_sum = @figure is not none and is_sum(@typed, @carried)
   live problem = find_problem(
     work.picks,
     @typed,
@@ -55,13 +56,19 @@ pub view FigureForm(work: Work, submit_label: Str) {
         @has_tried = false
       }
     />
-    <p id="reading">
-      if @figure is some(figure) {
-        "That says: " <q>{sentence.with_figure(@exercise, figure).text()}</q>
-      } else {
-        "One decimal place is plenty. Use a minus sign for a fall, or for less."
+    <div id="reading">
+      <p>
+        if @figure is some(figure) {
+          "That says: " <q>{sentence.with_figure(@exercise, figure).text()}</q>
+        } else {
+          if not work.will_be_carried { "One decimal place is plenty. " }
+          "Use a minus sign for a fall, or for less."
+        }
+      </p>
+      if work.will_be_carried and not @has_sum {
+        <p>"Give the sum if you’ll carry this answer, since a typed number is carried as typed."</p>
       }
-    </p>
+    </div>
     if @exercise.draft is not none { <VerdictChoice verdict={edit @verdict}/> }
     <div class="row">
       <button class="primary">{submit_label}</button>
@@ -113,7 +120,8 @@ view AnswerKeys(carried: List<Carried>, on.press: Text) {
       </button>
     }
     <small>
-      "These carry your answers in full, but pick no cells. Still click every cell that this sentence rests on."
+      "These carry a sum in full, and a typed number as it was typed. They pick no cells. "
+      "Still click every cell that this sentence rests on."
     </small>
   </div>
 }
