@@ -58,7 +58,7 @@ fn showing(tab: BrowserTab) -> Exercise {
   saved_drill(tab).work()?.exercise else panic("nothing is being worked")
 }
 
-fn pick_cells(tab: BrowserTab, picks: Picks) {
+pub fn pick_cells(tab: BrowserTab, picks: Picks) {
   market = showing(tab).market
   for cell in picks.base { tab.click("{market.cell_name(cell)}: {market.at(cell)}") }
   tab.click("Lock in the base")

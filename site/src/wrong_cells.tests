@@ -1,0 +1,56 @@
+// The mark for arithmetic on wrong cells, as the page gives it.
+import test_tabs { BrowserTab, css }
+import ./driving { check, marks_shown, open_with, pick_cells }
+import ./rules/exercise { Exercise }
+import ./rules/market { Cell, firm_cells }
+import ./rules/picks { Picks }
+import ./rules/question { Measure }
+import ./rules/samples { about_alder, alder_2025, brandt_2025, roof_tiles, total_2025 }
+
+with test_tabs
+
+const firms_2025 = firm_cells(:later)
+
+fn answered(measure: Measure, base: List<Cell>, others: List<Cell>, typed: Str) -> BrowserTab {
+  tab = open_with(Exercise { market: roof_tiles(), question: about_alder(measure) })
+  pick_cells(tab, Picks { base, others })
+  check(tab, typed)
+  tab
+}
+
+fn keeps_arithmetic(tab: BrowserTab) -> Bool {
+  marks_shown(tab) == ["Cells: wrong", "Arithmetic: right"]
+}
+
+fn loses_both(tab: BrowserTab) -> Bool { marks_shown(tab) == ["Cells: wrong", "Arithmetic: wrong"] }
+
+fn expect_slip(tab: BrowserTab, title: Str) {
+  expect tab.texts(css(".wrong-working strong")) == ["{title}."]
+  expect tab.texts(css(".watch-list b")) == [title]
+}
+
+test "points given for a takeover's percentage lose both marks, and are still named" {
+  tab = if each(true, false) {
+    answered(:takeover, [total_2025], [brandt_2025], "8.7")
+  } else {
+    answered(:takeover, firms_2025, [], "8.7")
+  }
+
+  expect loses_both(tab)
+  expect_slip(tab, "Points given as a percentage")
+}
+
+test "so does the new share" {
+  tab = answered(:takeover, [total_2025], [alder_2025, brandt_2025], "39.7")
+  expect loses_both(tab)
+  expect_slip(tab, "The new share, not the change")
+}
+
+test "so do points given for a comparison" {
+  expect loses_both(answered(:comparison, [total_2025], [alder_2025, brandt_2025], "22.3"))
+}
+
+test "a takeover keeps the mark for the right figure on the market, or a right sum on both firms" {
+  expect keeps_arithmetic(answered(:takeover, [total_2025], [brandt_2025], "28.1"))
+  expect keeps_arithmetic(answered(:takeover, [alder_2025, brandt_2025], [], "21.9"))
+}
