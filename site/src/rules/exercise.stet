@@ -1,7 +1,7 @@
 // One table with one sentence about it, and the marks for an attempt at that.
 import ./figure { Figure, is_nearest }
 import ./fraction { Fraction }
-import ./market { Cell, Market }
+import ./market { Cell, Market, Year }
 import ./picks { Picks, needed_picks }
 import ./question { Question }
 
@@ -138,4 +138,19 @@ pub proof fn a_wrong_base_is_never_praised(exercise: Exercise, attempt: Attempt,
 
   // "More than its rival" isn't measured against the firm itself.
   claim if question.measure == :comparison { not base.has(:sales(question.firm, question.year)) }
+}
+
+// Against a whole market, two firms can only be set in points. So where a percentage of one of them
+// is asked for, nothing but the right figure earns the mark on that base.
+pub proof fn points_never_pass_for_a_percentage(exercise: Exercise, attempt: Attempt, year: Year) {
+  spec base = attempt.picks.base
+  spec is_total = every cell: Cell { base.has(cell) == (cell == :total(year)) }
+  spec is_column = every cell: Cell {
+    base.has(cell) == (cell is :sales(_, _) and cell.year() == year)
+  }
+
+  require exercise.question.measure is :comparison | :takeover and (is_total or is_column)
+
+  claim exercise.mark(attempt).arithmetic
+    == is_nearest(attempt.figure, exercise.question.answer(exercise.market))
 }

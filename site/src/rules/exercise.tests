@@ -1,11 +1,12 @@
 import big { Integer }
 import ./fraction { Fraction }
-import ./market { Year }
+import ./method { calculation_with }
 import ./question { Measure }
 import ./samples {
   about_alder, alder_2024, alder_2025, brandt_2024, brandt_2025, cement, irregular, tenths,
   total_2025, ways_to_click,
 }
+import ./slip { Slip }
 
 const right_cells = Picks { base: [alder_2024], others: [alder_2025] }
 const wrong_base = Picks { base: [alder_2025], others: [alder_2024] }
@@ -91,5 +92,18 @@ test "what's measured, divided by any sum that was locked, keeps the mark for ar
     exact = Fraction.of(Integer.from_int(100 * part), base.sum(cell => market.at(cell)))
     attempt = Attempt { picks: Picks { base, others }, figure: Figure.rounded(exact, 4) }
     expect Exercise { market, question: about_alder(measure) }.mark(attempt).arithmetic
+  }
+}
+
+test "whatever was clicked, points given for a percentage lose the mark for arithmetic" {
+  question = about_alder(each(Measure.share_growth, Measure.comparison, Measure.takeover))
+  exercise = Exercise { market: irregular(), question }
+  for year in Year.all {
+    slips: List<Slip> = [:points_for_percent] + if year == :earlier { [:wrong_year] } else { [] }
+    points = calculation_with(question, slips).value(exercise.market) else panic("no value")
+    figure = Figure.rounded(points, 4)
+    for picks in ways_to_click() {
+      expect not exercise.mark(Attempt { picks, figure }).arithmetic
+    }
   }
 }
