@@ -57,7 +57,9 @@ These gaps apply to all the rules:
   clicked both as a total and firm by firm.
 - Proved: the right figure earns the mark for arithmetic, whatever was clicked. A wrong figure never
   gets full marks. It earns the mark for arithmetic just when the cells were wrong and it matches the
-  one calculation that the page makes from those cells.
+  one calculation that the page makes from those cells, unless the page finds that they give points for
+  a percentage. It never earns it in a takeover or a comparison whose base is just one year's total, or
+  just that year's five firms.
 - Not proved: that this calculation is the right sum on your cells. Some cases are tested, and
   [REVIEWS.md](REVIEWS.md) has two where it isn't, so that a faultless sum loses the mark.
 - Proved: a draft's verdict is marked by whether the draft is right to the nearest whole number. Each
@@ -251,7 +253,8 @@ with the name and figure that "Your figures" shows. A round's tables have none.
   firms then cancels out, in either role, and so does the buyer beside another cell in the points that
   a deal adds. Otherwise it sets the other cells against the base.
 - Another kind of calculation doesn't keep that mark. So working out points when a percentage is
-  asked for, on the wrong cells, loses both marks.
+  asked for, on the wrong cells, loses both marks. In a takeover or a comparison, no wrong figure earns
+  it when the base is just a whole market, as a total, as five firms or as both. Its slip is still named.
 - The search tries a shaped table's own slip, a whole number that's a hundredth of the answer, each
   other slip, the right sum on the clicked cells, pairs of slips, and other short arrangements of up
   to four clicked cells. A match can be a coincidence, so the page says "may have".

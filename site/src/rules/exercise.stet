@@ -64,6 +64,7 @@ pub fn Exercise.mark(self, attempt: Attempt) -> Marks {
   claim if not is_right_figure {
     result.arithmetic
       == (not result.cells
+        and not attempt.picks.give_points_for_percent(@question)
         and attempt.picks.followed_through(@question)?.value(@market) is some(exact)
         and is_nearest(attempt.figure, exact))
   }
@@ -81,6 +82,7 @@ pub fn Exercise.mark(self, attempt: Attempt) -> Marks {
 }
 
 fn Exercise.follows_from_cells(self, attempt: Attempt) -> Bool {
+  if attempt.picks.give_points_for_percent(@question) { return false }
   exact = attempt.picks.followed_through(@question)?.value(@market) else return false
   attempt.figure.is_rounding_of(exact)
 }
@@ -151,6 +153,9 @@ pub proof fn points_never_pass_for_a_percentage(exercise: Exercise, attempt: Att
 
   require exercise.question.measure is :comparison | :takeover and (is_total or is_column)
 
-  claim exercise.mark(attempt).arithmetic
-    == is_nearest(attempt.figure, exercise.question.answer(exercise.market))
+  claim if exercise.mark(attempt) returns marks {
+    marks.arithmetic == is_nearest(attempt.figure, exercise.question.answer(exercise.market))
+  }
+
+  prove attempt.picks.give_points_for_percent(exercise.question)
 }

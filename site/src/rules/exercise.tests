@@ -1,5 +1,6 @@
 import big { Integer }
 import ./fraction { Fraction }
+import ./market { firm_cells }
 import ./method { calculation_with }
 import ./question { Measure }
 import ./samples {
@@ -70,7 +71,7 @@ fn measured(measure: Measure, year: Year) -> (List<Cell>, List<Cell>)? {
   }
 }
 
-test "what's measured, divided by any sum that was locked, keeps the mark for arithmetic" {
+test "what's measured, divided by any sum that was locked, keeps the mark unless it gives points" {
   (market, measure, year) = (irregular(), each(Measure.all), each(Year.all))
   (added, taken) = measured(measure, year) else return
   part = added.sum(cell => market.at(cell)) - taken.sum(cell => market.at(cell))
@@ -91,7 +92,9 @@ test "what's measured, divided by any sum that was locked, keeps the mark for ar
 
     exact = Fraction.of(Integer.from_int(100 * part), base.sum(cell => market.at(cell)))
     attempt = Attempt { picks: Picks { base, others }, figure: Figure.rounded(exact, 4) }
+    is_market = base == firm_cells(base[0].year()) or base == [Cell.total(base[0].year())]
     expect Exercise { market, question: about_alder(measure) }.mark(attempt).arithmetic
+      == not (is_market and measure is :comparison | :takeover)
   }
 }
 

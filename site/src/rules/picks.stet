@@ -145,6 +145,17 @@ pub fn Picks.choice_for(self, question: Question) -> Choice {
   if are_same(sound.others, @others) { :right } else { :wrong_others }
 }
 
+fn firms_among(cells: [Cell]) -> List<Cell> { cells.filter(cell => cell is :sales(_, _)) }
+
+// A takeover or a comparison asks for a percentage of one firm, and a base that's a whole market
+// gives points. A total beside the five firms makes no difference to that.
+pub fn Picks.give_points_for_percent(self, question: Question) -> Bool {
+  question.measure.compares_firms()
+    and Year.all.any(
+      year => are_same(@base, [:total(year)]) or are_same(firms_among(@base), firm_cells(year))
+    )
+}
+
 // The question's own kind of calculation, done on these cells in the roles they were given. This
 // lets good arithmetic earn its mark when the cells were wrong. It's none if they don't fit.
 pub fn Picks.followed_through(self, question: Question) -> Calculation? {
@@ -192,7 +203,7 @@ fn Picks.measured(self, question: Question) -> Calculation? {
 
 // Unless a share is asked for, a total beside some firms makes both sides shares, and cancels out.
 fn Picks.divisor(self, question: Question) -> Calculation {
-  firms = @base.filter(cell => cell is :sales(_, _))
+  firms = firms_among(@base)
   is_of_market = question.measure.is_share() or question.measure == :takeover_points
   Calculation.sum_of_cells(if is_of_market or firms.is_empty() { @base } else { firms })
 }
@@ -205,7 +216,7 @@ fn amount(cells: [Cell], question: Question) -> Calculation {
     return :percent(:cell(:sales(question.firm, year)), Calculation.sum_of_cells(firm_cells(year)))
   }
 
-  firms = cells.filter(cell => cell is :sales(_, _))
+  firms = firms_among(cells)
   totals = cells.filter(cell => cell is :total(_))
   if firms.is_empty() or totals.size != 1 { return Calculation.sum_of_cells(cells) }
   :percent(Calculation.sum_of_cells(firms), :cell(totals[0]))
