@@ -5,7 +5,7 @@ import ./rules/exercise { Exercise }
 import ./rules/market { Cell, firm_cells }
 import ./rules/picks { Picks }
 import ./rules/question { Measure }
-import ./rules/samples { about_alder, alder_2025, brandt_2025, roof_tiles, total_2025 }
+import ./rules/samples { about_alder, alder_2025, brandt_2025, corvo_2025, roof_tiles, total_2025 }
 
 with test_tabs
 
@@ -53,4 +53,18 @@ test "so do points given for a comparison" {
 test "a takeover keeps the mark for the right figure on the market, or a right sum on both firms" {
   expect keeps_arithmetic(answered(:takeover, [total_2025], [brandt_2025], "28.1"))
   expect keeps_arithmetic(answered(:takeover, [alder_2025, brandt_2025], [], "21.9"))
+}
+
+test "a takeover of the wrong firm can be worked by shares, with the total in either role" {
+  var base: List<Cell> = [alder_2025], others: List<Cell> = [corvo_2025]
+  if each(true, false) { base.push(total_2025) } else { others.push(total_2025) }
+  tab = answered(:takeover, base, others, "(281/1000)/(310/1000)*100")
+  expect keeps_arithmetic(tab)
+  expect tab.has_text(css(".marks"), "90.6% follows from the cells you chose")
+  expect loses_both(answered(:takeover, base, others, "281/31*100"))
+}
+
+test "so can a comparison with the wrong firm" {
+  expect keeps_arithmetic(answered(:comparison, [corvo_2025, total_2025], [alder_2025], "10.3"))
+  expect loses_both(answered(:comparison, [corvo_2025, total_2025], [alder_2025], "1003.2"))
 }
