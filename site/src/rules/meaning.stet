@@ -24,6 +24,24 @@ pub spec fn meaning(calculation: Calculation, market: Market) -> Ratio? {
   }
 }
 
+pub spec fn is_in_euros(calculation: Calculation) -> Bool {
+  match calculation {
+    :cell(_) => true
+    :plus(left, right) | :minus(left, right) => is_in_euros(left) and is_in_euros(right)
+    else => false
+  }
+}
+
+// It's a percentage or a gap in points, and nowhere are euros and a share set against each other.
+pub spec fn is_in_percent(calculation: Calculation) -> Bool {
+  match calculation {
+    :percent(part, base) =>
+      (is_in_euros(part) and is_in_euros(base)) or (is_in_percent(part) and is_in_percent(base))
+    :plus(left, right) | :minus(left, right) => is_in_percent(left) and is_in_percent(right)
+    else => false
+  }
+}
+
 spec fn added(a: Ratio, b: Ratio) -> Ratio {
   Ratio { top: a.top * b.bottom + b.top * a.bottom, bottom: a.bottom * b.bottom }
 }

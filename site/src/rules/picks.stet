@@ -1,6 +1,7 @@
 // The cells that someone clicked, and whether they're the ones that a question needs.
 import ./calculation { Calculation }
 import ./market { Cell, Year, firm_cells }
+import ./meaning { is_in_percent }
 import ./method { calculation_with, right_calculation }
 import ./question { Question }
 import ./sound_cells { Route, are_the_base, are_the_others }
@@ -159,6 +160,9 @@ pub fn Picks.give_points_for_percent(self, question: Question) -> Bool {
 // The question's own kind of calculation, done on these cells in the roles they were given. This
 // lets good arithmetic earn its mark when the cells were wrong. It's none if they don't fit.
 pub fn Picks.followed_through(self, question: Question) -> Calculation? {
+  // Whatever was clicked, euros are never divided by a share, or one taken from the other.
+  claim if result is some(calculation) { is_in_percent(calculation) }
+
   if @base.is_empty() { return none }
   if question.measure.is_yearly_points() {
     return :minus(try @share_in(:later, question), try @share_in(:earlier, question))

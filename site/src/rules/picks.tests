@@ -170,6 +170,22 @@ test "the total that two firms share cancels out in either role, on any base of 
   }
 }
 
+test "it cancels out whichever firms are in the two roles" {
+  question = about_alder(each(Measure.comparison, Measure.takeover))
+  total = Cell.total(each(Year.all))
+  for way in ways_to_click() {
+    if way.others.is_empty() or way.all().any(cell => cell is :total(_)) { continue }
+    expected = way.followed_through(question) else panic("it has firms in both roles")
+    for picks in [
+      Picks { ..way, base: way.base + [total] },
+      Picks { ..way, others: way.others + [total] },
+    ] {
+      expect follows_to(picks, question, expected)
+      expect picks.give_points_for_percent(question) == way.give_points_for_percent(question)
+    }
+  }
+}
+
 test "in the points that a deal adds, the buyer cancels out beside whatever it's taken to buy" {
   question = about_alder(:takeover_points)
   wrong_total = Picks { base: [total_2024], others: [alder_2025, brandt_2025] }
