@@ -60,6 +60,7 @@ These gaps apply to all the rules:
   one calculation that the page makes from those cells, unless the page finds that they give points for
   a percentage. It never earns it in a takeover or a comparison whose base is just one year's total, or
   just that year's five firms.
+- Proved: that calculation never divides euros by a share or a share by euros, or takes one from the other.
 - Not proved: that this calculation is the right sum on your cells. Some cases are tested, and
   [REVIEWS.md](REVIEWS.md) has two where it isn't, so that a faultless sum loses the mark.
 - Proved: a draft's verdict is marked by whether the draft is right to the nearest whole number. Each
@@ -251,7 +252,10 @@ with the name and figure that "Your figures" shows. A round's tables have none.
   arithmetic. If the clicks show the money that the sentence measures, in either year, that
   calculation is the money over the locked base. In a takeover or a comparison, one total beside the
   firms then cancels out, in either role, and so does the buyer beside another cell in the points that
-  a deal adds. Otherwise it sets the other cells against the base.
+  a deal adds. Otherwise it sets the other cells against the base, unless one of those is in euros and
+  the other is a share.
+- In a takeover or a comparison with a firm in each role, one total in either role leaves that mark as
+  it would be without it, whichever firms they are.
 - Another kind of calculation doesn't keep that mark. So working out points when a percentage is
   asked for, on the wrong cells, loses both marks. In a takeover or a comparison, no wrong figure earns
   it when the base is just a whole market, as a total, as five firms or as both. Its slip is still named.

@@ -2,7 +2,7 @@
 import ./figure { Figure, Places, unrounded_text }
 import ./fraction { Fraction }
 import ./market { Cell, Market }
-import ./meaning { Ratio, meaning }
+import ./meaning { Ratio, is_in_euros, meaning }
 
 pub type Calculation =
   | cell(Cell)
@@ -18,6 +18,7 @@ pub fn Calculation.sum(terms: [Calculation]) -> Calculation {
   require not terms.is_empty()
   claim if terms.size == 1 { identical(result, terms[0]) }
   claim if terms.size == 2 { identical(result, Calculation.plus(terms[0], terms[1])) }
+  claim if terms.all(term => is_in_euros(term)) { is_in_euros(result) }
 
   var sum = copy terms[0]
   for term in terms[1..] { sum = :plus(sum, term) }
@@ -26,6 +27,7 @@ pub fn Calculation.sum(terms: [Calculation]) -> Calculation {
 
 pub fn Calculation.sum_of_cells(cells: [Cell]) -> Calculation {
   require not cells.is_empty()
+  claim is_in_euros(result)
 
   Calculation.sum(cells.map(cell => Calculation.cell(cell)))
 }

@@ -169,8 +169,7 @@ pub fn Picks.followed_through(self, question: Question) -> Calculation? {
   }
 
   if @measured(question) is some(part) { return :percent(part, @divisor(question)) }
-  if @others.is_empty() { return none }
-  (base, compared) = (amount(@base, question), amount(@counted_others(question), question))
+  (base, compared) = try @amounts(question)
   if question.measure is :share | :combined_share | :takeover | :takeover_points {
     return :percent(compared, base)
   }
@@ -178,6 +177,23 @@ pub fn Picks.followed_through(self, question: Question) -> Calculation? {
   // The sentence's subject decides the direction, even if it was taken for the base.
   subject_is_base = @base.has(:sales(question.firm, question.year))
   :percent(if subject_is_base { :minus(base, compared) } else { :minus(compared, base) }, base)
+}
+
+// What the base and the other cells stand for. It's none if one is in euros and the other a share.
+fn Picks.amounts(self, question: Question) -> (Calculation, Calculation)? {
+  if @others.is_empty() { return none }
+  (base_firms, other_firms) = (firms_among(@base), firms_among(@others))
+  if @has_shared_total(question) and not base_firms.is_empty() and not other_firms.is_empty() {
+    return (Calculation.sum_of_cells(base_firms), Calculation.sum_of_cells(other_firms))
+  }
+
+  (base, compared) = (amount(@base, question), amount(@counted_others(question), question))
+  if (base is :percent(_, _)) == (compared is :percent(_, _)) { (base, compared) } else { none }
+}
+
+// In a takeover or a comparison, one total makes shares of both sides, and so cancels out.
+fn Picks.has_shared_total(self, question: Question) -> Bool {
+  question.measure.compares_firms() and @all().count(cell => cell is :total(_)) == 1
 }
 
 // In the points that a deal adds, the buyer is in the share both before and after. So it cancels
@@ -192,9 +208,7 @@ fn Picks.counted_others(self, question: Question) -> List<Cell> {
 // base. Some of its cells may be in the base, since those can't be clicked again.
 fn Picks.measured(self, question: Question) -> Calculation? {
   if question.measure == :share_growth { return none }
-
-  // If one total makes shares of both firms, it cancels out here as it does in the base.
-  cancels = question.measure.compares_firms() and @all().count(cell => cell is :total(_)) == 1
+  cancels = @has_shared_total(question)
   others = @counted_others(question).filter(cell => cell is :sales(_, _) or not cancels)
   for reading in [right_calculation(question), calculation_with(question, [:wrong_year])] {
     :percent(part, _) = reading else panic("only a gap isn't a percentage of something")
