@@ -5,10 +5,13 @@ import ./rules/exercise { Exercise }
 import ./rules/market { Cell, firm_cells }
 import ./rules/picks { Picks }
 import ./rules/question { Measure }
-import ./rules/samples { about_alder, alder_2025, brandt_2025, corvo_2025, roof_tiles, total_2025 }
+import ./rules/samples {
+  about_alder, alder_2025, brandt_2025, corvo_2024, corvo_2025, roof_tiles, total_2024, total_2025,
+}
 
 with test_tabs
 
+const firms_2024 = firm_cells(:earlier)
 const firms_2025 = firm_cells(:later)
 
 fn answered(measure: Measure, base: List<Cell>, others: List<Cell>, typed: Str) -> BrowserTab {
@@ -67,4 +70,23 @@ test "a takeover of the wrong firm can be worked by shares, with the total in ei
 test "so can a comparison with the wrong firm" {
   expect keeps_arithmetic(answered(:comparison, [corvo_2025, total_2025], [alder_2025], "10.3"))
   expect loses_both(answered(:comparison, [corvo_2025, total_2025], [alder_2025], "1003.2"))
+}
+
+test "beside an added-up column, the wrong firm's own change in points keeps the mark" {
+  base = firms_2024 + [total_2025]
+  expect keeps_arithmetic(answered(:share_points, base, [corvo_2025], "−1.9"))
+  expect loses_both(answered(:share_points, base, [corvo_2025], "6.1"))
+}
+
+test "so does one partner's, which is still named" {
+  base = firms_2024 + [total_2025]
+  tab = answered(:combined_points, base, [alder_2025], "9")
+  expect keeps_arithmetic(tab)
+  expect_slip(tab, "One firm left out")
+  expect loses_both(answered(:combined_points, base, [alder_2025], "−3"))
+}
+
+test "so does the wrong firm's change as a percentage, with either year added up" {
+  expect keeps_arithmetic(answered(:share_growth, firms_2024, [corvo_2025, total_2025], "−6.3"))
+  expect keeps_arithmetic(answered(:share_growth, [corvo_2024, total_2024], firms_2025, "−6.3"))
 }
