@@ -1,0 +1,91 @@
+// A change of share on wrong cells, against a plain model that works on the table's numbers.
+import big { Integer }
+import ./exercise { Attempt, Exercise }
+import ./figure { Figure }
+import ./fraction { Fraction }
+import ./market { Cell, Row, Year, firm_cells }
+import ./picks { Picks }
+import ./question { Measure }
+import ./samples { about_alder, irregular }
+
+const choices_of_firms: List<List<Row>> = [[0], [1], [2], [4], [0, 1], [1, 3], [0, 2, 4]]
+
+fn sales_of(rows: [Row], year: Year) -> List<Cell> { rows.map(row => Cell.sales(row, year)) }
+fn sum_of(cells: [Cell]) -> Int { cells.sum(cell => irregular().at(cell)) }
+
+// The ways to click one year's market.
+fn markets(year: Year) -> List<List<Cell>> { [[Cell.total(year)], firm_cells(year)] }
+
+// `rows` are the firms that are picked out in a year whose market is its total.
+data Working { measure: Measure, rows: List<Row>, before: List<Cell>, after: List<Cell> }
+
+fn workings(measure: Measure) -> List<Working> {
+  choices_of_firms.flat_map(rows => markets(:earlier).flat_map(before => {
+    markets(:later).map(after => Working { measure, rows, before, after })
+  }))
+}
+
+fn Working.market(self, year: Year) -> List<Cell> {
+  if year == :earlier { @before } else { @after }
+}
+
+fn Working.adds_up(self, year: Year) -> Bool { @market(year) != [Cell.total(year)] }
+
+fn Working.picked(self, year: Year) -> List<Cell> {
+  if @adds_up(year) { [] } else { sales_of(@rows, year) }
+}
+
+fn Working.meant(self) -> List<Row> {
+  if not @adds_up(:earlier) or not @adds_up(:later) { return @rows }
+  if @measure == :combined_points { [0, 1] } else { [0] }
+}
+
+// A percentage is of the share in `base_year`.
+fn Working.change(self, base_year: Year) -> Figure {
+  // These are the two shares over a common denominator.
+  from = sum_of(sales_of(@meant(), :earlier)) * sum_of(@after)
+  to = sum_of(sales_of(@meant(), :later)) * sum_of(@before)
+  base_share = if base_year == :earlier { from } else { to }
+  base = if @measure == :share_growth { base_share } else { sum_of(@before) * sum_of(@after) }
+  Figure.rounded(Fraction.of(Integer.from_int(100 * (to - from)), base), 4)
+}
+
+fn Working.with_markets_locked(self) -> Picks {
+  Picks { base: @before + @after, others: @picked(:earlier) + @picked(:later) }
+}
+
+fn Working.with_share_locked(self, year: Year) -> Picks {
+  Picks {
+    base: @market(year) + @picked(year),
+    others: @market(year.other()) + @picked(year.other()),
+  }
+}
+
+fn Working.earns_mark(self, picks: Picks, base_year: Year = :earlier) -> Bool {
+  exercise = Exercise { market: irregular(), question: about_alder(@measure) }
+  exercise.mark(Attempt { picks, figure: @change(base_year) }).arithmetic
+}
+
+test "a faultless change in points keeps its mark, for any firms and however the markets are clicked" {
+  for working in workings(each(Measure.share_points, Measure.combined_points)) {
+    expect working.earns_mark(working.with_markets_locked())
+  }
+}
+
+test "so does a faultless change as a percentage" {
+  for working in workings(:share_growth) {
+    expect working.earns_mark(working.with_share_locked(:earlier))
+  }
+}
+
+test "a column stands for its market in either role, in any change of share" {
+  for working in workings(
+    each(Measure.share_points, Measure.combined_points, Measure.share_growth)
+  ) {
+    if not working.adds_up(:earlier) and not working.adds_up(:later) { continue }
+    expect working.earns_mark(working.with_markets_locked())
+    for year in Year.all {
+      expect working.earns_mark(working.with_share_locked(year), base_year: year)
+    }
+  }
+}
