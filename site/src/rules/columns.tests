@@ -3,14 +3,12 @@ import big { Integer }
 import ./exercise { Attempt, Exercise }
 import ./figure { Figure }
 import ./fraction { Fraction }
-import ./market { Cell, Row, Year, firm_cells }
-import ./picks { Picks }
 import ./question { Measure }
 import ./samples { about_alder, irregular }
 
 const choices_of_firms: List<List<Row>> = [[0], [1], [2], [4], [0, 1], [1, 3], [0, 2, 4]]
 
-fn sales_of(rows: [Row], year: Year) -> List<Cell> { rows.map(row => Cell.sales(row, year)) }
+fn cells_of(rows: [Row], year: Year) -> List<Cell> { rows.map(row => Cell.sales(row, year)) }
 fn sum_of(cells: [Cell]) -> Int { cells.sum(cell => irregular().at(cell)) }
 
 // The ways to click one year's market.
@@ -32,7 +30,7 @@ fn Working.market(self, year: Year) -> List<Cell> {
 fn Working.adds_up(self, year: Year) -> Bool { @market(year) != [Cell.total(year)] }
 
 fn Working.picked(self, year: Year) -> List<Cell> {
-  if @adds_up(year) { [] } else { sales_of(@rows, year) }
+  if @adds_up(year) { [] } else { cells_of(@rows, year) }
 }
 
 fn Working.meant(self) -> List<Row> {
@@ -43,8 +41,8 @@ fn Working.meant(self) -> List<Row> {
 // A percentage is of the share in `base_year`.
 fn Working.change(self, base_year: Year) -> Figure {
   // These are the two shares over a common denominator.
-  from = sum_of(sales_of(@meant(), :earlier)) * sum_of(@after)
-  to = sum_of(sales_of(@meant(), :later)) * sum_of(@before)
+  from = sum_of(cells_of(@meant(), :earlier)) * sum_of(@after)
+  to = sum_of(cells_of(@meant(), :later)) * sum_of(@before)
   base_share = if base_year == :earlier { from } else { to }
   base = if @measure == :share_growth { base_share } else { sum_of(@before) * sum_of(@after) }
   Figure.rounded(Fraction.of(Integer.from_int(100 * (to - from)), base), 4)

@@ -1,5 +1,6 @@
 // The cells that someone clicked, and whether they're the ones that a question needs.
 import ./calculation { Calculation }
+import ./columns { change_by_columns, column_in }
 import ./market { Cell, Year, firm_cells }
 import ./meaning { is_in_percent }
 import ./method { calculation_with, right_calculation }
@@ -164,8 +165,13 @@ pub fn Picks.followed_through(self, question: Question) -> Calculation? {
   claim if result is some(calculation) { is_in_percent(calculation) }
 
   if @base.is_empty() { return none }
+  has_column = Year.all.any(year => column_in(self, year) is not none)
+  if question.measure.is_change_of_share() and has_column {
+    return change_by_columns(self, question)
+  }
+
   if question.measure.is_yearly_points() {
-    return :minus(try @share_in(:later, question), try @share_in(:earlier, question))
+    return :minus(try @share_in(:later), try @share_in(:earlier))
   }
 
   if @measured(question) is some(part) { return :percent(part, @divisor(question)) }
@@ -187,7 +193,7 @@ fn Picks.amounts(self, question: Question) -> (Calculation, Calculation)? {
     return (Calculation.sum_of_cells(base_firms), Calculation.sum_of_cells(other_firms))
   }
 
-  (base, compared) = (amount(@base, question), amount(@counted_others(question), question))
+  (base, compared) = (amount(@base), amount(@counted_others(question)))
   if (base is :percent(_, _)) == (compared is :percent(_, _)) { (base, compared) } else { none }
 }
 
@@ -226,26 +232,16 @@ fn Picks.divisor(self, question: Question) -> Calculation {
   Calculation.sum_of_cells(if is_of_market or firms.is_empty() { @base } else { firms })
 }
 
-// Firms together with a total stand for their share, and any other cells for their sum. In a
-// change of share, a whole column stands for the subject's share of it.
-fn amount(cells: [Cell], question: Question) -> Calculation {
-  year = cells[0].year()
-  if question.measure == :share_growth and are_same(cells, firm_cells(year)) {
-    return :percent(:cell(:sales(question.firm, year)), Calculation.sum_of_cells(firm_cells(year)))
-  }
-
+// Firms together with a total stand for their share, and any other cells for their sum.
+fn amount(cells: [Cell]) -> Calculation {
   firms = firms_among(cells)
   totals = cells.filter(cell => cell is :total(_))
   if firms.is_empty() or totals.size != 1 { return Calculation.sum_of_cells(cells) }
   :percent(Calculation.sum_of_cells(firms), :cell(totals[0]))
 }
 
-fn Picks.share_in(self, year: Year, question: Question) -> Calculation? {
-  var part = @others.filter(cell => cell.year() == year)
-  if part.is_empty() and firm_cells(year).all(cell => @base.has(cell)) {
-    part = needed_picks(question).others.filter(cell => cell.year() == year)
-  }
-
+fn Picks.share_in(self, year: Year) -> Calculation? {
+  part = @others.filter(cell => cell.year() == year)
   if part.is_empty() { return none }
   own_base = @base.filter(cell => cell.year() == year)
   :percent(

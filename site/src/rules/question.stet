@@ -28,6 +28,8 @@ pub fn Measure.compares_firms(self) -> Bool { self is :comparison | :takeover }
 // The gap in points between one year's share and the next's.
 pub fn Measure.is_yearly_points(self) -> Bool { self is :share_points | :combined_points }
 
+pub fn Measure.is_change_of_share(self) -> Bool { @is_yearly_points() or self == :share_growth }
+
 pub type Unit = percent | points
 
 pub fn Measure.unit(self) -> Unit {
