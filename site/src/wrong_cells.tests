@@ -6,7 +6,8 @@ import ./rules/market { Cell, firm_cells }
 import ./rules/picks { Picks }
 import ./rules/question { Measure }
 import ./rules/samples {
-  about_alder, alder_2025, brandt_2025, corvo_2024, corvo_2025, roof_tiles, total_2024, total_2025,
+  about_alder, alder_2024, alder_2025, brandt_2025, corvo_2024, corvo_2025, roof_tiles, total_2024,
+  total_2025,
 }
 
 with test_tabs
@@ -89,4 +90,31 @@ test "so does one partner's, which is still named" {
 test "so does the wrong firm's change as a percentage, with either year added up" {
   expect keeps_arithmetic(answered(:share_growth, firms_2024, [corvo_2025, total_2025], "−6.3"))
   expect keeps_arithmetic(answered(:share_growth, [corvo_2024, total_2024], firms_2025, "−6.3"))
+}
+
+fn without_elbe(firms: [Cell]) -> List<Cell> { firms[..4] }
+
+test "a change of share as a percentage keeps the mark when a firm is missed out of a column" {
+  base = without_elbe(firms_2024)
+  expect keeps_arithmetic(answered(:share_growth, base, [alder_2025, total_2025], "23.6"))
+  expect loses_both(answered(:share_growth, base, [alder_2025, total_2025], "−95.6"))
+}
+
+test "so does a change in points, of one firm's share or of two firms'" {
+  base = without_elbe(firms_2024) + [total_2025]
+  expect keeps_arithmetic(answered(:share_points, base, [alder_2025], "5.9"))
+  tab = answered(:combined_points, base, [alder_2025, brandt_2025], "(397/1000-272/702)*100")
+  expect keeps_arithmetic(tab)
+  expect tab.has_text(css(".marks"), "0.954 points follows from the cells you chose")
+  expect tab.texts(css(".wrong-working li")) == [
+    "(310 + 87) ÷ 1000 × 100 = 39.7",
+    "(176 + 96) ÷ (176 + 96 + 240 + 190) × 100 = 38.746…",
+    "39.7 − 38.746… = 0.953…",
+  ]
+}
+
+test "the firm can be missed out of the later column, or out of both" {
+  later = without_elbe(firms_2025)
+  expect keeps_arithmetic(answered(:share_points, later + [total_2024], [alder_2024], "13.1"))
+  expect keeps_arithmetic(answered(:share_points, without_elbe(firms_2024) + later, [], "10.1"))
 }
