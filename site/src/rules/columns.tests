@@ -11,8 +11,12 @@ const choices_of_firms: List<List<Row>> = [[0], [1], [2], [4], [0, 1], [1, 3], [
 fn cells_of(rows: [Row], year: Year) -> List<Cell> { rows.map(row => Cell.sales(row, year)) }
 fn sum_of(cells: [Cell]) -> Int { cells.sum(cell => irregular().at(cell)) }
 
-// The ways to click one year's market.
-fn markets(year: Year) -> List<List<Cell>> { [[Cell.total(year)], firm_cells(year)] }
+// The ways to click one year's market: its total, its five firms, or any four of them.
+fn markets(year: Year) -> List<List<Cell>> {
+  firms = firm_cells(year)
+  fours = firms.map(missed => firms.filter(cell => cell != missed))
+  fours + [firms, [Cell.total(year)]]
+}
 
 // `rows` are the firms that are picked out in a year whose market is its total.
 data Working { measure: Measure, rows: List<Row>, before: List<Cell>, after: List<Cell> }
@@ -86,4 +90,27 @@ test "a column stands for its market in either role, in any change of share" {
       expect working.earns_mark(working.with_share_locked(year), base_year: year)
     }
   }
+}
+
+test "three firms aren't taken for a market, and nor are four that are split between the roles" {
+  measure = each(Measure.share_points, Measure.combined_points, Measure.share_growth)
+  (three, four) = (cells_of([0, 1, 2], :earlier), cells_of([0, 1, 2, 3], :earlier))
+  of_three = Working { measure, rows: [0], before: three, after: [Cell.total(:later)] }
+  for picks in [of_three.with_markets_locked(), of_three.with_share_locked(:earlier)] {
+    expect not of_three.earns_mark(picks)
+    split = Picks { ..picks, others: picks.others + four[3..] }
+    expect not Working { ..of_three, before: four }.earns_mark(split)
+  }
+}
+
+test "four firms beside their year's total are firms, and not the market" {
+  totals: List<Cell> = [Cell.total(:earlier), Cell.total(:later)]
+  working = Working {
+    measure: :share_points,
+    rows: [1, 2, 3, 4],
+    before: totals[..1],
+    after: totals[1..],
+  }
+
+  expect working.earns_mark(working.with_markets_locked())
 }
