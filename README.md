@@ -258,6 +258,9 @@ with the name and figure that "Your figures" shows. A round's tables have none.
   it would be without it, whichever firms they are.
 - In a change of share where one year's column is added up, in either role, the firms that are picked out
   in the other year are the ones meant in both. If both are added up, the sentence's own firms are meant.
+- In a change of share, four firms of one year, clicked in one role without that year's total, stand for
+  that year's market, at their own sum. The cells are still wrong. The firm that was missed may be one
+  that's meant, and its sales are then set against the other four's.
 - Another kind of calculation doesn't keep that mark. So working out points when a percentage is
   asked for, on the wrong cells, loses both marks. In a takeover or a comparison, no wrong figure earns
   it when the base is just a whole market, as a total, as five firms or as both. Its slip is still named.

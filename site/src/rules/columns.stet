@@ -1,14 +1,19 @@
 // Follows a change of share through when a year's market was added up from its column. A cell can't
 // be clicked twice, so a column doesn't show whose share of it was taken.
 import ./calculation { Calculation }
-import ./market { Cell, Row, Year, firm_cells }
+import ./market { Cell, Row, Year, firm_cells, firm_count }
 import ./picks { Picks }
 import ./question { Question }
 
-// The cells that were added up for a year's market, which are all in one role.
+// The cells that were added up for a year's market, which are all in one role. One firm may have
+// been missed out, unless the total was clicked too, since four firms could then be a share of
+// that.
 pub fn column_in(picks: Picks, year: Year) -> List<Cell>? {
   (firms, total) = (firm_cells(year), Cell.total(year))
-  role = try [picks.base, picks.others].first_where(cells => firms.all(cell => cells.has(cell)))
+  fewest = if picks.all().has(total) { firm_count } else { firm_count - 1 }
+  role = try [picks.base, picks.others].first_where(
+    cells => firms.count(cell => cells.has(cell)) >= fewest
+  )
   (firms + [total]).filter(cell => role.has(cell))
 }
 

@@ -1,8 +1,9 @@
+import ./market { firm_cells }
 import ./picks { needed_picks }
 import ./question { Measure }
 import ./samples {
   about_alder, alder_2024, alder_2025, cement, corvo_2024, corvo_2025, irregular, tenths,
-  ways_to_click,
+  total_2025, ways_to_click,
 }
 
 fn with_right_cells(measure: Measure, figure: Figure) -> Diagnosis? {
@@ -68,7 +69,15 @@ test "any one slip that spoils the figure is explained" (market: Market, questio
   }
 }
 
-test "a calculation with no name keeps to the clicked cells" (
+// In a change of share, four firms stand for their market even if the fifth is one that's meant.
+fn is_missed_from_column(cell: Cell, picks: Picks, question: Question) -> Bool {
+  rest = firm_cells(cell.year()).filter(other => other != cell)
+  question.measure is :share_points | :combined_points | :share_growth
+    and cell is :sales(_, _)
+    and (rest.all(other => picks.base.has(other)) or rest.all(other => picks.others.has(other)))
+}
+
+test "a calculation with no name keeps to the clicked cells, but for a firm that a column missed" (
   market: Market,
   question: Question,
   picks: Picks,
@@ -77,7 +86,16 @@ test "a calculation with no name keeps to the clicked cells" (
   figure = Figure.rounded(exact, 2)
   if figure.is_rounding_of(question.answer(market)) { return }
   found = diagnose(market, question, picks, figure) else panic("not found")
-  expect found.slips.size == 1 or found.calculation.cells().all(cell => picks.all().has(cell))
+  expect found.slips.size == 1 or found.calculation.cells().all(cell => {
+    picks.all().has(cell) or is_missed_from_column(cell, picks, question)
+  })
+}
+
+test "the sentence's own firm can be the one that a column missed" {
+  picks = Picks { base: firm_cells(:earlier)[1..] + [total_2025], others: [alder_2025] }
+  found = diagnose(cement(), about_alder(:share_points), picks, tenths(-10)) else panic("not found")
+  expect found.calculation.steps(cement())[1..]
+    == ["100 ÷ (60 + 173 + 130 + 37) × 100 = 25", "24 − 25 = −1"]
 }
 
 test "clicked cells that amount to a known slip get its name, however they were clicked" {
