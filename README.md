@@ -59,10 +59,11 @@ These gaps apply to all the rules:
   gets full marks. It earns the mark for arithmetic just when the cells were wrong and it matches the
   one calculation that the page makes from those cells, unless the page finds that they give points for
   a percentage. It never earns it in a takeover or a comparison whose base is just one year's total, or
-  just that year's five firms.
-- Proved: that calculation never divides euros by a share or a share by euros, or takes one from the other.
-- Not proved: that this calculation is the right sum on your cells. Some cases are tested, and
-  [REVIEWS.md](REVIEWS.md) has two where it isn't, so that a faultless sum loses the mark.
+  just one year's five firms.
+- Proved: that calculation never divides euros by a share or a share by euros, or takes one from the
+  other.
+- Only tested: that the page finds a calculation wherever [the rules below](#arithmetic-on-the-wrong-cells)
+  give one, and that it's the one that they give. A change of share is tested against a plain model.
 - Proved: a draft's verdict is marked by whether the draft is right to the nearest whole number. Each
   score counts its own kind of mark.
 - Only tested: that [the table below](#the-cells-that-earn-the-mark) lists the accepted ways correctly,
@@ -142,7 +143,8 @@ These gaps apply to all the rules:
   has its answer's figure and value, right or wrong.
 - Proved, as above: no step changes an earlier answer, and the mark for cells depends only on the cells.
 - Only tested: that the unrounded value is what your sum came to, that a key in a sum is read as that
-  value, that each key is drawn under the right name, and that a press only adds to the sum.
+  value, that each key is drawn under the right name, that a press only adds to the sum, and that the
+  form advises a sum wherever the answer will be carried.
 
 A saved drill is checked at run time, as it's read, for such things as five firms, sales in range and
 no slip listed twice. One that fails gives way to a new drill. Nothing checks that a drill which was
@@ -150,8 +152,9 @@ edited by hand could have been played.
 
 ## The cells that earn the mark
 
-These are all the accepted ways. The sentence is about Alder, and Brandt is its partner, rival or
-target. The years are 2024 and 2025, and a sentence about one year is shown for 2025.
+These are all the accepted ways. No other earns the mark, even a sound one such as the total less the
+rivals. The sentence is about Alder, and Brandt is its partner, rival or target. The years are 2024 and
+2025, and a sentence about one year is shown for 2025.
 
 | The sentence gives | Base | Other cells |
 |-|-|-|
@@ -184,6 +187,28 @@ target. The years are 2024 and 2025, and a sentence about one year is shown for 
 | | all five firms of 2025 | none |
 
 Wrong cells are corrected to the nearest way that has the same base, or else to the sentence's first.
+
+## Arithmetic on the wrong cells
+
+The right calculation on the wrong cells loses the mark for cells, and keeps the one for arithmetic.
+The page makes one calculation from your clicks, by these rules.
+
+- If the clicks show the money that the sentence measures, in either year, it's that money over the
+  locked base. Otherwise it sets the other cells against the base, where firms with one total are a share.
+- In a takeover or a comparison, one total beside the firms cancels out, in either role. If both roles
+  have a firm, that's so whichever firms they are. In the points that a deal adds, the buyer cancels out
+  beside another cell.
+- In a change of share where one year's column is added up, in either role, the firms that are picked out
+  in the other year are the ones meant in both. If both are added up, the sentence's own firms are meant.
+- In a change of share, four firms of one year, clicked in one role without that year's total, stand for
+  that year's market, at their own sum. The firm that was missed may be one that's meant, and its sales
+  are then set against the other four's.
+- Another kind of calculation doesn't keep the mark. So working out points when a percentage is asked
+  for, on the wrong cells, loses both marks. In a takeover or a comparison, no wrong figure keeps it when
+  the base is a whole market, as a total or as five firms, even with a total beside those. A slip is still
+  named and recorded.
+- Where clicks fit none of these rules, the page doesn't guess further, so even a faultless sum can lose
+  both marks. Three firms aren't taken for a market, and euros are never set against a share.
 
 ## Merger notes
 
@@ -242,28 +267,14 @@ with the name and figure that "Your figures" shows. A round's tables have none.
   "per cent". Points are "percentage points", "points", "pts", each of those in the singular, or "pp".
   The other unit is refused, with a message that says which the sentence asks for, and nothing is
   marked or recorded. That goes for "(4%)" too, and a number with both units is always refused.
-- Inside a sum, even "0.04 × 100%", all these units are ignored.
+- Inside a sum, even "0.04 × 100%", all these units are ignored. So 100% in a sum counts as 100.
+- A number in brackets is rounded as a sum is, so (76) is judged as 76.0.
+- On a phone, a long sum can run past its field.
 - The change in a combined share has the slips of one firm's change in points, with the pair taken as
   one firm, and "One firm left out". So rounding early there means rounding each year's combined share.
 - The points that a deal adds have five slips: "A percentage given as points", "The new share, not the
   change", "Read from the wrong year", "The other year's market total" and "Not multiplied by 100".
 - A draft is right if it's right to the nearest whole number. A false one is at least 3 out.
-- The right calculation on the wrong cells loses the mark for cells, and keeps the one for
-  arithmetic. If the clicks show the money that the sentence measures, in either year, that
-  calculation is the money over the locked base. In a takeover or a comparison, one total beside the
-  firms then cancels out, in either role, and so does the buyer beside another cell in the points that
-  a deal adds. Otherwise it sets the other cells against the base, unless one of those is in euros and
-  the other is a share.
-- In a takeover or a comparison with a firm in each role, one total in either role leaves that mark as
-  it would be without it, whichever firms they are.
-- In a change of share where one year's column is added up, in either role, the firms that are picked out
-  in the other year are the ones meant in both. If both are added up, the sentence's own firms are meant.
-- In a change of share, four firms of one year, clicked in one role without that year's total, stand for
-  that year's market, at their own sum. The cells are still wrong. The firm that was missed may be one
-  that's meant, and its sales are then set against the other four's.
-- Another kind of calculation doesn't keep that mark. So working out points when a percentage is
-  asked for, on the wrong cells, loses both marks. In a takeover or a comparison, no wrong figure earns
-  it when the base is just a whole market, as a total, as five firms or as both. Its slip is still named.
 - The search tries a shaped table's own slip, a whole number that's a hundredth of the answer, each
   other slip, the right sum on the clicked cells, pairs of slips, and other short arrangements of up
   to four clicked cells. A match can be a coincidence, so the page says "may have".
@@ -274,19 +285,22 @@ with the name and figure that "Your figures" shows. A round's tables have none.
 - A wrong figure doesn't pass a shaped table, even if it earns the mark for arithmetic. The right
   figure with wrong cells or a wrong verdict neither adds to the count nor restarts it, and the note
   about the table says why. A pass that's already saved stays, however it was earned.
+- A save that can't be read gives way to a new drill, without a message.
+- Marks aren't saved, so the answers in a saved round or note are marked by today's rules.
 - A drill that was saved before the two newest sentences finishes its turn of the old eight first.
 - A reload keeps the clicked cells, but not a half-typed sum or a verdict that hasn't been checked.
 
 ## The code
 
 site/src/rules/ has the rules and their claims, with no vars or views, and drill.stet there ties them
-together, with note.stet for a merger note and carried.stet for its keys. site/src/words/ has the
-sentences and the advice, site/src/views/ draws the page, and site/src/session.stet keeps the drill in the
-browser. saved/ records the layout of what's kept.
+together, with note.stet for a merger note and carried.stet for its keys. picks.stet and columns.stet
+follow wrong cells through. site/src/words/ has the sentences and the advice, site/src/views/ draws the
+page, and site/src/session.stet keeps the drill in the browser. saved/ records the layout of what's kept.
 
 Among the rules, sound_cells.stet gives the accepted ways to click, and meaning.stet gives what a
-calculation comes to by school arithmetic. Both are only for the claims, and slip.tests has a plain
-model of the slips. Each says again what some code does, on purpose, so don't merge it with that code.
+calculation comes to by school arithmetic. Both are only for the claims. slip.tests has a plain model
+of the slips, and columns.tests has one of a change of share. Each says again what some code does, on
+purpose, so don't merge it with that code.
 
 It uses Stet's look, extra/data_table, the dialog and tooltips widgets and the icons. It leaves
 extra/data_table/grid, which selects one block of cells, since the drill picks scattered cells in two

@@ -1,5 +1,8 @@
 # Reviews
 
+The bugs below have since been fixed, and the owner has answered the questions. README.md has the rules
+and limits as they are today.
+
 ## 2027-01-08, at 515339e
 
 I found two bugs, both in the mark for arithmetic on wrong cells. I found no panic, no lost work, and
