@@ -88,16 +88,22 @@ proof fn the_fraction_has_those_terms(question: Question, market: Market) {
     cases question.measure
   }
 
-  if question.measure == :share_growth { a_change_of_fraction(question.firm, market) }
+  if question.measure == :share_growth { a_change_of_fraction(question, market) }
   if question.measure == :combined_points { a_change_of_combined_share(question, market) }
 }
 
-proof fn a_change_of_fraction(firm: Row, market: Market) {
+proof fn a_change_of_fraction(question: Question, market: Market) {
+  require question.measure == :share_growth
+
+  spec firm = question.firm
   spec before = Calculation.quotient(:cell(:sales(firm, :earlier)), :cell(:total(:earlier)))
   spec after = Calculation.quotient(:cell(:sales(firm, :later)), :cell(:total(:later)))
   spec from = market.at(:sales(firm, :earlier)) * market.at(:total(:later))
   spec to = market.at(:sales(firm, :later)) * market.at(:total(:earlier))
-  claim comes_to_fraction(:quotient(:minus(after, before), before), market, to - from, from)
+  spec change = Calculation.quotient(:minus(after, before), before)
+  claim identical(calculation_with(question, [:unscaled]), change)
+    and terms(question, market) == (to - from, from)
+  claim comes_to_fraction(change, market, to - from, from)
 }
 
 proof fn a_change_of_combined_share(question: Question, market: Market) {
