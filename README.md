@@ -195,6 +195,9 @@ The page makes one calculation from your clicks, by these rules.
 
 - If the clicks show the money that the sentence measures, in either year, it's that money over the
   locked base. Otherwise it sets the other cells against the base, where firms with one total are a share.
+- A percentage change is then the other cells less the base, unless the base has the subject's own later
+  sales. So with the wrong firm and the later year as the base, it's earlier less later. With an added-up
+  column, it's always later less earlier.
 - In a takeover or a comparison, one total beside the firms cancels out, in either role. If both roles
   have a firm, that's so whichever firms they are. In the points that a deal adds, the buyer cancels out
   beside another cell.
