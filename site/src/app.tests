@@ -1,11 +1,11 @@
 import test_tabs { css, open_tab, role, wait }
 import ./driving {
-  answer_with, check, marks_shown, open_on, open_with, pick, pick_for_growth, pick_for_share_growth,
-  play,
+  answer_with, check, click_cells, label_of, marks_shown, open_on, open_with, pick, pick_for_growth,
+  pick_for_share_growth, play,
 }
 import ./rules/exercise { Exercise }
 import ./rules/question { Question }
-import ./rules/samples { cement }
+import ./rules/samples { alder_2024, alder_2025, cement, corvo_2025, elbe_2025, total_2025 }
 
 with test_tabs
 
@@ -14,6 +14,21 @@ test "the table shows each firm's sales, and totals that add up" {
   expect tab.texts(css(".sales th")) == ["Firm", "2024", "2025"]
   expect tab.texts(css(".sales td")).join(" ")
     == "Alder 100 150 Brandt 60 45 Corvo 173 221 Dunmore 130 141 Elbe 37 68 Market total 500 625"
+}
+
+test "each cell's button is named by its row, its year and its sales" {
+  tab = open_on(:growth)
+  names = [1, 2, 3, 4, 5, 6].flat_map(row => {
+    [2, 3].map(
+      column => tab.name_of(css(".sales tr:nth-child({row}) td:nth-child({column}) .cell"))
+    )
+  })
+
+  expect names == [
+    "Alder 2024: 100", "Alder 2025: 150", "Brandt 2024: 60", "Brandt 2025: 45", "Corvo 2024: 173",
+    "Corvo 2025: 221", "Dunmore 2024: 130", "Dunmore 2025: 141", "Elbe 2024: 37", "Elbe 2025: 68",
+    "Market total 2024: 500", "Market total 2025: 625",
+  ]
 }
 
 test "a first visit invents a table whose totals add up" {
@@ -27,7 +42,7 @@ test "a first visit invents a table whose totals add up" {
 test "the base can be changed until it's locked" {
   tab = open_on(:growth)
   expect tab.is_disabled("Lock in the base")
-  for cell in ["Alder 2025: 150", "Alder 2024: 100", "Alder 2025: 150"] { tab.click(cell) }
+  click_cells(tab, [alder_2025, alder_2024, alder_2025])
   tab.click("Lock in the base")
   tab.reload()
   expect not tab.is_visible("Lock in the base")
@@ -38,7 +53,7 @@ test "there's nowhere to calculate until the base is locked" {
   tab = open_on(:growth)
   expect not tab.is_visible("Your figure")
   pick_for_growth(tab)
-  expect tab.is_visible("Your figure") and tab.is_disabled("Alder 2024: 100")
+  expect tab.is_visible("Your figure") and tab.is_disabled(label_of(tab, alder_2024))
 }
 
 test "the cells and the arithmetic get separate marks" {
@@ -48,7 +63,7 @@ test "the cells and the arithmetic get separate marks" {
   expect marks_shown(slipped_sum) == ["Cells: right", "Arithmetic: wrong"]
 
   wrong_base = open_on(:growth)
-  pick(wrong_base, ["Alder 2025: 150"], ["Alder 2024: 100"])
+  pick(wrong_base, [alder_2025], [alder_2024])
   check(wrong_base, "33.3")
   expect marks_shown(wrong_base) == ["Cells: wrong", "Arithmetic: right"]
 }
@@ -68,7 +83,7 @@ test "a fraction that's right to its places is still right after the key for × 
     question: Question { measure: :takeover, firm: 2, other: 4 },
   })
 
-  pick(tab, ["Corvo 2025: 221"], ["Elbe 2025: 68"])
+  pick(tab, [corvo_2025], [elbe_2025])
   tab.type("Your figure", "0.31")
   tab.click("× 100")
   tab.click("Check")
@@ -77,10 +92,10 @@ test "a fraction that's right to its places is still right after the key for × 
 
 test "a half-filled answer isn't marked, and says what it lacks" {
   tab = open_on(:growth, draft: 50)
-  pick(tab, ["Alder 2024: 100"], [])
+  pick(tab, [alder_2024], [])
   check(tab, "50")
   expect tab.texts(css("form [role=alert]")) == ["Click the other cells that you used."]
-  tab.click("Alder 2025: 150")
+  click_cells(tab, [alder_2025])
   for (typed, complaint) in [
     ("", "Type your figure."),
     ("5/0", "That divides by zero."),
@@ -112,7 +127,7 @@ test "the next exercise starts clean" {
   check(tab, "50")
   tab.click("Next")
   expect tab.count(css(".cell[aria-pressed=true]")) == 0
-  pick(tab, [css("tr:last-child td:last-child .cell")], [])
+  pick(tab, [total_2025], [])
   expect tab.value("Your figure") == ""
 }
 

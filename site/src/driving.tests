@@ -4,16 +4,19 @@ import test_tabs { BrowserTab, css, open_tab }
 import ./rules/drill { Drill }
 import ./rules/exercise { Exercise }
 import ./rules/figure { Figure }
+import ./rules/market { Cell, Market }
 import ./rules/method { calculation_with }
 import ./rules/paragraph { Paragraph }
-import ./rules/picks { Picks, needed_picks }
+import ./rules/picks { needed_picks }
 import ./rules/question { Measure }
-import ./rules/samples { about_alder, alder_buys_brandt, cement }
+import ./rules/samples {
+  about_alder, alder_2024, alder_2025, alder_buys_brandt, cement, total_2024, total_2025,
+}
 import ./rules/slip { Slip }
 
-// Opens the page on a question about the sample table.
-pub fn open_on(measure: Measure, draft: Int? = none) -> BrowserTab {
-  open_with(Exercise { market: cement(), question: about_alder(measure), draft })
+// Opens the page on a question about Alder, in a sample table.
+pub fn open_on(measure: Measure, draft: Int? = none, market: Market = cement()) -> BrowserTab {
+  open_with(Exercise { market, question: about_alder(measure), draft })
 }
 
 pub fn open_with(exercise: Exercise) -> BrowserTab {
@@ -23,25 +26,45 @@ pub fn open_with(exercise: Exercise) -> BrowserTab {
   tab
 }
 
-pub fn pick(tab: BrowserTab, base: [Str], others: [Str]) {
-  for cell in base { tab.click(cell) }
-  tab.click("Lock in the base")
-  for cell in others { tab.click(cell) }
+// The name of a cell's button in the table that's being worked, such as "Alder 2024: 100".
+pub fn label_of(tab: BrowserTab, cell: Cell) -> Text {
+  market = showing(tab).market
+  "{market.cell_name(cell)}: {market.at(cell)}"
 }
 
-pub fn pick_for_growth(tab: BrowserTab) { pick(tab, ["Alder 2024: 100"], ["Alder 2025: 150"]) }
+pub fn click_cells(tab: BrowserTab, cells: [Cell]) {
+  for cell in cells { tab.click(label_of(tab, cell)) }
+}
+
+pub fn pick(tab: BrowserTab, base: [Cell], others: [Cell]) {
+  click_cells(tab, base)
+  tab.click("Lock in the base")
+  click_cells(tab, others)
+}
+
+pub fn pick_for_growth(tab: BrowserTab) { pick(tab, [alder_2024], [alder_2025]) }
 
 pub fn pick_for_share_growth(tab: BrowserTab) {
-  pick(
-    tab,
-    ["Alder 2024: 100", "Market total 2024: 500"],
-    ["Alder 2025: 150", "Market total 2025: 625"],
-  )
+  pick(tab, [alder_2024, total_2024], [alder_2025, total_2025])
 }
 
 pub fn check(tab: BrowserTab, figure: Str) {
   tab.type("Your figure", figure)
   tab.click(css("form button.primary"))
+}
+
+// Opens the page on a blank about Alder, and fills it in.
+pub fn answered(
+  market: Market,
+  measure: Measure,
+  base: [Cell],
+  others: [Cell],
+  typed: Str,
+) -> BrowserTab {
+  tab = open_on(measure, market: market)
+  pick(tab, base, others)
+  check(tab, typed)
+  tab
 }
 
 pub fn marks_shown(tab: BrowserTab) -> List<Text> {
@@ -58,19 +81,15 @@ fn showing(tab: BrowserTab) -> Exercise {
   saved_drill(tab).work()?.exercise else panic("nothing is being worked")
 }
 
-pub fn pick_cells(tab: BrowserTab, picks: Picks) {
-  market = showing(tab).market
-  for cell in picks.base { tab.click("{market.cell_name(cell)}: {market.at(cell)}") }
-  tab.click("Lock in the base")
-  for cell in picks.others { tab.click("{market.cell_name(cell)}: {market.at(cell)}") }
+pub fn pick_needed(tab: BrowserTab) {
+  needed = needed_picks(showing(tab).question)
+  pick(tab, needed.base, needed.others)
 }
-
-pub fn pick_needed(tab: BrowserTab) { pick_cells(tab, needed_picks(showing(tab).question)) }
 
 // Picks the needed cells in each other's roles.
 pub fn pick_swapped(tab: BrowserTab) {
   needed = needed_picks(showing(tab).question)
-  pick_cells(tab, Picks { base: needed.others, others: needed.base })
+  pick(tab, needed.others, needed.base)
 }
 
 // Gives the figure that these slips lead to, and a verdict if there's a draft.

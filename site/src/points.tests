@@ -1,26 +1,15 @@
 // The sentences that give a merger's figures in points, as they come up in a round.
 import test_tabs { BrowserTab, css }
-import ./driving { check, marks_shown, open_with, pick }
-import ./rules/exercise { Exercise }
-import ./rules/question { Measure }
-import ./rules/samples { about_alder, roof_tiles }
+import ./driving { check, click_cells, marks_shown, open_on, pick }
+import ./rules/samples {
+  alder_2024, alder_2025, brandt_2024, brandt_2025, firms_2025, roof_tiles, total_2024, total_2025,
+}
 
 with test_tabs
 
-const total_2024 = "Market total 2024: 800"
-const total_2025 = "Market total 2025: 1000"
-
-fn open_blank(measure: Measure) -> BrowserTab {
-  open_with(Exercise { market: roof_tiles(), question: about_alder(measure) })
-}
-
 fn pick_for_combined_points() -> BrowserTab {
-  tab = open_blank(:combined_points)
-  pick(
-    tab,
-    [total_2024, total_2025],
-    ["Alder 2024: 176", "Brandt 2024: 96", "Alder 2025: 310", "Brandt 2025: 87"],
-  )
+  tab = open_on(:combined_points, market: roof_tiles())
+  pick(tab, [total_2024, total_2025], [alder_2024, brandt_2024, alder_2025, brandt_2025])
   tab
 }
 
@@ -47,19 +36,8 @@ test "a change in a combined share is asked in points, and shown with its workin
 }
 
 test "one of a combined share's totals can be added up" {
-  tab = open_blank(:combined_points)
-  pick(
-    tab,
-    [
-      total_2024,
-      "Alder 2025: 310",
-      "Brandt 2025: 87",
-      "Corvo 2025: 281",
-      "Dunmore 2025: 204",
-      "Elbe 2025: 118",
-    ],
-    ["Alder 2024: 176", "Brandt 2024: 96"],
-  )
+  tab = open_on(:combined_points, market: roof_tiles())
+  pick(tab, [total_2024] + firms_2025, [alder_2024, brandt_2024])
   check(tab, "5.7")
   expect marks_shown(tab) == ["Cells: right", "Arithmetic: right"]
 }
@@ -76,11 +54,11 @@ test "the slips in a change of combined share are named" {
 }
 
 test "the points that a deal adds can be worked with the buyer's sales, or without" {
-  tab = open_blank(:takeover_points)
+  tab = open_on(:takeover_points, market: roof_tiles())
   expect tab.texts(css(".claim"))
     == ["On 2025 sales, buying Brandt would add ___ percentage points to Alder’s share."]
-  pick(tab, [total_2025], ["Brandt 2025: 87"])
-  if each(false, true) { tab.click("Alder 2025: 310") }
+  pick(tab, [total_2025], [brandt_2025])
+  if each(false, true) { click_cells(tab, [alder_2025]) }
   check(tab, "8.7")
   expect marks_shown(tab) == ["Cells: right", "Arithmetic: right"]
   expect tab.count(css(".mistaken")) == 0
@@ -98,15 +76,15 @@ test "the points that a deal adds can be worked with the buyer's sales, or witho
 test "the slips in the points that a deal adds are named" {
   (typed, slip) =
     each(("39.7", "The new share, not the change."), ("12", "Read from the wrong year."))
-  tab = open_blank(:takeover_points)
-  pick(tab, [total_2025], ["Brandt 2025: 87"])
+  tab = open_on(:takeover_points, market: roof_tiles())
+  pick(tab, [total_2025], [brandt_2025])
   check(tab, typed)
   expect tab.texts(css(".wrong-working strong")) == [slip]
 }
 
 test "the buyer isn't the base of the points that a deal adds" {
-  tab = open_blank(:takeover_points)
-  pick(tab, ["Alder 2025: 310"], ["Brandt 2025: 87"])
+  tab = open_on(:takeover_points, market: roof_tiles())
+  pick(tab, [alder_2025], [brandt_2025])
   check(tab, "8.7")
   expect marks_shown(tab) == ["Cells: wrong", "Arithmetic: right"]
 }

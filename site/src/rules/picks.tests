@@ -1,8 +1,8 @@
 import ./market { Market }
 import ./question { Measure }
 import ./samples {
-  about_alder, alder_2024, alder_2025, brandt_2024, brandt_2025, cement, corvo_2025, total_2024,
-  total_2025, ways_to_click,
+  about_alder, alder_2024, alder_2025, brandt_2024, brandt_2025, cement, corvo_2025, firms_2024,
+  firms_2025, total_2024, total_2025, ways_to_click,
 }
 
 test "the needed cells are right, and are just those in the working" (question: Question) {
@@ -72,7 +72,6 @@ test "a longer way round is right too" {
 
 // README.md's table of the accepted ways, each as its base and its other cells.
 fn accepted(measure: Measure) -> List<(List<Cell>, List<Cell>)> {
-  (firms_2024, firms_2025) = (firm_cells(:earlier), firm_cells(:later))
   match measure {
     :share => [([total_2025], [alder_2025]), (firms_2025, [])]
     :combined_share => [([total_2025], [alder_2025, brandt_2025]), (firms_2025, [])]

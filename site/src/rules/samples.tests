@@ -66,8 +66,11 @@ pub const brandt_2024 = Cell.sales(1, :earlier)
 pub const brandt_2025 = Cell.sales(1, :later)
 pub const corvo_2024 = Cell.sales(2, :earlier)
 pub const corvo_2025 = Cell.sales(2, :later)
+pub const elbe_2025 = Cell.sales(4, :later)
 pub const total_2024 = Cell.total(:earlier)
 pub const total_2025 = Cell.total(:later)
+pub const firms_2024 = firm_cells(:earlier)
+pub const firms_2025 = firm_cells(:later)
 
 pub fn tenths(units: Int) -> Figure { Figure { units: Integer.from_int(units), places: 1 } }
 

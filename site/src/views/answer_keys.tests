@@ -4,7 +4,7 @@ import ../driving {
   answer_with, give_answer, give_figures, open_on, open_on_note, open_with_note, pick, pick_needed,
   saved_drill,
 }
-import ../rules/samples { alder_buys_brandt }
+import ../rules/samples { alder_2024, alder_buys_brandt, brandt_2024, total_2024, total_2025 }
 
 with test_tabs
 
@@ -105,11 +105,7 @@ test "a key that's pressed alone has no unit to be refused for, and is marked li
 test "a key picks no cell" {
   tab = open_on_note()
   give_figures(tab, [first_sum])
-  pick(
-    tab,
-    ["Market total 2024: 800", "Market total 2025: 1000"],
-    ["Alder 2024: 176", "Brandt 2024: 96"],
-  )
+  pick(tab, [total_2024, total_2025], [alder_2024, brandt_2024])
   before = saved_drill(tab)
   expect_change(tab, "rose by 5.7 percentage points")
   expect saved_drill(tab) == before and tab.count(css(".cell[aria-pressed=true]")) == 4

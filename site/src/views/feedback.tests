@@ -1,10 +1,12 @@
 import test_tabs { BrowserTab, css }
 import ../driving {
-  check, marks_shown, open_on, open_with, pick, pick_for_growth, pick_for_share_growth,
+  answered, check, marks_shown, open_on, pick, pick_for_growth, pick_for_share_growth,
 }
-import ../rules/exercise { Exercise }
-import ../rules/question { Measure }
-import ../rules/samples { about_alder, cement }
+import ../rules/market { Cell }
+import ../rules/samples {
+  alder_2024, alder_2025, brandt_2025, cement, corvo_2025, elbe_2025, firms_2025, total_2024,
+  total_2025,
+}
 
 with test_tabs
 
@@ -46,7 +48,7 @@ test "a right answer has no correction" {
 
 test "the table shows which cells were wrong, but only afterwards" {
   tab = open_on(:combined_share)
-  pick(tab, ["Market total 2024: 500"], ["Alder 2025: 150", "Corvo 2025: 221"])
+  pick(tab, [total_2024], [alder_2025, corvo_2025])
   expect tab.texts(css(".role-base span")) == ["500"] and tab.count(css(".mistaken")) == 0
   check(tab, "74.2")
   expect tab.texts(css(".mistaken span")) == ["45", "221", "500", "625"]
@@ -79,14 +81,14 @@ test "a true draft stands, even if it was failed" {
 
 test "the answer is shown to as many places as were typed" {
   tab = open_on(:comparison)
-  pick(tab, ["Brandt 2025: 45"], ["Alder 2025: 150"])
+  pick(tab, [brandt_2025], [alder_2025])
   check(tab, "233.30")
   expect tab.has_text(css(".marks"), "You gave 233.30%, and the answer is 233.33%.")
 }
 
 test "part of a base, or the wrong cell to set against it, loses the mark for cells and says so" {
   partial = open_on(:share_growth)
-  pick(partial, ["Alder 2024: 100"], ["Alder 2025: 150", "Market total 2025: 625"])
+  pick(partial, [alder_2024], [alder_2025, total_2025])
   check(partial, "20")
   expect marks_shown(partial) == ["Cells: wrong", "Arithmetic: right"]
   expect partial.is_visible("The right figure, but look again")
@@ -94,7 +96,7 @@ test "part of a base, or the wrong cell to set against it, loses the mark for ce
     == ["Cells. That was only part of the base.", "Arithmetic. 20% is right."]
 
   wrong_row = open_on(:share)
-  pick(wrong_row, ["Market total 2025: 625"], ["Brandt 2025: 45"])
+  pick(wrong_row, [total_2025], [brandt_2025])
   check(wrong_row, "7.2")
   expect marks_shown(wrong_row) == ["Cells: wrong", "Arithmetic: right"]
   expect wrong_row.is_visible("That figure would need a correction")
@@ -102,23 +104,12 @@ test "part of a base, or the wrong cell to set against it, loses the mark for ce
   expect wrong_row.texts(css(".claim del")) == ["Alder had 7.2% of the market in 2025."]
 }
 
-const firms_2025: List<Str> = [
-  "Alder 2025: 150", "Brandt 2025: 45", "Corvo 2025: 221", "Dunmore 2025: 141", "Elbe 2025: 68",
-]
-
 test "a total that's added up from its column isn't shown as a mistake" {
   tab = open_on(:share)
   pick(tab, firms_2025, [])
   check(tab, "24")
   expect marks_shown(tab) == ["Cells: right", "Arithmetic: right"]
   expect tab.count(css(".mistaken")) == 0
-}
-
-fn answered(measure: Measure, base: [Str], others: [Str], figure: Str) -> BrowserTab {
-  tab = open_on(measure)
-  pick(tab, base, others)
-  check(tab, figure)
-  tab
 }
 
 fn expect_full_marks(tab: BrowserTab) {
@@ -131,39 +122,47 @@ fn expect_wrong_cells(tab: BrowserTab) {
 }
 
 test "for points, one total may be clicked and the other added up in full" {
-  base = firms_2025 + ["Market total 2024: 500"]
-  expect_full_marks(answered(:share_points, base, ["Alder 2024: 100"], "4"))
+  base = firms_2025 + [total_2024]
+  expect_full_marks(answered(cement(), :share_points, base, [alder_2024], "4"))
 
-  without_elbe = base.filter(cell => cell != "Elbe 2025: 68")
-  expect_wrong_cells(answered(:share_points, without_elbe, ["Alder 2024: 100"], "4"))
+  without_elbe = base.filter(cell => cell != elbe_2025)
+  expect_wrong_cells(answered(cement(), :share_points, without_elbe, [alder_2024], "4"))
 }
 
 test "so it may for a percentage change in a share" {
-  base: List<Str> = ["Alder 2024: 100", "Market total 2024: 500"]
-  expect_full_marks(answered(:share_growth, base, firms_2025, "20"))
+  base: List<Cell> = [alder_2024, total_2024]
+  expect_full_marks(answered(cement(), :share_growth, base, firms_2025, "20"))
 
-  without_elbe = answered(:share_growth, base, firms_2025[..4], "20")
+  without_elbe = answered(cement(), :share_growth, base, firms_2025[..4], "20")
   expect_wrong_cells(without_elbe)
   expect without_elbe.texts(css(".mistaken > *")) == ["missed", "68"]
 }
 
 test "a takeover may have its year's total among the other cells" {
-  (alder, brandt, total) = ("Alder 2025: 150", "Brandt 2025: 45", "Market total 2025: 625")
-  expect_full_marks(answered(:takeover, [alder], [brandt, total], "30"))
-  expect_wrong_cells(answered(:takeover, [alder], [brandt, "Market total 2024: 500"], "30"))
-  expect_wrong_cells(answered(:takeover, [total], [alder, brandt], "30"))
+  expect_full_marks(answered(cement(), :takeover, [alder_2025], [brandt_2025, total_2025], "30"))
+  expect_wrong_cells(answered(cement(), :takeover, [alder_2025], [brandt_2025, total_2024], "30"))
+  expect_wrong_cells(answered(cement(), :takeover, [total_2025], [alder_2025, brandt_2025], "30"))
 }
 
 test "so may a comparison, and then a slip on the base loses only the mark for cells" {
-  (alder, brandt, total) = ("Alder 2025: 150", "Brandt 2025: 45", "Market total 2025: 625")
-  expect_full_marks(answered(:comparison, [brandt], [alder, total], "233.3"))
-  expect_wrong_cells(answered(:comparison, [alder], [brandt, total], "(24 - 7.2) / 24 * 100"))
+  expect_full_marks(
+    answered(cement(), :comparison, [brandt_2025], [alder_2025, total_2025], "233.3")
+  )
+  expect_wrong_cells(
+    answered(
+      cement(),
+      :comparison,
+      [alder_2025],
+      [brandt_2025, total_2025],
+      "(24 - 7.2) / 24 * 100",
+    )
+  )
 }
 
 test "dividing by the rivals is named when the rivals themselves were clicked" {
   tab = open_on(:share)
-  rivals = ["Brandt 2025: 45", "Corvo 2025: 221", "Dunmore 2025: 141", "Elbe 2025: 68"]
-  pick(tab, rivals, ["Alder 2025: 150"])
+  rivals = firms_2025.filter(cell => cell != alder_2025)
+  pick(tab, rivals, [alder_2025])
   check(tab, "31.6")
   expect tab.texts(css(".wrong-working strong")) == ["Divided by the rivals alone."]
   expect tab.texts(css(".watch-list b")) == ["Divided by the rivals alone"]
@@ -171,12 +170,12 @@ test "dividing by the rivals is named when the rivals themselves were clicked" {
 
 test "a faultless sum on the wrong base loses only the mark for cells" {
   merged = open_on(:takeover)
-  pick(merged, ["Alder 2025: 150", "Brandt 2025: 45"], [])
+  pick(merged, [alder_2025, brandt_2025], [])
   check(merged, "45 / (150 + 45) * 100")
   expect marks_shown(merged) == ["Cells: wrong", "Arithmetic: right"]
 
   whole_market = open_on(:growth)
-  pick(whole_market, ["Market total 2024: 500"], ["Alder 2024: 100", "Alder 2025: 150"])
+  pick(whole_market, [total_2024], [alder_2024, alder_2025])
   check(whole_market, "(150 - 100) / 500 * 100")
   expect marks_shown(whole_market) == ["Cells: wrong", "Arithmetic: right"]
 }
@@ -184,8 +183,8 @@ test "a faultless sum on the wrong base loses only the mark for cells" {
 test "2 for 200% is named and recorded as not multiplied by 100" {
   var market = cement()
   market.firms[0].later = 300
-  tab = open_with(Exercise { market, question: about_alder(:growth) })
-  pick(tab, ["Alder 2024: 100"], ["Alder 2025: 300"])
+  tab = open_on(:growth, market: market)
+  pick(tab, [alder_2024], [alder_2025])
   check(tab, "2")
   expect tab.texts(css(".wrong-working strong")) == ["Not multiplied by 100."]
   expect tab.texts(css(".wrong-working li")) == ["(300 − 100) ÷ 100 = 2"]
@@ -194,12 +193,7 @@ test "2 for 200% is named and recorded as not multiplied by 100" {
 }
 
 test "2 for 233.3% names no slip" {
-  tab = answered(
-    :comparison,
-    ["Brandt 2025: 45"],
-    ["Alder 2025: 150", "Market total 2025: 625"],
-    "2",
-  )
+  tab = answered(cement(), :comparison, [brandt_2025], [alder_2025, total_2025], "2")
   expect marks_shown(tab) == ["Cells: right", "Arithmetic: wrong"]
   expect tab.count(css(".wrong-working strong, .watch-list li")) == 0
 }

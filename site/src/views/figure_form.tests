@@ -1,15 +1,12 @@
 import test_tabs { BrowserTab, css }
-import ../driving { check, marks_shown, open_on, pick, pick_for_share_growth }
+import ../driving { check, label_of, marks_shown, open_on, pick, pick_for_share_growth }
+import ../rules/samples { alder_2024, alder_2025, total_2024, total_2025 }
 
 with test_tabs
 
 fn open_on_points() -> BrowserTab {
   tab = open_on(:share_points)
-  pick(
-    tab,
-    ["Market total 2024: 500", "Market total 2025: 625"],
-    ["Alder 2024: 100", "Alder 2025: 150"],
-  )
+  pick(tab, [total_2024, total_2025], [alder_2024, alder_2025])
   tab
 }
 
@@ -26,7 +23,7 @@ fn expect_refused(tab: BrowserTab, typed: Str, message: Str) {
   expect marks_shown(tab).is_empty()
   expect tab.texts(css("form [role=alert]")) == [message]
   expect tab.stored(:local, "drill") == saved
-  expect tab.count(css("form q")) == 0 and tab.is_disabled("Market total 2024: 500")
+  expect tab.count(css("form q")) == 0 and tab.is_disabled(label_of(tab, total_2024))
 }
 
 test "a percentage is refused where points are asked for" {

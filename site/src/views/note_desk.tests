@@ -1,5 +1,6 @@
 import test_tabs { BrowserTab, css, open_tab }
-import ../driving { check, give_figures, open_on_note, pick, pick_needed, pick_swapped }
+import ../driving { check, give_figures, label_of, open_on_note, pick, pick_needed, pick_swapped }
+import ../rules/samples { total_2025 }
 
 with test_tabs
 
@@ -76,12 +77,12 @@ test "right answers and wrong ones leave the same page, but for the figures them
 test "a reload keeps a note where it was, and there's no way round it" {
   tab = open_on_note()
   give_figures(tab, ["39.7", "5.7"])
-  pick(tab, ["Market total 2025: 1000"], [])
+  pick(tab, [total_2025], [])
   tab.reload()
   expect highlighted(tab)
     == ["On 2025 sales, buying Brandt would add 9 percentage points to Alder’s share."]
   expect tab.texts(css(".base-step li")) == ["Market total 2025 1000"]
-  expect tab.is_disabled("Market total 2025: 1000") and not tab.is_visible("Lock in the base")
+  expect tab.is_disabled(label_of(tab, total_2025)) and not tab.is_visible("Lock in the base")
   expect tab.texts(css(".earlier dd")) == ["39.7%", "5.7 points"]
   expect tab.count(css(".tick")) == 0
   expect not tab.is_visible("Next") and not tab.is_visible("Check a merger note")

@@ -2,6 +2,7 @@ import test_tabs { BrowserTab, css }
 import ../driving {
   answer_with, check, give_figures, open_on, open_on_note, open_sample_note, pick, play,
 }
+import ../rules/samples { alder_2025, brandt_2025 }
 
 with test_tabs
 
@@ -80,7 +81,7 @@ test "your slips show only at the conclusion, and shape the round's next table" 
 test "each sentence has its own marks, and its table opens if its cells were wrong" {
   tab = open_on_note()
   give_figures(tab, ["39.7", "5.7"])
-  pick(tab, ["Alder 2025: 310"], ["Brandt 2025: 87"])
+  pick(tab, [alder_2025], [brandt_2025])
   tab.click("The draft is wrong")
   check(tab, "8.7")
   give_figures(tab, ["28.1"])

@@ -1,12 +1,13 @@
 import test_tabs { css }
 import ../driving { answer_with, check, open_on, pick, play }
+import ../rules/samples { alder_2024, alder_2025 }
 
 with test_tabs
 
 test "the running scores count each kind of mark by itself" {
   tab = open_on(:growth, draft: 33)
   expect tab.texts(css(".scores dd")) == ["–", "–", "–"]
-  pick(tab, ["Alder 2025: 150"], ["Alder 2024: 100"])
+  pick(tab, [alder_2025], [alder_2024])
   tab.click("The draft is right")
   check(tab, "33.3")
   expect tab.is_visible("Round 1 · Table 1 of 10")
@@ -21,7 +22,7 @@ test "the running scores count each kind of mark by itself" {
 test "a round ends in a report, and the next is compared with it" {
   set_time_limit(2m)
   tab = open_on(:growth)
-  pick(tab, ["Alder 2025: 150"], ["Alder 2024: 100"])
+  pick(tab, [alder_2025], [alder_2024])
   check(tab, "33.3")
   tab.click("Next")
   for _ in 0..9 { play(tab) }

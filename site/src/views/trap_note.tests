@@ -2,6 +2,7 @@ import test_tabs { BrowserTab, css }
 import ../driving {
   answer_with, check, give_answer, marks_shown, open_on, pick, pick_needed, pick_swapped, play,
 }
+import ../rules/samples { alder_2024, alder_2025 }
 
 with test_tabs
 
@@ -59,7 +60,7 @@ fn go_to_next_trap(tab: BrowserTab) {
 test "the right figure on a shaped table counts only with the right cells and verdict" {
   set_time_limit(2m)
   tab = open_on(:growth)
-  pick(tab, ["Alder 2025: 150"], ["Alder 2024: 100"])
+  pick(tab, [alder_2025], [alder_2024])
   check(tab, "33.3")
   expect tab.texts(css(".watch-list b")) == ["Measured from the wrong end"]
 
