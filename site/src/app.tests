@@ -1,7 +1,7 @@
 import test_tabs { css, open_tab, role, wait }
 import ./driving {
-  answer_with, check, click_cells, label_of, marks_shown, open_on, open_with, pick, pick_for_growth,
-  pick_for_share_growth, play,
+  answer_with, check, choose_verdict, click_cells, label_of, marks_shown, open_on, open_with, pick,
+  pick_for_growth, pick_for_share_growth, play,
 }
 import ./rules/exercise { Exercise }
 import ./rules/question { Question }
@@ -105,8 +105,8 @@ test "a half-filled answer isn't marked, and says what it lacks" {
     expect tab.texts(css("form [role=alert]")) == [complaint]
   }
 
-  tab.click("The draft is wrong")
-  tab.click("The draft is right")
+  choose_verdict(tab, :falls)
+  choose_verdict(tab, :stands)
   tab.click("Check")
   expect marks_shown(tab) == ["Cells: right", "Arithmetic: right", "Verdict: right"]
 }

@@ -2,7 +2,7 @@
 import json
 import test_tabs { BrowserTab, css, open_tab }
 import ./rules/drill { Drill }
-import ./rules/exercise { Exercise }
+import ./rules/exercise { Exercise, Verdict }
 import ./rules/figure { Figure }
 import ./rules/market { Cell, Market }
 import ./rules/method { calculation_with }
@@ -48,8 +48,13 @@ pub fn pick_for_share_growth(tab: BrowserTab) {
   pick(tab, [alder_2024, total_2024], [alder_2025, total_2025])
 }
 
-pub fn check(tab: BrowserTab, figure: Str) {
-  tab.type("Your figure", figure)
+pub fn choose_verdict(tab: BrowserTab, verdict: Verdict) {
+  tab.click(if verdict == :stands { "The draft is right" } else { "The draft is wrong" })
+}
+
+pub fn check(tab: BrowserTab, typed: Str, verdict: Verdict? = none) {
+  if verdict is some(chosen) { choose_verdict(tab, chosen) }
+  tab.type("Your figure", typed)
   tab.click(css("form button.primary"))
 }
 
@@ -96,13 +101,10 @@ pub fn pick_swapped(tab: BrowserTab) {
 pub fn give_answer(tab: BrowserTab, slips: [Slip], misjudges: Bool = false) {
   exercise = showing(tab)
   Exercise { market, question, .. } = exercise
-  if exercise.right_verdict() is some(verdict) {
-    agrees = (verdict == :stands) != misjudges
-    tab.click(if agrees { "The draft is right" } else { "The draft is wrong" })
-  }
-
+  var verdict = exercise.right_verdict()
+  if misjudges { verdict = Verdict.all.first_where(other => other != verdict) }
   exact = calculation_with(question, slips).value(market) else panic("it has no value")
-  check(tab, Figure.rounded(exact, 1).text())
+  check(tab, Figure.rounded(exact, 1).text(), verdict: verdict)
 }
 
 // Answers whatever is showing with the right cells and verdict, and the figure that these slips
@@ -140,8 +142,17 @@ pub fn open_with_note(paragraph: Paragraph) -> BrowserTab {
 pub fn give_figures(tab: BrowserTab, figures: [Str]) {
   for figure in figures {
     pick_needed(tab)
-    is_true = showing(tab).right_verdict() == :stands
-    tab.click(if is_true { "The draft is right" } else { "The draft is wrong" })
-    check(tab, figure)
+    check(tab, figure, verdict: showing(tab).right_verdict())
   }
+}
+
+// Gives a note's sentence whatever is in the field.
+pub fn lock_in(tab: BrowserTab, verdict: Verdict) {
+  choose_verdict(tab, verdict)
+  tab.click("Lock in this answer")
+}
+
+// A target inside one sentence of a note that has been marked. They're numbered from 1.
+pub fn in_sentence(number: Int, selector: Str) -> Text {
+  css(":nth-child({number} of .marked-sentence) {selector}")
 }

@@ -1,9 +1,9 @@
-import json
 import test_tabs { BrowserTab, css }
 import ../driving {
-  answer_with, give_answer, give_figures, open_on, open_on_note, open_with_note, pick, pick_needed,
-  saved_drill,
+  give_answer, give_figures, in_sentence, lock_in, open_on, open_on_note, open_with_note, pick,
+  pick_needed, saved_drill,
 }
+import ../rules/exercise { Verdict }
 import ../rules/samples { alder_2024, alder_buys_brandt, brandt_2024, total_2024, total_2025 }
 
 with test_tabs
@@ -32,11 +32,6 @@ fn expect_says(tab: BrowserTab, sum: Str, words: Str) {
   expect tab.has_text(css("form q"), words)
 }
 
-fn lock_in(tab: BrowserTab, verdict: Str) {
-  tab.click("The draft is {verdict}")
-  tab.click("Lock in this answer")
-}
-
 fn expect_change(tab: BrowserTab, words: Str) {
   expect_says(tab, "[Combined share] − (176 + 96) ÷ 800 × 100", words)
 }
@@ -46,23 +41,23 @@ test "each answer becomes a key for the sentences after it, and a note can be wo
   pick_needed(tab)
   expect tab.is_visible("× 100") and tab.count(css(".answer-keys")) == 0
   enter(tab, first_sum)
-  lock_in(tab, "right")
+  lock_in(tab, :stands)
 
   expect keys(tab).is_empty()
   pick_needed(tab)
   expect keys(tab) == ["Combined share 39.7%"]
   expect tab.has_text(css(".answer-keys"), "Still click every cell that this sentence rests on.")
   expect_change(tab, "rose by 5.7 percentage points")
-  lock_in(tab, "wrong")
+  lock_in(tab, :falls)
 
   pick_needed(tab)
   expect_says(tab, "[Combined share] − 310 ÷ 1000 × 100", "add 8.7 percentage points")
-  lock_in(tab, "right")
+  lock_in(tab, :stands)
 
   pick_needed(tab)
   expect keys(tab) == ["Combined share 39.7%", "Its change 5.7 points", "Points added 8.7 points"]
   expect_says(tab, "[Points added] ÷ ( [Combined share] − [Points added] ) × 100", "by 28.1%")
-  lock_in(tab, "right")
+  lock_in(tab, :stands)
   expect tab.texts(css(".earlier dd")) == ["39.7%", "5.7 points", "8.7 points", "28.1%"]
   tab.click("No closer look")
   expect tab.texts(css(".tally")) == ["4 of 4", "4 of 4", "4 of 4"]
@@ -74,7 +69,7 @@ test "a key stands for your own answer, even a wrong one" {
   pick_needed(tab)
   expect keys(tab) == ["Combined share 31%"]
   expect_change(tab, "fell by 3.0 percentage points")
-  lock_in(tab, "wrong")
+  lock_in(tab, :falls)
   give_figures(tab, ["8.7", "28.1"])
   tab.click("No closer look")
   expect tab.texts(css(".tally")) == ["4 of 4", "2 of 4", "4 of 4"]
@@ -95,11 +90,10 @@ test "a key that's pressed alone has no unit to be refused for, and is marked li
   give_figures(tab, ["39.7%", "5.7"])
   pick_needed(tab)
   expect_says(tab, "[Combined share]", "add 39.7 percentage points")
-  lock_in(tab, "right")
+  lock_in(tab, :stands)
   give_figures(tab, ["28.1"])
   tab.click("No closer look")
-  expect tab.texts(css(".review > :nth-child(6) .wrong-working strong"))
-    == ["The new share, not the change."]
+  expect tab.texts(in_sentence(3, ".wrong-working strong")) == ["The new share, not the change."]
 }
 
 test "a key picks no cell" {
@@ -109,12 +103,11 @@ test "a key picks no cell" {
   before = saved_drill(tab)
   expect_change(tab, "rose by 5.7 percentage points")
   expect saved_drill(tab) == before and tab.count(css(".cell[aria-pressed=true]")) == 4
-  lock_in(tab, "wrong")
+  lock_in(tab, :falls)
   give_figures(tab, ["8.7", "28.1"])
   tab.click("No closer look")
-  expect [1, 2].map(
-    mark => tab.name_of(css(".review > :nth-child(5) .marks li:nth-child({mark}) .tick"))
-  ) == ["Cells: wrong", "Arithmetic: right"]
+  expect [1, 2].map(mark => tab.name_of(in_sentence(2, ".marks li:nth-child({mark}) .tick")))
+    == ["Cells: wrong", "Arithmetic: right"]
 }
 
 test "a reload keeps the keys, and neither a round's table nor another note has them" {
@@ -123,12 +116,12 @@ test "a reload keeps the keys, and neither a round's table nor another note has 
   give_figures(tab, [first_sum])
   pick_needed(tab)
   expect_change(tab, "rose by 5.7 percentage points")
-  lock_in(tab, "wrong")
+  lock_in(tab, :falls)
   pick_needed(tab)
   tab.reload()
   expect keys(tab) == ["Combined share 39.7%", "Its change 5.7 points"]
   expect_says(tab, "[Combined share] − 310 ÷ 1000 × 100", "add 8.7 percentage points")
-  lock_in(tab, "right")
+  lock_in(tab, :stands)
   give_figures(tab, ["28.1"])
   for button in ["No closer look", "Back to table 1", "Next"] { tab.click(button) }
 
@@ -146,16 +139,12 @@ test "a note that's worked rightly with its keys isn't spoiled by their rounding
   var paragraph = alder_buys_brandt()
   paragraph.merger.market.firms[4].earlier = 96
   paragraph.merger.market.firms[4].later = 117
-  tab = open_on(:growth)
-  answer_with(tab, [])
-  var drill = saved_drill(tab)
-  drill.start_note_on(paragraph)
-  tab.store(:local, "drill", json.encode(drill))
+  tab = open_with_note(paragraph)
   for (sum, verdict) in [
-    ("(310 + 87) ÷ 999 × 100", "right"),
-    ("[Combined share] − (176 + 96) ÷ 798 × 100", "wrong"),
-    ("[Combined share] − 310 ÷ 999 × 100", "right"),
-    ("[Points added] ÷ ( [Combined share] − [Points added] ) × 100", "right"),
+    ("(310 + 87) ÷ 999 × 100", Verdict.stands),
+    ("[Combined share] − (176 + 96) ÷ 798 × 100", :falls),
+    ("[Combined share] − 310 ÷ 999 × 100", :stands),
+    ("[Points added] ÷ ( [Combined share] − [Points added] ) × 100", :stands),
   ] {
     tab.reload()
     pick_needed(tab)
@@ -212,7 +201,7 @@ test "a typed number is carried as typed and a sum in full, as the line by the k
       "These carry a sum in full, and a typed number as it was typed. They pick no cells. Still click every cell that this sentence rests on.",
     ]
     enter(tab, sum)
-    lock_in(tab, "right")
+    lock_in(tab, :stands)
   }
 
   expect tab.texts(css(".earlier dd")) == ["36.9%", "−11.9 points", "9.2 points", last]
@@ -244,7 +233,7 @@ test "the form asks for the sum wherever an answer becomes a key, and only elsew
   pick_needed(tab)
   for _ in 0..4 {
     (shown, key_count) = (advice_shown(tab), keys(tab).size)
-    lock_in(tab, "right")
+    lock_in(tab, :stands)
     if tab.is_visible("Lock in the base") { pick_needed(tab) }
     expect shown == advice_for(becomes_a_key: keys(tab).size > key_count)
   }
@@ -256,10 +245,10 @@ test "a huge figure that's made with keys is still drawn with its marks" {
   give_figures(tab, ["9".repeat(95)])
   pick_needed(tab)
   enter(tab, "[Combined share] × [Combined share]")
-  lock_in(tab, "wrong")
+  lock_in(tab, :falls)
   pick_needed(tab)
   enter(tab, "[Its change]")
-  lock_in(tab, "right")
+  lock_in(tab, :stands)
   give_figures(tab, ["28.1"])
   tab.click("No closer look")
   expect tab.count(css(".chart")) == 4

@@ -63,8 +63,7 @@ test "the table shows which cells were wrong, but only afterwards" {
 test "a false draft is struck out, even if it was passed" {
   tab = open_on(:share_growth, draft: 50)
   pick_for_share_growth(tab)
-  tab.click("The draft is right")
-  check(tab, "20")
+  check(tab, "20", verdict: :stands)
   expect marks_shown(tab) == ["Cells: right", "Arithmetic: right", "Verdict: wrong"]
   expect tab.texts(css(".claim strong")) == ["half", "20.0%"]
   expect tab.has_text(css(".marks"), "The draft is wrong, though you said it wasn’t.")
@@ -73,8 +72,7 @@ test "a false draft is struck out, even if it was passed" {
 test "a true draft stands, even if it was failed" {
   tab = open_on(:share_growth, draft: 20)
   pick_for_share_growth(tab)
-  tab.click("The draft is wrong")
-  check(tab, "4")
+  check(tab, "4", verdict: :falls)
   expect tab.texts(css(".claim")) == ["Alder’s market share rose by a fifth between 2024 and 2025."]
   expect tab.has_text(css(".marks"), "The draft is right, though you said it wasn’t.")
 }

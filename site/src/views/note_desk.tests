@@ -57,8 +57,7 @@ test "right answers and wrong ones leave the same page, but for the figures them
         give_figures(tab, [right])
       } else {
         pick_swapped(tab)
-        tab.click("The draft is wrong")
-        check(tab, wrong)
+        check(tab, wrong, verdict: :falls)
       }
 
       var screen = tab.screen()
@@ -93,8 +92,7 @@ test "two tabs share one note, and what's half typed in one isn't carried to the
   pick_needed(first)
   second = open_tab("/")
   second.type("Your figure", "31")
-  first.click("The draft is right")
-  check(first, "39.7")
+  check(first, "39.7", verdict: :stands)
   pick_needed(second)
   expect second.texts(css(".earlier dd")) == ["39.7%"] and second.value("Your figure") == ""
   expect first.texts(css(".base-step li")) == ["Market total 2024 800", "Market total 2025 1000"]

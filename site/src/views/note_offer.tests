@@ -1,6 +1,7 @@
 import test_tabs { BrowserTab, css }
 import ../driving {
-  answer_with, give_figures, open_on, open_on_note, open_sample_note, pick_needed, play,
+  answer_with, choose_verdict, give_figures, open_on, open_on_note, open_sample_note, pick_needed,
+  play,
 }
 
 with test_tabs
@@ -70,7 +71,7 @@ test "a double click doesn't start a note, conclude one or skip its marks" {
   give_figures(tab, ["39.7", "5.7", "8.7"])
   pick_needed(tab)
   tab.type("Your figure", "28.1")
-  tab.click("The draft is right")
+  choose_verdict(tab, :stands)
   tab.double_click("Lock in this answer")
   tab.double_click("No closer look")
   expect tab.name_of(css(".conclusion .tick")) == "Conclusion: right"

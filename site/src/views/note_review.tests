@@ -1,14 +1,11 @@
-import test_tabs { BrowserTab, css }
+import test_tabs { css }
 import ../driving {
-  answer_with, check, give_figures, open_on, open_on_note, open_sample_note, pick, play,
+  answer_with, check, give_figures, in_sentence, open_on, open_on_note, open_sample_note, pick,
+  play,
 }
 import ../rules/samples { alder_2025, brandt_2025 }
 
 with test_tabs
-
-fn in_sentence(tab: BrowserTab, number: Int, selector: Str) -> List<Text> {
-  tab.texts(css(".review > :nth-child({number + 3}) {selector}"))
-}
 
 test "a faultless check has full marks, and the false draft is put down to the colleague's slip" {
   tab = open_on_note()
@@ -28,8 +25,8 @@ test "a faultless check has full marks, and the false draft is put down to the c
       + "On 2025 sales, buying Brandt would raise Alder’s share by 28%.",
   ]
   expect tab.count(css(".draft-working")) == 1
-  expect in_sentence(tab, 2, ".draft-working strong") == ["A percentage given as points."]
-  expect in_sentence(tab, 2, ".draft-working li").last() == "(39.7 − 34) ÷ 34 × 100 = 16.764…"
+  expect tab.texts(in_sentence(2, ".draft-working strong")) == ["A percentage given as points."]
+  expect tab.texts(in_sentence(2, ".draft-working li")).last() == "(39.7 − 34) ÷ 34 × 100 = 16.764…"
   expect tab.texts(css(".lines b"))
     == ["→ 39.7%", "→ 17 points", "→ 5.7 points", "→ 8.7 points", "→ 28.1%"]
   expect tab.count(css(".wrong-working, .cross, .watch-list li")) == 0
@@ -60,8 +57,8 @@ test "your slips show only at the conclusion, and shape the round's next table" 
   expect tab.count(css(".tick, .lines, .watch-list li")) == 0
   tab.click("No closer look")
   expect tab.texts(css(".tally")) == ["4 of 4", "2 of 4", "4 of 4"]
-  expect in_sentence(tab, 2, ".wrong-working strong") == ["One firm left out."]
-  expect in_sentence(tab, 3, ".wrong-working strong") == ["The new share, not the change."]
+  expect tab.texts(in_sentence(2, ".wrong-working strong")) == ["One firm left out."]
+  expect tab.texts(in_sentence(3, ".wrong-working strong")) == ["The new share, not the change."]
   expect tab.texts(css(".watch-list li > *")) == [
     "The new share, not the change",
     "Made once · 0 of 2 shaped tables passed",
@@ -82,16 +79,15 @@ test "each sentence has its own marks, and its table opens if its cells were wro
   tab = open_on_note()
   give_figures(tab, ["39.7", "5.7"])
   pick(tab, [alder_2025], [brandt_2025])
-  tab.click("The draft is wrong")
-  check(tab, "8.7")
+  check(tab, "8.7", verdict: :falls)
   give_figures(tab, ["28.1"])
   tab.click("No closer look")
   expect tab.texts(css(".tally")) == ["3 of 4", "4 of 4", "3 of 4"]
-  expect in_sentence(tab, 3, ".marks li") == [
+  expect tab.texts(in_sentence(3, ".marks li")) == [
     "Cells. That wasn’t the base.",
     "Arithmetic. 8.7 points is right.",
     "Verdict. The draft is right, though you said it wasn’t.",
   ]
   expect tab.count(css("details[open]")) == 1
-  expect in_sentence(tab, 3, ".mistaken > *") == ["your base", "310", "true base", "1000"]
+  expect tab.texts(in_sentence(3, ".mistaken > *")) == ["your base", "310", "true base", "1000"]
 }

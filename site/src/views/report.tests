@@ -8,8 +8,7 @@ test "the running scores count each kind of mark by itself" {
   tab = open_on(:growth, draft: 33)
   expect tab.texts(css(".scores dd")) == ["–", "–", "–"]
   pick(tab, [alder_2025], [alder_2024])
-  tab.click("The draft is right")
-  check(tab, "33.3")
+  check(tab, "33.3", verdict: :stands)
   expect tab.is_visible("Round 1 · Table 1 of 10")
   tab.click("Next")
   expect tab.is_visible("Round 1 · Table 2 of 10")

@@ -127,8 +127,7 @@ test "agreeing with a draft that wasn't multiplied by 100 is making that slip ag
   play(tab)
   expect tab.texts(css(".claim strong")) == ["1%"]
   pick_needed(tab)
-  tab.click("The draft is right")
-  check(tab, "1")
+  check(tab, "1", verdict: :stands)
   expect tab.has_text(css(".trap-note"), "It caught you again.")
   expect tab.texts(css(".just-tried small")) == ["Made 2 times · 0 of 2 shaped tables passed"]
 }
