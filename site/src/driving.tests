@@ -146,6 +146,8 @@ pub fn give_figures(tab: BrowserTab, figures: [Str]) {
   }
 }
 
+pub fn answer_keys(tab: BrowserTab) -> List<Text> { tab.texts(css(".answer-keys button")) }
+
 // Gives a note's sentence whatever is in the field.
 pub fn lock_in(tab: BrowserTab, verdict: Verdict) {
   choose_verdict(tab, verdict)

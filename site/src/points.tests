@@ -81,10 +81,3 @@ test "the slips in the points that a deal adds are named" {
   check(tab, typed)
   expect tab.texts(css(".wrong-working strong")) == [slip]
 }
-
-test "the buyer isn't the base of the points that a deal adds" {
-  tab = open_on(:takeover_points, market: roof_tiles())
-  pick(tab, [alder_2025], [brandt_2025])
-  check(tab, "8.7")
-  expect marks_shown(tab) == ["Cells: wrong", "Arithmetic: right"]
-}

@@ -74,7 +74,7 @@ test "a faultless change in points keeps its mark, for any firms and however the
   }
 }
 
-test "so does a faultless change as a percentage" {
+test "a faultless percentage change keeps its mark, for any firms and however the markets are clicked" {
   for working in workings(:share_growth) {
     expect working.earns_mark(working.with_share_locked(:earlier))
   }

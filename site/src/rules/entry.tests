@@ -120,7 +120,7 @@ test "a figure that's right to any number of places is read as right" {
   }
 }
 
-test "so is a fraction that's right to any number of places, times 100" {
+test "a fraction that's right to any number of places, times 100, is read as right" {
   (before, after) = each(("", " × 100"), ("= ", "*100%"), ("100 x ", ""))
   sign = each(1, -1)
   for base in 1..=150 {

@@ -16,7 +16,7 @@ test "following the needed cells through gives the answer" (market: Market, ques
   expect value.minus(question.answer(market)).is_zero()
 }
 
-test "so does following any longer way round" (question: Question) {
+test "following any accepted way through gives the answer" (question: Question) {
   for way in sound_picks(question) {
     expect follows_to(way, question, right_calculation(question))
   }

@@ -46,6 +46,19 @@ pub fn alder_buys_brandt() -> Paragraph {
   }
 }
 
+// The totals are 814 and 719. Carrying 36.9 for the combined share of 36.856… spoils the last
+// answer.
+pub fn delicate_note() -> Paragraph {
+  var paragraph = alder_buys_brandt()
+  paragraph.drafts = [37, -12, 9, 33]
+  for row, (earlier, later) in [(309, 199), (88, 66), (256, 346), (93, 64), (68, 44)] {
+    paragraph.merger.market.firms[row].earlier = earlier
+    paragraph.merger.market.firms[row].later = later
+  }
+
+  paragraph
+}
+
 // Two calculations agree on these sales only if they'd agree on any.
 pub fn irregular() -> Market {
   Market {
@@ -66,6 +79,7 @@ pub const brandt_2024 = Cell.sales(1, :earlier)
 pub const brandt_2025 = Cell.sales(1, :later)
 pub const corvo_2024 = Cell.sales(2, :earlier)
 pub const corvo_2025 = Cell.sales(2, :later)
+pub const elbe_2024 = Cell.sales(4, :earlier)
 pub const elbe_2025 = Cell.sales(4, :later)
 pub const total_2024 = Cell.total(:earlier)
 pub const total_2025 = Cell.total(:later)

@@ -1,16 +1,16 @@
 import test_tabs { BrowserTab, css }
 import ../driving {
-  give_answer, give_figures, in_sentence, lock_in, open_on, open_on_note, open_with_note, pick,
+  answer_keys, give_answer, give_figures, in_sentence, lock_in, open_on_note, open_with_note, pick,
   pick_needed, saved_drill,
 }
 import ../rules/exercise { Verdict }
-import ../rules/samples { alder_2024, alder_buys_brandt, brandt_2024, total_2024, total_2025 }
+import ../rules/samples {
+  alder_2024, alder_buys_brandt, brandt_2024, delicate_note, total_2024, total_2025,
+}
 
 with test_tabs
 
 const first_sum = "(310 + 87) ÷ 1000 × 100"
-
-fn keys(tab: BrowserTab) -> List<Text> { tab.texts(css(".answer-keys button")) }
 
 // A part in square brackets is a press of that key, and any other is typed after what's there.
 fn enter(tab: BrowserTab, sum: Str) {
@@ -19,7 +19,7 @@ fn enter(tab: BrowserTab, sum: Str) {
     (name, rest) = part.cut(']')
     if rest is not none {
       tab.click(
-        keys(tab).first_where(key => key.starts_with(name)) else panic("there's no such key")
+        answer_keys(tab).first_where(key => key.starts_with(name)) else panic("there's no such key")
       )
     }
 
@@ -43,9 +43,9 @@ test "each answer becomes a key for the sentences after it, and a note can be wo
   enter(tab, first_sum)
   lock_in(tab, :stands)
 
-  expect keys(tab).is_empty()
+  expect answer_keys(tab).is_empty()
   pick_needed(tab)
-  expect keys(tab) == ["Combined share 39.7%"]
+  expect answer_keys(tab) == ["Combined share 39.7%"]
   expect tab.has_text(css(".answer-keys"), "Still click every cell that this sentence rests on.")
   expect_change(tab, "rose by 5.7 percentage points")
   lock_in(tab, :falls)
@@ -55,7 +55,8 @@ test "each answer becomes a key for the sentences after it, and a note can be wo
   lock_in(tab, :stands)
 
   pick_needed(tab)
-  expect keys(tab) == ["Combined share 39.7%", "Its change 5.7 points", "Points added 8.7 points"]
+  expect answer_keys(tab)
+    == ["Combined share 39.7%", "Its change 5.7 points", "Points added 8.7 points"]
   expect_says(tab, "[Points added] ÷ ( [Combined share] − [Points added] ) × 100", "by 28.1%")
   lock_in(tab, :stands)
   expect tab.texts(css(".earlier dd")) == ["39.7%", "5.7 points", "8.7 points", "28.1%"]
@@ -67,7 +68,7 @@ test "a key stands for your own answer, even a wrong one" {
   tab = open_on_note()
   give_figures(tab, ["31"])
   pick_needed(tab)
-  expect keys(tab) == ["Combined share 31%"]
+  expect answer_keys(tab) == ["Combined share 31%"]
   expect_change(tab, "fell by 3.0 percentage points")
   lock_in(tab, :falls)
   give_figures(tab, ["8.7", "28.1"])
@@ -79,7 +80,7 @@ test "subtracting a fall adds it" {
   tab = open_on_note()
   give_figures(tab, ["39.7%", "34 − 39.7"])
   pick_needed(tab)
-  expect keys(tab) == ["Combined share 39.7%", "Its change −5.7 points"]
+  expect answer_keys(tab) == ["Combined share 39.7%", "Its change −5.7 points"]
   for key in ["Combined share 39.7%", "−", "Its change −5.7 points"] { tab.click(key) }
   expect tab.value("Your figure") == "[39.7] − [−5.7]"
   expect tab.has_text(css("form q"), "add 45.4 percentage points")
@@ -119,7 +120,7 @@ test "a reload keeps the keys, and neither a round's table nor another note has 
   lock_in(tab, :falls)
   pick_needed(tab)
   tab.reload()
-  expect keys(tab) == ["Combined share 39.7%", "Its change 5.7 points"]
+  expect answer_keys(tab) == ["Combined share 39.7%", "Its change 5.7 points"]
   expect_says(tab, "[Combined share] − 310 ÷ 1000 × 100", "add 8.7 percentage points")
   lock_in(tab, :stands)
   give_figures(tab, ["28.1"])
@@ -157,40 +158,11 @@ test "a note that's worked rightly with its keys isn't spoiled by their rounding
   expect tab.texts(css(".tally")) == ["4 of 4", "4 of 4", "4 of 4"]
 }
 
-const plenty: Text = "One decimal place is plenty."
-
-const give_the_sum: Text =
-  "Give the sum if you’ll carry this answer, since a typed number is carried as typed."
-
-// The totals are 814 and 719. Carrying 36.9 for the combined share of 36.856… spoils the last
-// answer.
-fn open_on_delicate_note() -> BrowserTab {
-  var paragraph = alder_buys_brandt()
-  paragraph.drafts = [37, -12, 9, 33]
-  for row, (earlier, later) in [(309, 199), (88, 66), (256, 346), (93, 64), (68, 44)] {
-    paragraph.merger.market.firms[row].earlier = earlier
-    paragraph.merger.market.firms[row].later = later
-  }
-
-  open_with_note(paragraph)
-}
-
-test "the form warns against a rounded first answer, and doesn't call one decimal place plenty" {
-  tab = open_on_delicate_note()
-  pick_needed(tab)
-  expect tab.has_text(css("form"), give_the_sum) and not tab.has_text(css("form"), plenty)
-  for figure in ["36.9", "50"] {
-    enter(tab, figure)
-    expect tab.has_text(css("form"), "That says: Together, Alder and Brandt had {figure}% of")
-    expect tab.has_text(css("form"), give_the_sum)
-  }
-}
-
 test "a typed number is carried as typed and a sum in full, as the line by the keys says" {
   set_time_limit(2m)
   (first, last, arithmetic) =
     each(("36.9", "33.3%", "3 of 4"), ("(199 + 66) ÷ 719 × 100", "33.2%", "4 of 4"))
-  tab = open_on_delicate_note()
+  tab = open_with_note(delicate_note())
   give_figures(tab, [first, "−11.9"])
   for sum in [
     "[Combined share] − 199 ÷ 719 × 100",
@@ -207,36 +179,6 @@ test "a typed number is carried as typed and a sum in full, as the line by the k
   expect tab.texts(css(".earlier dd")) == ["36.9%", "−11.9 points", "9.2 points", last]
   tab.click("No closer look")
   expect tab.texts(css(".tally")) == ["4 of 4", arithmetic, "4 of 4"]
-}
-
-// The advice that shows with an empty field, with each way to write one number, and with a sum.
-fn advice_shown(tab: BrowserTab) -> List<List<Text>> {
-  ["", "39.7", "−50", "4,5", "(39.7)", "0.397 × 100", first_sum].map(typed => {
-    tab.type("Your figure", typed)
-    [plenty, give_the_sum].filter(advice => tab.has_text(css("form"), advice))
-  })
-}
-
-fn advice_for(becomes_a_key: Bool) -> List<List<Text>> {
-  if becomes_a_key { return List.filled(6, [give_the_sum]) + [[]] }
-  [[plenty]] + List.filled(6, [])
-}
-
-test "the form asks for the sum wherever an answer becomes a key, and only elsewhere lets you round" {
-  set_time_limit(2m)
-  round = open_on(:combined_share)
-  pick_needed(round)
-  expect advice_shown(round) == advice_for(becomes_a_key: false)
-  round.close()
-
-  tab = open_on_note()
-  pick_needed(tab)
-  for _ in 0..4 {
-    (shown, key_count) = (advice_shown(tab), keys(tab).size)
-    lock_in(tab, :stands)
-    if tab.is_visible("Lock in the base") { pick_needed(tab) }
-    expect shown == advice_for(becomes_a_key: keys(tab).size > key_count)
-  }
 }
 
 test "a huge figure that's made with keys is still drawn with its marks" {
@@ -260,8 +202,8 @@ test "the keys fit a small phone, even with the longest figure that can be typed
   tab.resize(340, 700)
   give_figures(tab, ["39.7", each("5.7", "9".repeat(200)), "8.7"])
   pick_needed(tab)
-  expect keys(tab).size == 3
-  for key in keys(tab) { tab.click(key) }
+  expect answer_keys(tab).size == 3
+  for key in answer_keys(tab) { tab.click(key) }
   expect not tab.overflows_horizontally(css("html"))
     and not tab.overflows_horizontally(css(".answer-keys"))
 }

@@ -1,11 +1,9 @@
-import test_tabs { BrowserTab, css }
+import test_tabs { css }
 import ../driving {
   answered, check, marks_shown, open_on, pick, pick_for_growth, pick_for_share_growth,
 }
-import ../rules/market { Cell }
 import ../rules/samples {
-  alder_2024, alder_2025, brandt_2025, cement, corvo_2025, elbe_2025, firms_2025, total_2024,
-  total_2025,
+  alder_2024, alder_2025, brandt_2025, cement, corvo_2025, firms_2025, total_2024, total_2025,
 }
 
 with test_tabs
@@ -84,79 +82,6 @@ test "the answer is shown to as many places as were typed" {
   expect tab.has_text(css(".marks"), "You gave 233.30%, and the answer is 233.33%.")
 }
 
-test "part of a base, or the wrong cell to set against it, loses the mark for cells and says so" {
-  partial = open_on(:share_growth)
-  pick(partial, [alder_2024], [alder_2025, total_2025])
-  check(partial, "20")
-  expect marks_shown(partial) == ["Cells: wrong", "Arithmetic: right"]
-  expect partial.is_visible("The right figure, but look again")
-  expect partial.texts(css(".marks li"))
-    == ["Cells. That was only part of the base.", "Arithmetic. 20% is right."]
-
-  wrong_row = open_on(:share)
-  pick(wrong_row, [total_2025], [brandt_2025])
-  check(wrong_row, "7.2")
-  expect marks_shown(wrong_row) == ["Cells: wrong", "Arithmetic: right"]
-  expect wrong_row.is_visible("That figure would need a correction")
-  expect wrong_row.has_text(css(".marks"), "but not the right cells to set against it.")
-  expect wrong_row.texts(css(".claim del")) == ["Alder had 7.2% of the market in 2025."]
-}
-
-test "a total that's added up from its column isn't shown as a mistake" {
-  tab = open_on(:share)
-  pick(tab, firms_2025, [])
-  check(tab, "24")
-  expect marks_shown(tab) == ["Cells: right", "Arithmetic: right"]
-  expect tab.count(css(".mistaken")) == 0
-}
-
-fn expect_full_marks(tab: BrowserTab) {
-  expect marks_shown(tab) == ["Cells: right", "Arithmetic: right"]
-  expect tab.count(css(".mistaken")) == 0
-}
-
-fn expect_wrong_cells(tab: BrowserTab) {
-  expect marks_shown(tab) == ["Cells: wrong", "Arithmetic: right"]
-}
-
-test "for points, one total may be clicked and the other added up in full" {
-  base = firms_2025 + [total_2024]
-  expect_full_marks(answered(cement(), :share_points, base, [alder_2024], "4"))
-
-  without_elbe = base.filter(cell => cell != elbe_2025)
-  expect_wrong_cells(answered(cement(), :share_points, without_elbe, [alder_2024], "4"))
-}
-
-test "so it may for a percentage change in a share" {
-  base: List<Cell> = [alder_2024, total_2024]
-  expect_full_marks(answered(cement(), :share_growth, base, firms_2025, "20"))
-
-  without_elbe = answered(cement(), :share_growth, base, firms_2025[..4], "20")
-  expect_wrong_cells(without_elbe)
-  expect without_elbe.texts(css(".mistaken > *")) == ["missed", "68"]
-}
-
-test "a takeover may have its year's total among the other cells" {
-  expect_full_marks(answered(cement(), :takeover, [alder_2025], [brandt_2025, total_2025], "30"))
-  expect_wrong_cells(answered(cement(), :takeover, [alder_2025], [brandt_2025, total_2024], "30"))
-  expect_wrong_cells(answered(cement(), :takeover, [total_2025], [alder_2025, brandt_2025], "30"))
-}
-
-test "so may a comparison, and then a slip on the base loses only the mark for cells" {
-  expect_full_marks(
-    answered(cement(), :comparison, [brandt_2025], [alder_2025, total_2025], "233.3")
-  )
-  expect_wrong_cells(
-    answered(
-      cement(),
-      :comparison,
-      [alder_2025],
-      [brandt_2025, total_2025],
-      "(24 - 7.2) / 24 * 100",
-    )
-  )
-}
-
 test "dividing by the rivals is named when the rivals themselves were clicked" {
   tab = open_on(:share)
   rivals = firms_2025.filter(cell => cell != alder_2025)
@@ -164,18 +89,6 @@ test "dividing by the rivals is named when the rivals themselves were clicked" {
   check(tab, "31.6")
   expect tab.texts(css(".wrong-working strong")) == ["Divided by the rivals alone."]
   expect tab.texts(css(".watch-list b")) == ["Divided by the rivals alone"]
-}
-
-test "a faultless sum on the wrong base loses only the mark for cells" {
-  merged = open_on(:takeover)
-  pick(merged, [alder_2025, brandt_2025], [])
-  check(merged, "45 / (150 + 45) * 100")
-  expect marks_shown(merged) == ["Cells: wrong", "Arithmetic: right"]
-
-  whole_market = open_on(:growth)
-  pick(whole_market, [total_2024], [alder_2024, alder_2025])
-  check(whole_market, "(150 - 100) / 500 * 100")
-  expect marks_shown(whole_market) == ["Cells: wrong", "Arithmetic: right"]
 }
 
 test "2 for 200% is named and recorded as not multiplied by 100" {

@@ -1,6 +1,9 @@
 import test_tabs { BrowserTab, css }
-import ../driving { check, label_of, marks_shown, open_on, pick, pick_for_share_growth }
-import ../rules/samples { alder_2024, alder_2025, total_2024, total_2025 }
+import ../driving {
+  answer_keys, check, label_of, lock_in, marks_shown, open_on, open_on_note, open_with_note, pick,
+  pick_for_share_growth, pick_needed,
+}
+import ../rules/samples { alder_2024, alder_2025, delicate_note, total_2024, total_2025 }
 
 with test_tabs
 
@@ -62,4 +65,50 @@ test "a wrong number in the right unit is marked" {
   check(percentage, "4%")
   expect marks_shown(percentage) == ["Cells: right", "Arithmetic: wrong"]
   expect percentage.texts(css(".wrong-working strong")) == ["Points given as a percentage."]
+}
+
+const plenty: Text = "One decimal place is plenty."
+
+const give_the_sum: Text =
+  "Give the sum if you’ll carry this answer, since a typed number is carried as typed."
+
+test "the form warns against a rounded first answer, and doesn't call one decimal place plenty" {
+  tab = open_with_note(delicate_note())
+  pick_needed(tab)
+  expect tab.has_text(css("form"), give_the_sum) and not tab.has_text(css("form"), plenty)
+  for figure in ["36.9", "50"] {
+    tab.type("Your figure", figure)
+    expect tab.has_text(css("form"), "That says: Together, Alder and Brandt had {figure}% of")
+    expect tab.has_text(css("form"), give_the_sum)
+  }
+}
+
+// The advice that shows with an empty field, with each way to write one number, and with a sum.
+fn advice_shown(tab: BrowserTab) -> List<List<Text>> {
+  ["", "39.7", "−50", "4,5", "(39.7)", "0.397 × 100", "(310 + 87) ÷ 1000 × 100"].map(typed => {
+    tab.type("Your figure", typed)
+    [plenty, give_the_sum].filter(advice => tab.has_text(css("form"), advice))
+  })
+}
+
+fn advice_for(becomes_a_key: Bool) -> List<List<Text>> {
+  if becomes_a_key { return List.filled(6, [give_the_sum]) + [[]] }
+  [[plenty]] + List.filled(6, [])
+}
+
+test "the form asks for the sum wherever an answer becomes a key, and only elsewhere lets you round" {
+  set_time_limit(2m)
+  round = open_on(:combined_share)
+  pick_needed(round)
+  expect advice_shown(round) == advice_for(becomes_a_key: false)
+  round.close()
+
+  tab = open_on_note()
+  pick_needed(tab)
+  for _ in 0..4 {
+    (shown, key_count) = (advice_shown(tab), answer_keys(tab).size)
+    lock_in(tab, :stands)
+    if tab.is_visible("Lock in the base") { pick_needed(tab) }
+    expect shown == advice_for(becomes_a_key: answer_keys(tab).size > key_count)
+  }
 }
