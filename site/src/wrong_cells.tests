@@ -207,3 +207,39 @@ test "a firm can be missed out of the later column, or out of both" {
     answered(roof_tiles(), :share_points, without_elbe(firms_2024) + later, [], "10.1")
   )
 }
+
+test "on the wrong firm with the later year as the base, a change of sales is earlier less later" {
+  expect keeps_arithmetic(answered(roof_tiles(), :growth, [corvo_2025], [corvo_2024], "−14.6"))
+  expect loses_both(answered(roof_tiles(), :growth, [corvo_2025], [corvo_2024], "14.6"))
+}
+
+test "on the wrong firm's later share, a change is earlier less later unless a column is added up" {
+  base: List<Cell> = [corvo_2025, total_2025]
+  by_total: List<Cell> = [corvo_2024, total_2024]
+  expect keeps_arithmetic(answered(roof_tiles(), :share_growth, base, by_total, "6.8"))
+  expect loses_both(answered(roof_tiles(), :share_growth, base, by_total, "−6.8"))
+  expect keeps_arithmetic(answered(roof_tiles(), :share_growth, base, firms_2024, "−6.8"))
+  expect loses_both(answered(roof_tiles(), :share_growth, base, firms_2024, "6.8"))
+}
+
+test "in a takeover of the wrong firm, two totals don't cancel out" {
+  tab = answered(
+    roof_tiles(),
+    :takeover,
+    [alder_2025],
+    [corvo_2025, total_2024, total_2025],
+    "90.6",
+  )
+  expect loses_both(tab)
+  expect tab.has_text(
+    css(".wrong-working"),
+    "None of the short calculations that were tried gives 90.6%.",
+  )
+}
+
+test "with both years added up, the sentence's firm is meant even if the missed one is clicked" {
+  base = without_elbe(firms_2024 + firms_2025)
+  tab = answered(roof_tiles(), :share_points, base, [elbe_2025], "10.1")
+  expect keeps_arithmetic(tab)
+  expect tab.texts(css(".wrong-working li")).last() == "35.147… − 25.071… = 10.076…"
+}

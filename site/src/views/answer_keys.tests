@@ -97,6 +97,23 @@ test "a key that's pressed alone has no unit to be refused for, and is marked li
   expect tab.texts(in_sentence(3, ".wrong-working strong")) == ["The new share, not the change."]
 }
 
+test "keys that look alike keep their own values, and one that's pressed alone isn't a sum" {
+  tab = open_on_note()
+  give_figures(tab, ["8.7", "874 ÷ 100"])
+  pick_needed(tab)
+  expect answer_keys(tab) == ["Combined share 8.7%", "Its change 8.7 points"]
+  for key in ["(", "Its change 8.7 points", "−", "Combined share 8.7%", ")", "× 100"] {
+    tab.click(key)
+  }
+
+  expect tab.value("Your figure") == "( [8.7′] − [8.7] ) × 100"
+  expect tab.has_text(css("form q"), "add 4.0 percentage points")
+  expect not tab.has_text(css("form"), "Give the sum")
+
+  expect_says(tab, "[Its change]", "add 8.7 percentage points")
+  expect tab.has_text(css("form"), "Give the sum")
+}
+
 test "a key picks no cell" {
   tab = open_on_note()
   give_figures(tab, [first_sum])

@@ -1,9 +1,10 @@
-import test_tabs { css }
+import test_tabs { BrowserTab, css }
 import ../driving {
   answered, check, marks_shown, open_on, pick, pick_for_growth, pick_for_share_growth,
 }
 import ../rules/samples {
-  alder_2024, alder_2025, brandt_2025, cement, corvo_2025, firms_2025, total_2024, total_2025,
+  alder_2024, alder_2025, brandt_2025, cement, corvo_2025, firms_2025, roof_tiles, total_2024,
+  total_2025,
 }
 
 with test_tabs
@@ -73,6 +74,24 @@ test "a true draft stands, even if it was failed" {
   check(tab, "4", verdict: :falls)
   expect tab.texts(css(".claim")) == ["Alder’s market share rose by a fifth between 2024 and 2025."]
   expect tab.has_text(css(".marks"), "The draft is right, though you said it wasn’t.")
+}
+
+fn growth_given_as(typed: Str) -> BrowserTab {
+  answered(roof_tiles(), :growth, [alder_2024], [alder_2025], typed)
+}
+
+test "a whole number is judged as it's typed, but in brackets it's judged to one place" {
+  expect marks_shown(growth_given_as("76")) == ["Cells: right", "Arithmetic: right"]
+  tab = growth_given_as("(76)")
+  expect marks_shown(tab) == ["Cells: right", "Arithmetic: wrong"]
+  expect tab.has_text(css(".marks"), "You gave 76.0%, and the answer is 76.1%.")
+}
+
+test "100% in a sum counts as 100, and is neither refused nor put down to a slip" {
+  tab = growth_given_as("(310/176-100%)*100")
+  expect marks_shown(tab) == ["Cells: right", "Arithmetic: wrong"]
+  expect tab.has_text(css(".marks"), "You gave −9823.9%")
+  expect tab.count(css(".wrong-working strong, .watch-list li")) == 0
 }
 
 test "the answer is shown to as many places as were typed" {

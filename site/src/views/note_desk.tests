@@ -1,6 +1,8 @@
 import test_tabs { BrowserTab, css, open_tab }
-import ../driving { check, give_figures, label_of, open_on_note, pick, pick_needed, pick_swapped }
-import ../rules/samples { total_2025 }
+import ../driving {
+  check, choose_verdict, give_figures, label_of, open_on_note, pick, pick_needed, pick_swapped,
+}
+import ../rules/samples { alder_2025, brandt_2025, total_2025 }
 
 with test_tabs
 
@@ -85,6 +87,21 @@ test "a reload keeps a note where it was, and there's no way round it" {
   expect tab.texts(css(".earlier dd")) == ["39.7%", "5.7 points"]
   expect tab.count(css(".tick")) == 0
   expect not tab.is_visible("Next") and not tab.is_visible("Check a merger note")
+}
+
+test "a reload keeps the cells, but not a half-typed sum or a verdict that wasn't given" {
+  tab = open_on_note()
+  pick(tab, [total_2025], [alder_2025, brandt_2025])
+  tab.type("Your figure", "(310 + 87")
+  choose_verdict(tab, :stands)
+  expect tab.is_checked("The draft is right")
+  tab.reload()
+  expect tab.texts(css(".chips li"))
+    == ["Market total 2025 1000", "Alder 2025 310", "Brandt 2025 87"]
+  expect tab.value("Your figure") == ""
+  expect not tab.is_checked("The draft is right") and not tab.is_checked("The draft is wrong")
+  check(tab, "39.7")
+  expect tab.texts(css("form [role=alert]")) == ["Say whether the draft is right."]
 }
 
 test "two tabs share one note, and what's half typed in one isn't carried to the next sentence" {

@@ -1,8 +1,9 @@
 import test_tabs { BrowserTab, css }
 import ../driving {
-  answer_with, check, give_answer, marks_shown, open_on, pick, pick_needed, pick_swapped, play,
+  answer_with, answered, check, give_answer, give_figures, marks_shown, open_on, open_sample_note,
+  pick, pick_needed, pick_swapped, play,
 }
-import ../rules/samples { alder_2024, alder_2025 }
+import ../rules/samples { alder_2024, alder_2025, roof_tiles }
 
 with test_tabs
 
@@ -143,4 +144,26 @@ test "a slip on the tenth table outlasts the report and a reload" {
   expect tab.has_text(css(".trap-note"), "You didn’t repeat it.")
   expect tab.texts(css(".watch-list li > *"))
     == ["Not multiplied by 100", "Made once · 1 of 2 shaped tables passed"]
+}
+
+test "after a note that was opened from a shaped table, its slip takes turns with the earlier one" {
+  set_time_limit(2m)
+  tab = answered(roof_tiles(), :growth, [alder_2025], [alder_2024], "43.2")
+  expect tab.texts(css(".wrong-working strong")) == ["Measured from the wrong end."]
+  tab.click("Next")
+  answer_with(tab, [])
+  expect tab.texts(css(".just-tried b")) == ["Measured from the wrong end"]
+
+  open_sample_note(tab)
+  give_figures(tab, ["39.7", "9", "8.7", "28.1"])
+  for button in ["No closer look", "Back to table 2"] { tab.click(button) }
+  shaped_for = [3, 4, 5, 6].map(number => {
+    tab.click("Next")
+    expect tab.is_visible("Round 1 · Table {number} of 10")
+    answer_with(tab, [])
+    tab.texts(css(".just-tried b")).join("")
+  })
+
+  expect shaped_for == ["", "One firm left out", "", "Measured from the wrong end"]
+  expect tab.texts(css(".just-tried small")) == ["Made once · cleared"]
 }
