@@ -2,6 +2,7 @@
 import ./calculation { Calculation }
 import ./exercise { Exercise }
 import ./figure { Figure, is_nearest }
+import ./follow_through { followed_through }
 import ./fraction { Fraction }
 import ./market { Cell, Market }
 import ./method { calculation_with, not_multiplying_gives_a_hundredth }
@@ -157,7 +158,7 @@ fn suspects(market: Market, question: Question, picks: Picks) -> List<Diagnosis>
   slips = slips_for(question.measure)
   singles = slips.map(slip => with_slips(question, [slip]))
   var found = singles.filter(suspect => keeps_to(suspect, picks))
-  if picks.followed_through(question) is some(calculation) {
+  if followed_through(picks, question) is some(calculation) {
     // It may be a known slip on other cells, as when a total is added up from its column.
     found.append(singles.filter(suspect => agree_exactly(suspect.calculation, calculation, market)))
     found.push(Diagnosis { calculation })

@@ -82,7 +82,7 @@ test "a calculation with no name keeps to the clicked cells, but for a firm that
   question: Question,
   picks: Picks,
 ) {
-  exact = picks.followed_through(question)?.value(market) else return
+  exact = followed_through(picks, question)?.value(market) else return
   figure = Figure.rounded(exact, 2)
   if figure.is_rounding_of(question.answer(market)) { return }
   found = diagnose(market, question, picks, figure) else panic("not found")
@@ -104,7 +104,7 @@ test "clicked cells that amount to a known slip get its name, however they were 
     .filter_map(slip => { (slip, try calculation_with(question, [slip]).value(market)) })
 
   for picks in ways_to_click() {
-    exact = picks.followed_through(question)?.value(market) else continue
+    exact = followed_through(picks, question)?.value(market) else continue
     (slip, _) = known.first_where(((_, value)) => value.minus(exact).is_zero()) else continue
     expect diagnose(market, question, picks, Figure.rounded(exact, 4))?.slips == some([slip])
   }

@@ -1,5 +1,6 @@
 // One table with one sentence about it, and the marks for an attempt at that.
 import ./figure { Figure, is_nearest }
+import ./follow_through { followed_through, gives_points_for_percent }
 import ./fraction { Fraction }
 import ./market { Cell, Market, Year }
 import ./picks { Picks, needed_picks }
@@ -64,8 +65,8 @@ pub fn Exercise.mark(self, attempt: Attempt) -> Marks {
   claim if not is_right_figure {
     result.arithmetic
       == (not result.cells
-        and not attempt.picks.give_points_for_percent(@question)
-        and attempt.picks.followed_through(@question)?.value(@market) is some(exact)
+        and not gives_points_for_percent(attempt.picks, @question)
+        and followed_through(attempt.picks, @question)?.value(@market) is some(exact)
         and is_nearest(attempt.figure, exact))
   }
 
@@ -82,8 +83,8 @@ pub fn Exercise.mark(self, attempt: Attempt) -> Marks {
 }
 
 fn Exercise.follows_from_cells(self, attempt: Attempt) -> Bool {
-  if attempt.picks.give_points_for_percent(@question) { return false }
-  exact = attempt.picks.followed_through(@question)?.value(@market) else return false
+  if gives_points_for_percent(attempt.picks, @question) { return false }
+  exact = followed_through(attempt.picks, @question)?.value(@market) else return false
   attempt.figure.is_rounding_of(exact)
 }
 
@@ -157,5 +158,5 @@ pub proof fn points_never_pass_for_a_percentage(exercise: Exercise, attempt: Att
     marks.arithmetic == is_nearest(attempt.figure, exercise.question.answer(exercise.market))
   }
 
-  prove attempt.picks.give_points_for_percent(exercise.question)
+  prove gives_points_for_percent(attempt.picks, exercise.question)
 }
