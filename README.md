@@ -191,27 +191,34 @@ Wrong cells are corrected to the nearest way that has the same base, or else to 
 ## Arithmetic on the wrong cells
 
 The right calculation on the wrong cells loses the mark for cells, and keeps the one for arithmetic.
-The page makes one calculation from your clicks, by these rules.
+The page makes one calculation from your clicks by these rules, in this order.
 
-- If the clicks show the money that the sentence measures, in either year, it's that money over the
-  locked base. Otherwise it sets the other cells against the base, where firms with one total are a share.
-- A percentage change is then the other cells less the base, unless the base has the subject's own later
-  sales. So with the wrong firm and the later year as the base, it's earlier less later. With an added-up
-  column, it's always later less earlier.
-- In a takeover or a comparison, one total beside the firms cancels out, in either role. If both roles
-  have a firm, that's so whichever firms they are. In the points that a deal adds, the buyer cancels out
-  beside another cell.
-- In a change of share where one year's column is added up, in either role, the firms that are picked out
-  in the other year are the ones meant in both. If both are added up, the sentence's own firms are meant.
-- In a change of share, four firms of one year, clicked in one role without that year's total, stand for
-  that year's market, at their own sum. The firm that was missed may be one that's meant, and its sales
-  are then set against the other four's.
-- Another kind of calculation doesn't keep the mark. So working out points when a percentage is asked
-  for, on the wrong cells, loses both marks. In a takeover or a comparison, no wrong figure keeps it when
-  the base is a whole market, as a total or as five firms, even with a total beside those. A slip is still
-  named and recorded.
-- Where clicks fit none of these rules, the page doesn't guess further, so even a faultless sum can lose
-  both marks. Three firms aren't taken for a market, and euros are never set against a share.
+1. **A change of share with an added-up column.** A year's five firms, clicked in either one of the roles,
+   stand for that year's market. So do four of them without that year's total, at their own sum, but three
+   don't. The firms that are picked out in the other year are the ones meant in both. If both years are
+   added up, the sentence's own firms are meant, whatever else is clicked. A firm that a column missed may
+   be one that's meant, and its sales are then set against the other four's without a click. The change is
+   always later less earlier.
+2. **A change in points without a column** is the later share less the earlier. Each is that year's other
+   cells over that year's cells of the base, or over the whole base if it has none of that year.
+3. **A spare total cancels out,** if the base has a firm. In a takeover or a comparison, one total does so
+   in either role, if both roles have a firm, whichever they are, or if the firms fit rule 5. Otherwise
+   totals cancel only in the base, and only where the clicks fit rule 5. They never cancel in a share or in
+   the points that a deal adds.
+4. **The buyer cancels out** beside another of the other cells, in the points that a deal adds.
+5. **The money that the sentence measures,** in either year, is divided by the base, if all of its cells
+   were clicked and nothing else was set against the base. A change of share measures no money.
+6. **Otherwise the other cells are set against the base.** Firms with one total are a share, and any other
+   cells are a sum. A change or a comparison is the other cells less the base, but it's the other way round
+   if the base has the subject's own sales for the sentence's year, which for a change is the later one. So
+   with the wrong firm and the later year as the base, a change is earlier less later.
+7. **Another kind of calculation doesn't keep the mark.** So working out points when a percentage is asked
+   for, on the wrong cells, loses both marks. In a takeover or a comparison, no wrong figure keeps the mark
+   when the base is a whole market, as a total or as five firms, even with a total beside those. The figure
+   is still explained, and a slip is still named and recorded.
+
+Where clicks fit none of these rules, the page doesn't guess further, so even a faultless sum can lose both
+marks. Euros are never set against a share.
 
 ## Merger notes
 

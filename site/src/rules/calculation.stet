@@ -32,6 +32,13 @@ pub fn Calculation.sum_of_cells(cells: [Cell]) -> Calculation {
   Calculation.sum(cells.map(cell => Calculation.cell(cell)))
 }
 
+// The sum of the first cells as a percentage of the sum of the second.
+pub fn Calculation.share_of(part: [Cell], whole: [Cell]) -> Calculation {
+  require not part.is_empty() and not whole.is_empty()
+
+  :percent(Calculation.sum_of_cells(part), Calculation.sum_of_cells(whole))
+}
+
 // Returns none if it divides by zero.
 pub fn Calculation.value(self, market: Market) -> Fraction? {
   claim match result {

@@ -1,5 +1,5 @@
-// Follows a change of share through when a year's market was added up from its column. A cell can't
-// be clicked twice, so a column doesn't show whose share of it was taken.
+// Rule 1 of follow_through.stet: a change of share where a year's market was added up from its
+// column. A cell can't be clicked twice, so a column doesn't show whose share of it was taken.
 import ./calculation { Calculation }
 import ./market { Cell, Row, Year, firm_cells, firm_count }
 import ./picks { Picks }
@@ -8,16 +8,19 @@ import ./question { Question }
 // The cells that were added up for a year's market, which are all in one role. One firm may have
 // been missed out, unless the total was clicked too, since four firms could then be a share of
 // that.
-pub fn column_in(picks: Picks, year: Year) -> List<Cell>? {
+fn column_in(picks: Picks, year: Year) -> List<Cell>? {
   (firms, total) = (firm_cells(year), Cell.total(year))
-  fewest = if picks.all().has(total) { firm_count } else { firm_count - 1 }
+  fewest = if picks.role_of(total) == :unused { firm_count - 1 } else { firm_count }
   role = try [picks.base, picks.others].first_where(
     cells => firms.count(cell => cells.has(cell)) >= fewest
   )
   (firms + [total]).filter(cell => role.has(cell))
 }
 
-// It's none if there's no column, or if the other year has no share to set against it.
+pub fn has_column(picks: Picks) -> Bool { Year.all.any(year => column_in(picks, year) is not none) }
+
+// It's always the later share less the earlier. It's none if there's no column, or if the other
+// year has no share to set against it.
 pub fn change_by_columns(picks: Picks, question: Question) -> Calculation? {
   columns = (column_in(picks, :earlier), column_in(picks, :later))
   (rows, earlier_market, later_market) = match columns {
@@ -33,7 +36,8 @@ pub fn change_by_columns(picks: Picks, question: Question) -> Calculation? {
     (none, none) => return none
   }
 
-  (before, after) = (share_of(rows, :earlier, earlier_market), share_of(rows, :later, later_market))
+  before = Calculation.share_of(sales_of(rows, :earlier), earlier_market)
+  after = Calculation.share_of(sales_of(rows, :later), later_market)
   if question.measure.is_yearly_points() { return :minus(after, before) }
   starts_earlier = picks.base.any(cell => cell.year() == :earlier)
   :percent(:minus(after, before), if starts_earlier { before } else { after })
@@ -70,7 +74,3 @@ fn rows_in(cells: [Cell], year: Year) -> List<Row> {
 }
 
 fn sales_of(rows: [Row], year: Year) -> List<Cell> { rows.map(row => Cell.sales(row, year)) }
-
-fn share_of(rows: [Row], year: Year, market: [Cell]) -> Calculation {
-  :percent(Calculation.sum_of_cells(sales_of(rows, year)), Calculation.sum_of_cells(market))
-}

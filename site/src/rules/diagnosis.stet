@@ -158,6 +158,8 @@ fn suspects(market: Market, question: Question, picks: Picks) -> List<Diagnosis>
   slips = slips_for(question.measure)
   singles = slips.map(slip => with_slips(question, [slip]))
   var found = singles.filter(suspect => keeps_to(suspect, picks))
+
+  // This explains a figure even where it earns no mark, so `gives_points_for_percent` isn't asked.
   if followed_through(picks, question) is some(calculation) {
     // It may be a known slip on other cells, as when a total is added up from its column.
     found.append(singles.filter(suspect => agree_exactly(suspect.calculation, calculation, market)))

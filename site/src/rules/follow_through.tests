@@ -1,4 +1,5 @@
 import ./market { Market }
+import ./method { calculation_with }
 import ./picks { needed_picks, sound_picks }
 import ./question { Measure }
 import ./samples {

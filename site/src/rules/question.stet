@@ -25,6 +25,9 @@ pub table Measure | spans_years: Bool | is_combined: Bool {
 pub fn Measure.is_share(self) -> Bool { self is :share | :combined_share }
 pub fn Measure.compares_firms(self) -> Bool { self is :comparison | :takeover }
 
+// Its base is one year's whole market.
+pub fn Measure.is_part_of_market(self) -> Bool { @is_share() or self == :takeover_points }
+
 // The gap in points between one year's share and the next's.
 pub fn Measure.is_yearly_points(self) -> Bool { self is :share_points | :combined_points }
 
