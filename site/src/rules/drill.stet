@@ -1,13 +1,14 @@
-// The whole state of the drill. A step that comes at the wrong stage does nothing, so a double
-// click or a second tab can't skip an exercise or score one twice.
+// The whole state of the drill, and the steps of a round. A step that comes at the wrong stage does
+// nothing, so a double click or a second tab can't skip an exercise or score one twice.
 import json { Json }
 import random { Rng }
 import ./exercise { Attempt, Exercise, Verdict }
 import ./figure { Figure, is_nearest }
 import ./fraction { Fraction }
-import ./habits { Habits, is_one_pass_on }
+import ./habits { Habits }
 import ./invent { invent_blank, invent_draft, is_fair }
 import ./invent_paragraph { invent_paragraph, is_well_set }
+import ./learning { has_learned, has_learned_in_order, learn_from, learn_in_order }
 import ./market { Cell }
 import ./merger { Conclusion }
 import ./note { Note }
@@ -18,6 +19,10 @@ import ./score { Answered, Score, Tally }
 import ./slip { Slip }
 import ./trap { invent_trap, is_trap_for, measure_to_expose }
 import ./work { Work }
+
+// These write Drill's fields, so they're parts of this module, and its claims cover them.
+part drill_dealing
+part drill_notes
 
 pub const round_size = 10
 
@@ -204,53 +209,6 @@ pub fn Drill.submit(edit self, figure: Figure, verdict: Verdict?, unrounded: Fra
   @stage = :marked
 }
 
-spec fn is_faultless(answer: Answered) -> Bool {
-  Answered { exercise, attempt, .. } = answer
-  attempt.picks.are_sound(exercise.question)
-    and is_nearest(attempt.figure, exercise.question.answer(exercise.market))
-    and (exercise.draft is none or attempt.verdict == exercise.right_verdict())
-}
-
-spec fn has_learned(before: Habits, answer: Answered, after: Habits) -> Bool {
-  every slip: Slip {
-    now = after.record_of(slip)
-    if answer.slips().has(slip) {
-      now is some(habit)
-        and habit.traps_passed == 0
-        and habit.measure == answer.exercise.question.measure
-    } else if answer.trap == slip and is_faultless(answer) and before.record_of(slip) is some(was) {
-      now is some(habit) and is_one_pass_on(was, habit)
-    } else {
-      now == before.record_of(slip)
-    }
-  }
-}
-
-fn learn_from(edit habits: Habits, answer: Answered) {
-  claim has_learned(old habits, answer, habits)
-
-  (slips, measure) = (answer.slips(), answer.exercise.question.measure)
-  for at, slip in slips {
-    invariant every other: Slip {
-      if slips[..at].has(other) {
-        habits.record_of(other) is some(habit)
-          and habit.traps_passed == 0
-          and habit.measure == measure
-      } else {
-        habits.record_of(other) == (old habits).record_of(other)
-      }
-    }
-
-    habits.note_slip(slip, measure)
-  }
-
-  has_full_marks = answer.marks().are_full()
-
-  // So the pass below never lands on a slip that this answer made.
-  prove has_full_marks == is_faultless(answer) and (slips.is_empty() or not has_full_marks)
-  if answer.trap is some(slip) and has_full_marks { habits.note_trap_passed(slip) }
-}
-
 // The answer to the exercise that's showing, once there is one.
 pub fn Drill.marked_answer(self) -> Answered? {
   if @stage == :marked and @note is none { @answers.last() } else { none }
@@ -291,146 +249,4 @@ pub fn Drill.start_next_round(edit self) {
   @earlier_rounds.push(Score.of(@answers))
   @answers.clear()
   @deal()
-}
-
-pub fn Drill.start_note(edit self) {
-  claim if (old @note) is none and (old @stage) is :marked | :round_over {
-    @note is some(note)
-      and is_well_set(note.paragraph)
-      and identical(self, Drill { ..old self, note: Note(note.paragraph) })
-  } else {
-    identical(self, old self)
-  }
-
-  // The tables count up through the seed's streams and the notes count down, so that a note makes
-  // no difference to which table is next.
-  var rng = random.stream(@seed, -1 - @conclusions.out_of)
-  @start_note_on(invent_paragraph(edit rng))
-}
-
-pub fn Drill.start_note_on(edit self, paragraph: Paragraph) {
-  if @note is none and @stage is :marked | :round_over { @note = Note(paragraph) }
-}
-
-pub fn Drill.conclude_note(edit self, conclusion: Conclusion) {
-  // A note is counted once, and its own slips are recorded then.
-  claim if old @note is some(was) and was.attempts.size == 4 and was.conclusion is none {
-    is_right = conclusion == was.paragraph.merger.right_conclusion()
-    @note?.review() is some(review)
-      and @note?.conclusion == conclusion
-      and @conclusions.out_of == old @conclusions.out_of + 1
-      and @conclusions.right == old @conclusions.right + (if is_right { 1 } else { 0 })
-      and has_learned_in_order(old @habits, review.answers, @habits)
-  } else {
-    identical(self, old self)
-  }
-
-  // Nobody is let off a slip by a note, or comes any nearer to that.
-  claim every slip: Slip {
-    @habits.passes(slip) <= (old @habits).passes(slip)
-      and (@habits.is_watching(slip) or not (old @habits).is_watching(slip))
-  }
-
-  edit note = @note else return
-  if not note.awaits_conclusion() { return }
-  note.conclude(conclusion)
-  review = note.review() else panic("it has just been concluded")
-  learn_in_order(edit @habits, review.answers)
-  @conclusions.out_of += 1
-  if review.has_right_conclusion() { @conclusions.right += 1 }
-}
-
-// A slip that was made starts its count again, in the last kind of sentence that it was made in. No
-// other changes.
-spec fn has_learned_in_order(before: Habits, answers: [Answered], after: Habits) -> Bool {
-  every slip: Slip {
-    now = after.record_of(slip)
-    (now == before.record_of(slip) or any answer in answers { answer.slips().has(slip) })
-      and every at, answer in answers {
-        if answer.slips().has(slip) {
-          now is some(habit)
-            and habit.traps_passed == 0
-            and (habit.measure == answer.exercise.question.measure
-              or any later in at + 1..answers.size { answers[later].slips().has(slip) })
-        }
-      }
-  }
-}
-
-fn learn_in_order(edit habits: Habits, answers: [Answered]) {
-  proved require answers.all(answer => answer.trap is none)
-  claim has_learned_in_order(old habits, answers, habits)
-
-  for at, answer in answers {
-    invariant has_learned_in_order(old habits, answers[..at], habits)
-
-    learn_from(edit habits, answer)
-  }
-}
-
-pub fn Drill.close_note(edit self) {
-  claim if (old @note)?.conclusion is none {
-    identical(self, old self)
-  } else {
-    identical(self, Drill { ..old self, note: none })
-  }
-
-  if @note?.conclusion is not none { @note = none }
-}
-
-// A new table starts clean. If it's called a trap, it is one, for a slip that isn't yet cleared,
-// and the table before it wasn't. It asks the kind of question that the slip was last made in. Any
-// other table is fair.
-spec fn is_dealt_after(before: Drill, drill: Drill) -> Bool {
-  drill.stage == :choosing_base
-    and drill.picks == Picks {}
-    and drill.dealt == before.dealt + 1
-    and if drill.trap is some(slip) {
-      is_trap_for(drill.exercise, slip)
-        and before.habits.is_watching(slip)
-        and before.trap is none
-        and before.habits.record_of(slip) is some(habit)
-        and drill.exercise.question.measure
-          == if slip.is_rounding() { :share_growth } else { habit.measure }
-    } else {
-      is_fair(drill.exercise)
-    }
-}
-
-// The next table should be a trap, since this one isn't and a slip is waiting.
-spec fn Drill.owes_a_trap(self) -> Bool {
-  @trap is none and any slip: Slip { @habits.is_watching(slip) }
-}
-
-// While there's a habit to clear, every other table is a trap.
-fn Drill.deal(edit self) {
-  proved require @note is none
-  claim if @trap is some(slip) { is_trap_for(@exercise, slip) }
-  claim is_dealt_after(old self, self)
-
-  // A trap that's due is set, unless the search for its table gave up.
-  claim if (old self).owes_a_trap() { @trap is not none or invent_trap returned none }
-
-  var rng = random.stream(@seed, @dealt)
-  @dealt += 1
-  @picks = Picks {}
-  @stage = :choosing_base
-  follows_trap = @trap.take() is not none
-  if not follows_trap { @try_trap(edit rng) }
-  if @trap is none { @exercise = draw_from(edit @deck, edit rng) }
-}
-
-fn Drill.try_trap(edit self, edit rng: Rng) {
-  habit = @habits.take_turn() else return
-  measure = measure_to_expose(habit.slip, habit.measure)
-  @exercise =
-    invent_trap(edit rng, habit.slip, measure, as_draft: habit.traps_passed > 0) else return
-  @trap = habit.slip
-}
-
-// Blanks and drafts alternate.
-fn draw_from(edit deck: List<Measure>, edit rng: Rng) -> Exercise {
-  if deck.is_empty() { deck = rng.sample(Measure.all, Measure.all.size) }
-  measure = deck.remove(0)
-  if deck.size % 2 == 1 { invent_draft(edit rng, measure) } else { invent_blank(edit rng, measure) }
 }
