@@ -26,6 +26,7 @@ part drill_notes
 
 pub const round_size = 10
 
+// The first two say what a Note's `is_locked` does. work.stet says why there are both.
 pub type Stage = choosing_base | calculating | marked | round_over
 
 pub type Drill {
@@ -148,7 +149,7 @@ pub fn Drill.lock_base(edit self) {
   }
 
   if edit @note is some(note) { return note.lock_base() }
-  if @stage == :choosing_base and not @picks.base.is_empty() { @stage = :calculating }
+  if @work() is some(work) and work.can_lock() { @stage = :calculating }
 }
 
 pub fn Drill.submit(edit self, figure: Figure, verdict: Verdict?, unrounded: Fraction? = none) {
@@ -197,7 +198,8 @@ pub fn Drill.submit(edit self, figure: Figure, verdict: Verdict?, unrounded: Fra
   }
 
   if edit @note is some(note) { return note.submit(figure, verdict, unrounded) }
-  if @stage != :calculating or not @picks.are_enough() { return }
+  work = @work() else return
+  if not work.can_take_figure() { return }
   answer = Answered {
     exercise: @exercise,
     attempt: Attempt { picks: @picks, figure, verdict },

@@ -15,6 +15,7 @@ pub type Note {
   // These are the first sentences' answers. They aren't marked until there's a conclusion.
   pub readonly attempts: List<Attempt> = [],
   pub readonly picks: Picks = Picks {},
+  // A Drill keeps this in its `stage`. work.stet says why there are both.
   pub readonly is_locked: Bool = false,
   pub readonly conclusion: Conclusion? = none,
 }
@@ -61,10 +62,10 @@ pub fn Note.toggle(edit self, cell: Cell) {
 pub fn Note.lock_base(edit self) {
   claim identical(self, Note {
     ..old self,
-    is_locked: old @is_locked or not @picks.base.is_empty(),
+    is_locked: old @is_locked or (@attempts.size < 4 and not @picks.base.is_empty()),
   })
 
-  if not @picks.base.is_empty() { @is_locked = true }
+  if @work() is some(work) and work.can_lock() { @is_locked = true }
 }
 
 pub fn Note.submit(edit self, figure: Figure, verdict: Verdict?, unrounded: Fraction?) {
@@ -81,7 +82,8 @@ pub fn Note.submit(edit self, figure: Figure, verdict: Verdict?, unrounded: Frac
     identical(self, old self)
   }
 
-  if @position() is none or not @is_locked or not @picks.are_enough() { return }
+  work = @work() else return
+  if not work.can_take_figure() { return }
   @attempts.push(Attempt { picks: @picks, figure, verdict, unrounded })
   @picks = Picks {}
   @is_locked = false

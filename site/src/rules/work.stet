@@ -1,4 +1,7 @@
-// A sentence that's being worked, in a round or in a note. It has no marks.
+// The sentence in hand, in a round or in a note, and what may be done to it next. It has no marks.
+//
+// The saved layout keeps it in two shapes: a Drill has `stage`, and a Note has `is_locked`. So each
+// gives a Work, asks that whether a step may be taken, and then writes the step in its own shape.
 import ./exercise { Attempt, Exercise }
 import ./market { Cell }
 import ./picks { Picks }
@@ -14,6 +17,8 @@ pub data Work {
 }
 
 pub fn Work.can_toggle(self, cell: Cell) -> Bool { not @is_locked or not @picks.base.has(cell) }
+pub fn Work.can_lock(self) -> Bool { not @is_locked and not @picks.base.is_empty() }
+pub fn Work.can_take_figure(self) -> Bool { @is_locked and @picks.are_enough() }
 
 // Until the base is locked, a click chooses a cell of the base. After that, it chooses another.
 pub fn Work.picks_after(self, clicked: Cell) -> Picks {

@@ -38,7 +38,7 @@ view BaseStep(work: Work) {
     }
     <CellList market={work.exercise.market} cells={@base} label="Your base"/>
     if @is_open {
-      <button class="primary" disabled={@base.is_empty()} on.click={session.lock_base()}>
+      <button class="primary" disabled={not work.can_lock()} on.click={session.lock_base()}>
         <Icon name={icons.lock}/>"Lock in the base"
       </button>
     }
