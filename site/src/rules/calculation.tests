@@ -1,4 +1,4 @@
-import ./entry { read_figure }
+import ./entry { read_entry }
 import ./method { calculation_with }
 import ./question { Measure }
 import ./samples { about_alder, cement }
@@ -42,7 +42,7 @@ test "typing in the last line of a slip's working gives that slip's figure" {
     for slip in slips_for(measure) {
       calculation = calculation_with(about_alder(measure), [slip])
       exact = calculation.value(cement()) else panic("it divides by zero")
-      expect read_figure(calculation.formula(cement()), :percent).is_rounding_of(exact)
+      expect read_entry(calculation.formula(cement()), :percent).figure.is_rounding_of(exact)
     }
   }
 }

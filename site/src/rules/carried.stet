@@ -29,7 +29,7 @@ pub fn carry(earlier: [Attempt]) -> List<Carried> {
   })
 }
 
-// The sum as it would be with each answer's figure keyed in. This gives its form, but not its
+// The sum as it would be with each answer's figure keyed in. This gives its kind, but not its
 // value.
 pub fn with_figures(typed: Str, carried: [Carried]) -> Text {
   var text: Text = typed

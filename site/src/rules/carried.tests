@@ -1,6 +1,6 @@
 import json
 import random
-import ./entry { read_figure, read_unrounded }
+import ./entry { read_entry }
 import ./invent_paragraph { invent_paragraph }
 import ./picks { Picks }
 import ./question { Unit }
@@ -16,12 +16,8 @@ fn answered(sums: [Str]) -> List<Attempt> {
   var attempts = List<Attempt>()
   for sum in sums {
     keys = carry(attempts)
-    typed = pressed(sum, keys)
-    attempts.push(Attempt {
-      picks: Picks {},
-      figure: read_figure(typed, :percent, carried: keys),
-      unrounded: read_unrounded(typed, keys),
-    })
+    entry = read_entry(pressed(sum, keys), :percent, carried: keys)
+    attempts.push(Attempt { picks: Picks {}, figure: entry.figure, unrounded: entry.unrounded })
   }
 
   attempts
@@ -29,7 +25,7 @@ fn answered(sums: [Str]) -> List<Attempt> {
 
 fn says(earlier: [Str], sum: Str, asked: Unit = :points) -> Text {
   keys = carry(answered(earlier))
-  read_figure(pressed(sum, keys), asked, carried: keys).text()
+  read_entry(pressed(sum, keys), asked, carried: keys).figure.text()
 }
 
 test "a key counts as the answer before the page rounded it, but not before you did" {
@@ -59,7 +55,7 @@ test "a key that's pressed alone gives its own figure, in either unit" {
     "0.1235 × 100",
     "9".repeat(200),
   ] {
-    expect says([typed], "#1", asked: each(Unit.all)) == read_figure(typed, :percent).text()
+    expect says([typed], "#1", asked: each(Unit.all)) == read_entry(typed, :percent).figure.text()
   }
 }
 
@@ -88,7 +84,7 @@ test "each key stands for exactly its own answer" (a: Quotient, b: Quotient, c: 
   keys = carry(answered([sums[0], sums[1], sums[2]]))
   for position, quotient in quotients {
     rest = "{keys[position].symbol} × {quotient.bottom} − {quotient.top}"
-    expect read_unrounded(rest, keys).is_zero()
+    expect read_entry(rest, :percent, carried: keys).unrounded.is_zero()
   }
 }
 

@@ -1,4 +1,4 @@
-import ./entry { read_figure }
+import ./entry { read_entry }
 import ./method { calculation_with }
 import ./picks { needed_picks }
 import ./samples { alder_2024, alder_2025, alder_buys_brandt, total_2024, total_2025 }
@@ -74,7 +74,7 @@ test "a trap isn't passed by good arithmetic on the wrong base" {
   play(edit drill, slips: [:wrong_end])
   pick(edit drill, Picks { base: [total_2024], others: [total_2025] })
   (before, after) = (drill.exercise.market.at(total_2024), drill.exercise.market.at(total_2025))
-  drill.submit(read_figure("({after} - {before}) / {before} * 100", :percent), none)
+  drill.submit(read_entry("({after} - {before}) / {before} * 100", :percent).figure, none)
   answer = drill.marked_answer() else panic("it wasn't marked")
   expect answer.trap == :wrong_end and answer.slips().is_empty()
   expect answer.marks().arithmetic and not answer.has_right_figure()

@@ -34,27 +34,67 @@ pub table Misreading | message: Str {
   wants_points       | "This sentence asks for percentage points, not percent."
 }
 
-// `asked` is the sentence's own unit.
-pub fn read_figure(typed: Str, asked: Unit, carried: [Carried] = []) -> Figure {
-  exact = read_unrounded(typed, carried)
-  (text, units) = without_units(respelled(with_figures(typed, carried)))
+// What's typed is one of these, and its kind alone decides how it's treated.
+pub type EntryKind =
+  // One number, with any signs: 16.70
+  | number(places: Size)
+  // One number, with brackets as well: (76)
+  | bracketed_number
+  // A number of two or more places that's only multiplied by 100: 0.1235 × 100. That just moves
+  // its point, so `places` is two fewer.
+  | fraction_times_100(places: Size)
+  // Anything else: (150 − 100) ÷ 100 × 100
+  | sum
 
-  // A sum may rightly have the other unit in it, as 24% − 20% does.
-  if has_one_number(text) and units.any(unit => unit != asked) {
+// Units. Where there are several numbers, one may rightly have the other unit, as in 24% − 20%.
+fn EntryKind.is_held_to_the_unit(self) -> Bool { self is :number(_) | :bracketed_number }
+
+// Places. Those that were typed are kept. Otherwise the page chooses, and a small result keeps
+// more, so that it can still be told from others.
+fn EntryKind.places_for(self, exact: Fraction) -> Size {
+  match self {
+    :number(places) | :fraction_times_100(places) => places
+    :bracketed_number | :sum => if exact.distance_to(Fraction(0)).is_below(Fraction(1)) {
+      3
+    } else {
+      1
+    }
+  }
+}
+
+// The form's advice. All but a sum restate one number, which may have been rounded before it was
+// typed, so the form goes on asking for the sum if the answer will be carried.
+pub fn EntryKind.restates_a_number(self) -> Bool { self != :sum }
+
+// `figure` is what's marked, and `unrounded` is what a note carries.
+pub data Entry { kind: EntryKind, figure: Figure, unrounded: Fraction }
+
+// `asked` is the sentence's own unit.
+pub fn read_entry(typed: Str, asked: Unit, carried: [Carried] = []) -> Entry {
+  // A key counts as its exact value in the arithmetic, and as the figure that it shows in all else.
+  as_shown = with_figures(typed, carried)
+  if as_shown.char_count() > max_length { fail Misreading.too_long }
+  unrounded = value_of(with_values(typed, carried))
+  (text, units) = cleaned(as_shown)
+  kind = kind_of(text)
+  if kind.is_held_to_the_unit() and units.any(unit => unit != asked) {
     fail if asked == :points { Misreading.wants_points } else { Misreading.wants_percent }
   }
 
-  places = typed_places(text) else places_for(exact)
-  if places <= max_places { Figure.rounded(exact, places) } else { shortened(exact) }
+  places = kind.places_for(unrounded)
+  figure = if places <= max_places {
+    Figure.rounded(unrounded, places)
+  } else {
+    shortened(unrounded)
+  }
+
+  Entry { kind, figure, unrounded }
 }
 
-pub fn read_unrounded(typed: Str, carried: [Carried]) -> Fraction {
-  if with_figures(typed, carried).char_count() > max_length { fail Misreading.too_long }
-  in_full = with_values(typed, carried)
+fn value_of(in_full: Str) -> Fraction {
   if in_full.char_count() > max_full_length { fail Misreading.too_long }
-  (text, _) = without_units(respelled(in_full))
+  (text, _) = cleaned(in_full)
   var input = scan.new(text)
-  _ = input.eat_token("=")
   exact = read_sum(edit input)
   if input.skip_to_token() is not none { fail Misreading.unreadable }
 
@@ -64,10 +104,26 @@ pub fn read_unrounded(typed: Str, carried: [Carried]) -> Fraction {
   exact
 }
 
-// An entry that only restates one number, as "(4%)" and "0.04 × 100" do, isn't a sum.
-pub fn is_sum(typed: Str, carried: [Carried]) -> Bool {
-  (text, _) = without_units(respelled(with_figures(typed, carried))) catch _ { return false }
-  not has_one_number(text) and typed_places(text) is none
+// The text is clean, and is known to have a value.
+fn kind_of(text: Str) -> EntryKind {
+  if only_number(text) is some(number) {
+    if text.has('(') { return :bracketed_number }
+    return :number(number.replace(",", ".").cut('.').1?.size else 0)
+  }
+
+  [fraction, "100"] | ["100", fraction] =
+    text.split('*').list().map(factor => factor.trim()) else return :sum
+  match kind_of(fraction) {
+    :number(places) if places >= 2 => :fraction_times_100(places - 2)
+    else => :sum
+  }
+}
+
+// Returns the digits of the text's one number, or none if it has several.
+fn only_number(text: Str) -> Str? {
+  start = try text.bytes.find_in(number_bytes)
+  end = text.bytes.skip(start, number_bytes)
+  if text.bytes[end..].find_in(number_bytes) is none { text[start..end] } else { none }
 }
 
 // A long number has already been rounded once. If that left it halfway between two figures, as
@@ -79,55 +135,24 @@ fn shortened(typed: Fraction) -> Figure {
   Figure.rounded(typed, max_places - 1)
 }
 
-fn respelled(typed: Str) -> Text {
+// Gives each operator one spelling, and takes out the units and any "=" at the start. It also
+// returns the units that it found.
+fn cleaned(typed: Str) -> (Text, List<Unit>) {
   var text = typed.lower_ascii().words().list().join(" ")
   for (from, to) in respellings { text = text.replace(from, to) }
-  text
-}
 
-// Also returns the units that were taken out.
-fn without_units(typed: Str) -> (Text, List<Unit>) {
   // "point 5" means a half, so dropping that word would change the number.
-  for after in typed.split_text("point").list()[1..] {
+  for after in text.split_text("point").list()[1..] {
     if after.trim().bytes.find_in(number_bytes) == 0 { fail Misreading.unreadable }
   }
 
-  var text: Text = typed, units = List<Unit>()
+  var units = List<Unit>()
   for (spelling, unit) in unit_spellings {
     if text.contains(spelling) { units.push(unit) }
     text = text.replace(spelling, " ")
   }
 
-  (text, units)
-}
-
-// Signs and brackets around a number don't make it a sum.
-fn has_one_number(text: Str) -> Bool {
-  start = text.bytes.find_in(number_bytes) else return false
-  text.bytes[text.bytes.skip(start, number_bytes)..].find_in(number_bytes) is none
-}
-
-// Returns none if the text is a sum, and not a single number. Multiplying a fraction by 100 only
-// moves its point, so that's a single number with two places fewer.
-fn typed_places(text: Str) -> Size? {
-  match text.replace("=", "").split('*').list().map(factor => factor.trim()) {
-    [number] => places_in(number)
-    [fraction, "100"] | ["100", fraction] => Size.of((try places_in(fraction)) - 2)
-    else => none
-  }
-}
-
-fn places_in(text: Str) -> Size? {
-  var input = scan.new(text)
-  input.skip_while(ascii_set(" +-"))
-  number = input.eat_word(number_bytes).replace(",", ".")
-  if input.skip_to_token() is not none { return none }
-  number.cut('.').1?.size else 0
-}
-
-// A small result keeps more places, so that it can still be told from others.
-fn places_for(exact: Fraction) -> Size {
-  if exact.distance_to(Fraction(0)).is_below(Fraction(1)) { 3 } else { 1 }
+  (text.trim().strip_prefix("=") else text, units)
 }
 
 fn read_sum(edit input: Scanner) -> Fraction fails Misreading {

@@ -1,4 +1,15 @@
-fn as_read(typed: Str, asked: Unit = :percent) -> Text { read_figure(typed, asked).text() }
+fn figure_of(typed: Str, asked: Unit) -> Figure { read_entry(typed, asked).figure }
+fn as_read(typed: Str, asked: Unit = :percent) -> Text { figure_of(typed, asked).text() }
+
+test "each entry is of one kind" {
+  expect ["17", "= −4,5%", "(76)", "-((7.5))%"].map(typed => read_entry(typed, :percent).kind)
+    == [:number(0), :number(1), :bracketed_number, :bracketed_number]
+  expect ["0.1235 × 100", "= 100 x −0.31%"].map(typed => read_entry(typed, :percent).kind)
+    == [:fraction_times_100(2), :fraction_times_100(0)]
+  for typed in ["1 + 2", "0.2 × 100", "(0.76) × 100", "0.76 × 100.0", "0.76 × 100 × 100"] {
+    expect read_entry(typed, :percent).kind == :sum
+  }
+}
 
 test "a number keeps the places that it was typed with" {
   expect as_read("17") == "17"
@@ -48,11 +59,11 @@ test "a single number is read in the sentence's own unit, and refused in the oth
     for word in spellings(unit) {
       for typed in ["{before}{number}{word}{after}", "{plain}{word}"] {
         if unit == asked {
-          expect read_figure(typed, asked) == read_figure(plain, asked)
+          expect figure_of(typed, asked) == figure_of(plain, asked)
         } else if asked == :percent {
-          expect read_figure(typed, asked) fails :wants_percent
+          expect figure_of(typed, asked) fails :wants_percent
         } else {
-          expect read_figure(typed, asked) fails :wants_points
+          expect figure_of(typed, asked) fails :wants_points
         }
       }
     }
@@ -62,8 +73,8 @@ test "a single number is read in the sentence's own unit, and refused in the oth
 test "a number with both units has the wrong one" {
   for percent in spellings(:percent) {
     for points in spellings(:points) {
-      expect read_figure("4{percent} {points}", :percent) fails :wants_percent
-      expect read_figure("4{percent} {points}", :points) fails :wants_points
+      expect figure_of("4{percent} {points}", :percent) fails :wants_percent
+      expect figure_of("4{percent} {points}", :points) fails :wants_points
     }
   }
 }
@@ -86,24 +97,23 @@ test "every unit is ignored inside a sum" {
 
 test "a figure reads back as it's written" (units: Int, places: figure.Places) {
   written = Figure { units: Integer.from_int(units), places }
-  expect read_figure(written.text(), :percent) == written
+  expect figure_of(written.text(), :percent) == written
 }
 
 test "no text makes it panic" (typed: Text, asked: Unit) {
-  _ = read_figure(typed, asked) catch _ { return }
+  _ = figure_of(typed, asked) catch _ { return }
 }
 
 test "a figure that's right to five places isn't spoiled by being rounded again" {
   five_elevenths = Fraction.of(Integer.from_int(500), 11)
-  expect read_figure("45.45455", :percent).is_rounding_of(five_elevenths)
-  expect read_figure("-45.45455", :percent).is_rounding_of(five_elevenths.negated())
+  expect figure_of("45.45455", :percent).is_rounding_of(five_elevenths)
+  expect figure_of("-45.45455", :percent).is_rounding_of(five_elevenths.negated())
   expect as_read("45.45455") == "45.455" and as_read("45.45456") == "45.4546"
 }
 
 test "a fraction that's multiplied by 100 isn't spoiled by being rounded again" {
   // 10 out of 81 is 0.12345…, so 12.35% is right but 12.4% isn't.
-  expect read_figure("0.1235 × 100", :percent)
-    .is_rounding_of(Fraction.of(Integer.from_int(1000), 81))
+  expect figure_of("0.1235 × 100", :percent).is_rounding_of(Fraction.of(Integer.from_int(1000), 81))
 }
 
 test "a figure that's right to any number of places is read as right" {
@@ -113,7 +123,7 @@ test "a figure that's right to any number of places is read as right" {
         scale = Int(10).pow(places)
         units = (200 * part * scale + base) / (2 * base)
         typed = "{units / scale}.{(units % scale).zero_pad(places)}"
-        expect read_figure(typed, :percent)
+        expect figure_of(typed, :percent)
           .is_rounding_of(Fraction.of(Integer.from_int(100 * part), base))
       }
     }
@@ -131,7 +141,7 @@ test "a fraction that's right to any number of places, times 100, is read as rig
         fraction =
           "{if sign < 0 { "−" } else { "" }}{units / scale}.{(units % scale).zero_pad(places)}"
         exact = Fraction.of(Integer.from_int(100 * sign * part), base)
-        expect read_figure("{before}{fraction}{after}", :percent).is_rounding_of(exact)
+        expect figure_of("{before}{fraction}{after}", :percent).is_rounding_of(exact)
       }
     }
   }
@@ -178,12 +188,12 @@ test "any sum is read as school arithmetic has it, and rounded once" (tenths: i8
     }
 
     if sum.bottom == 0 {
-      expect read_figure(sum.text, :percent) fails :divided_by_zero
+      expect figure_of(sum.text, :percent) fails :divided_by_zero
       return
     }
   }
 
   exact = Fraction(sum.top).over(Fraction(sum.bottom)) else panic("it divides by zero")
-  expect read_figure(sum.text, :percent)
+  expect figure_of(sum.text, :percent)
     == Figure.rounded(exact, if sum.top.abs() < sum.bottom.abs() { 3 } else { 1 })
 }

@@ -1,9 +1,7 @@
 import ../rules/carried { Carried, carry }
-import ../rules/entry { is_sum, read_figure, read_unrounded }
+import ../rules/entry { Entry, Misreading, read_entry }
 import ../rules/exercise { Verdict }
-import ../rules/figure { Figure }
 import ../rules/paragraph { measure_at }
-import ../rules/picks { Picks }
 import ../rules/question { Unit }
 import ../rules/work { Work }
 import ../session
@@ -11,6 +9,12 @@ import ../words/merger_words
 import ../words/sentence
 
 const operators: List<Text> = ["+", "−", "÷", "(", ")", "× 100"]
+
+type Reading = read(Entry) | refused(Misreading)
+
+fn reading_of(typed: Str, asked: Unit, carried: [Carried]) -> Reading {
+  :read(read_entry(typed, asked, carried: carried) catch misreading { return :refused(misreading) })
+}
 
 pub view FigureForm(work: Work, submit_label: Str) {
   var typed = ""
@@ -20,22 +24,15 @@ pub view FigureForm(work: Work, submit_label: Str) {
   var has_tried = false
 
   live exercise = work.exercise
-  live unit = @exercise.question.measure.unit()
   live carried = carry(work.earlier)
-  live figure: Figure? = read_figure(@typed, @unit, carried: @carried) catch _ { none }
-  live has_sum = @figure is not none and is_sum(@typed, @carried)
-  live problem = find_problem(
-    work.picks,
-    @typed,
-    @unit,
-    @carried,
-    lacks_verdict: @exercise.draft is not none and @verdict is none,
-  )
+  live reading = reading_of(@typed, @exercise.question.measure.unit(), @carried)
+  live has_sum = @reading is :read(entry) and not entry.kind.restates_a_number()
+  live problem = find_problem(work, @typed, @reading, @verdict)
 
   fn check() {
     @has_tried = true
-    if @figure is some(figure) and @problem is none {
-      session.submit(figure, @verdict, read_unrounded(@typed, @carried))
+    if @reading is :read(entry) and @problem is none {
+      session.submit(entry.figure, @verdict, entry.unrounded)
     }
   }
 
@@ -58,8 +55,8 @@ pub view FigureForm(work: Work, submit_label: Str) {
     />
     <div id="reading">
       <p>
-        if @figure is some(figure) {
-          "That says: " <q>{sentence.with_figure(@exercise, figure).text()}</q>
+        if @reading is :read(entry) {
+          "That says: " <q>{sentence.with_figure(@exercise, entry.figure).text()}</q>
         } else {
           if not work.will_be_carried { "One decimal place is plenty. " }
           "Use a minus sign for a fall, or for less."
@@ -77,16 +74,11 @@ pub view FigureForm(work: Work, submit_label: Str) {
   </form>
 }
 
-fn find_problem(
-  picks: Picks,
-  typed: Str,
-  unit: Unit,
-  carried: [Carried],
-  lacks_verdict: Bool,
-) -> Text? {
-  if not picks.are_enough() { return "Click the other cells that you used." }
+fn find_problem(work: Work, typed: Str, reading: Reading, verdict: Verdict?) -> Text? {
+  if not work.can_take_figure() { return "Click the other cells that you used." }
   if typed.is_blank() { return "Type your figure." }
-  _ = read_figure(typed, unit, carried: carried) catch misreading { return misreading.message }
+  if reading is :refused(misreading) { return misreading.message }
+  lacks_verdict = work.exercise.draft is not none and verdict is none
   if lacks_verdict { "Say whether the draft is right." } else { none }
 }
 

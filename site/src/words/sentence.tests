@@ -1,4 +1,4 @@
-import ../rules/entry { read_figure }
+import ../rules/entry { read_entry }
 import ../rules/samples { about_alder, cement, tenths }
 
 fn about(measure: Measure, draft: Int? = none) -> Exercise {
@@ -53,7 +53,7 @@ test "the page reads its own wording of a figure, and never in a sentence with a
     amount = with_figure(about(written_for), figure).amount
     is_same_unit = amount == with_figure(about(asked), figure).amount
     for typed in [amount, short_text(figure, written_for)] {
-      read: Figure? = read_figure(typed, asked.unit()) catch _ { none }
+      read: Figure? = read_entry(typed, asked.unit()).figure catch _ { none }
       expect read == if is_same_unit { some(figure) } else { none }
     }
   }
