@@ -84,7 +84,7 @@ test "the page finds even the rarest shape of table" {
   tab = open_with(Exercise { market: cement(), question })
   play(tab, slips: [:rounded_to_tenths])
   answer_with(tab, [:rounded_to_tenths])
-  expect tab.has_text(css(".trap-note"), "It caught you again.")
+  expect tab.has_text(css(".trap-reveal"), "It caught you again.")
 }
 
 test "clicking and typing at random never breaks it" {

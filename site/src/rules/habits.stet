@@ -1,4 +1,5 @@
-// The slips that someone has made, and which of them is due to be tried again.
+// The slips that someone has made, and which of them is due to be tried again. A habit is what
+// README.md calls a recorded slip.
 import json { Json }
 import ./question { Measure }
 import ./slip { Slip }

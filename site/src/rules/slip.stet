@@ -1,7 +1,10 @@
 // The errors that the drill knows by name. method.stet says what each does to a calculation.
 import ./question { Measure }
 
-// Where two give the same figure, the one that's listed first is named.
+// Where two give the same figure, `diagnose` chooses. It prefers a trap's own slip, then `unscaled`
+// for an exact hundredth, and then those that fit the cells that were clicked. This order only
+// breaks the ties that are left. It also decides the slips that false drafts are made from, which
+// are the first three that a measure allows.
 pub table Slip       | title: Str {
   points_for_percent | "Points given as a percentage"
   percent_for_points | "A percentage given as points"

@@ -1,5 +1,6 @@
-// A trap is a table that's shaped so that one slip leads to a plainly false conclusion: the slip's
-// figure and the answer lie well apart, on opposite sides of a line that anyone can see.
+// A trap is what the page and README.md call a shaped table. It's made so that one slip tells the
+// reader something plainly false: the slip's figure and the answer lie well apart, on opposite
+// sides of a line that anyone can see.
 import random { Rng }
 import ./exercise { Exercise }
 import ./figure { Figure, is_nearest }
@@ -17,17 +18,17 @@ const margin = 5
 // The rarest shape turns up about once in 500 tables.
 const max_tries = 20_000
 
-pub table Line | percent: Int {
-  all_lost     | -100
-  no_change    | 0
-  ten_points   | 10
-  half         | 50
-  whole        | 100
+pub table DividingLine | percent: Int {
+  all_lost             | -100
+  no_change            | 0
+  ten_points           | 10
+  half                 | 50
+  whole                | 100
 }
 
 // The line that this slip can be made to cross. Where it can reach an impossible figure, such as a
 // fall of more than 100%, that's the one.
-pub fn line_for(slip: Slip, measure: Measure) -> Line {
+pub fn line_for(slip: Slip, measure: Measure) -> DividingLine {
   if measure == :takeover { return :whole }
   if measure.is_share() {
     return if slip is :rivals_only | :wrong_total { :whole } else { :half }
@@ -129,7 +130,7 @@ fn is_conclusive(market: Market, question: Question, slip: Slip) -> Bool {
 }
 
 // Where a slip leads: its figure, and which side of the line that's on.
-pub data Outcome { figure: Figure, line: Line, is_above: Bool }
+pub data Outcome { figure: Figure, line: DividingLine, is_above: Bool }
 
 pub fn outcome_of(slip: Slip, exercise: Exercise) -> Outcome? {
   // On a trap, the slip's figure is on the side that's given, and the truth is on the other.

@@ -5,7 +5,7 @@ import ../session
 import ../words/advice
 import ./note_offer { NoteOffer }
 import ./tick { Tick }
-import ./trap_note { TrapNote }
+import ./trap_reveal { TrapReveal }
 import ./working { RightWorking, WrongWorking }
 
 pub view Feedback(answer: Answered) {
@@ -18,7 +18,7 @@ pub view Feedback(answer: Answered) {
       </button>
     </header>
     <MarkList answer={answer}/>
-    if answer.trap is some(slip) { <TrapNote answer={answer} slip={slip}/> }
+    if answer.trap is some(slip) { <TrapReveal answer={answer} slip={slip}/> }
     if not answer.has_right_figure() { <WrongWorking answer={answer}/> }
     <RightWorking answer={answer}/>
     <div class="row"><NoteOffer/></div>

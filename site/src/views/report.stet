@@ -56,8 +56,8 @@ view TallyCard(name: Str, tally: Tally, earlier: Tally?) {
   </section>
 }
 
-data Line { index: Size }
-Line is fields.Fields
+data AnswerLine { index: Size }
+AnswerLine is fields.Fields
 
 table Heading | label: Str {
   sentence    | "The true sentence"
@@ -75,7 +75,7 @@ fn column_for(heading: Heading) -> data_table.Column {
 view AnswerTable(answers: List<Answered>) {
   live columns = Heading.all.map(column_for)
   live table = data_table.table(
-    List.filled_by(answers.size, index => Line { index }),
+    List.filled_by(answers.size, index => AnswerLine { index }),
     line => "{line.index}",
     @columns,
   )

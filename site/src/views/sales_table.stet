@@ -7,16 +7,16 @@ import ../rules/work { Work }
 import ../session
 
 // The last line of the table has no row, and is the market's total.
-data Line { name: Text, row: Row? }
-Line is fields.Fields
+data SalesLine { name: Text, row: Row? }
+SalesLine is fields.Fields
 
-fn Line.cell(self, year: Year) -> Cell {
+fn SalesLine.cell(self, year: Year) -> Cell {
   if @row is some(row) { :sales(row, year) } else { :total(year) }
 }
 
-fn lines_of(market: Market) -> List<Line> {
-  List.filled_by(firm_count, row => Line { name: market.firms[row].name, row })
-    + [Line { name: market.row_name(:total(:later)), row: none }]
+fn lines_of(market: Market) -> List<SalesLine> {
+  List.filled_by(firm_count, row => SalesLine { name: market.firms[row].name, row })
+    + [SalesLine { name: market.row_name(:total(:later)), row: none }]
 }
 
 fn columns_of(market: Market) -> List<data_table.Column> {

@@ -1,9 +1,9 @@
-// What a reader would conclude from a figure on one side or the other of a trap's line.
+// What a reader would take away from a figure on one side or the other of a trap's line.
 import ../rules/exercise { Exercise }
-import ../rules/trap { Line }
+import ../rules/trap { DividingLine }
 import ./sentence { Names }
 
-pub fn conclusion(exercise: Exercise, line: Line, is_above: Bool) -> Text {
+pub fn takeaway(exercise: Exercise, line: DividingLine, is_above: Bool) -> Text {
   Names { firm, other, .. } = Names.of(exercise)
   match exercise.question.measure {
     :share => "{firm} {of_share(line, is_above)}"
@@ -20,14 +20,14 @@ pub fn conclusion(exercise: Exercise, line: Line, is_above: Bool) -> Text {
   }
 }
 
-table of_share(line: Line, is_above: Bool) -> Str {
+table of_share(line: DividingLine, is_above: Bool) -> Str {
   :whole | true  => "sold more than the whole market"
   :whole | false => "had only part of the market"
   _      | true  => "had most of the market"
   _      | false => "had less than half of the market"
 }
 
-table of_change(line: Line, is_above: Bool) -> Str {
+table of_change(line: DividingLine, is_above: Bool) -> Str {
   :all_lost | true  => "stayed above zero"
   :all_lost | false => "fell to less than nothing"
   :whole    | true  => "more than doubled"
@@ -36,7 +36,7 @@ table of_change(line: Line, is_above: Bool) -> Str {
   _         | false => "fell"
 }
 
-table of_points(line: Line, is_above: Bool) -> Str {
+table of_points(line: DividingLine, is_above: Bool) -> Str {
   :whole      | true  => "gained more than the whole market"
   :whole      | false => "has only part of the market"
   :ten_points | true  => "gained over a tenth of the market"
@@ -45,7 +45,7 @@ table of_points(line: Line, is_above: Bool) -> Str {
   _           | false => "lost ground"
 }
 
-table of_addition(line: Line, is_above: Bool) -> Str {
+table of_addition(line: DividingLine, is_above: Bool) -> Str {
   :whole | true  => "more than the whole market"
   :whole | false => "only part of the market"
   :half  | true  => "most of the market"
@@ -54,7 +54,7 @@ table of_addition(line: Line, is_above: Bool) -> Str {
   _      | false => "under a tenth of the market"
 }
 
-fn of_comparison(line: Line, is_above: Bool, rival: Str) -> Text {
+fn of_comparison(line: DividingLine, is_above: Bool, rival: Str) -> Text {
   side = if is_above { "more" } else { "less" }
   match line {
     :all_lost => "{side} than nothing"

@@ -10,9 +10,9 @@ with test_tabs
 test "the table after a slip turns it into nonsense, and says so only afterwards" {
   tab = open_on(:growth)
   play(tab, slips: [:wrong_end])
-  expect tab.count(css(".trap-note, .just-tried")) == 0
+  expect tab.count(css(".trap-reveal, .just-tried")) == 0
   answer_with(tab, [:wrong_end])
-  expect tab.has_text(css(".trap-note"), "It caught you again.")
+  expect tab.has_text(css(".trap-reveal"), "It caught you again.")
   expect tab.has_text(css("blockquote"), "sales fell to less than nothing.")
   expect tab.texts(css(".just-tried small")) == ["Made 2 times · 0 of 2 shaped tables passed"]
 
@@ -26,9 +26,9 @@ test "passing two shaped tables clears a slip" {
   tab = open_on(:share)
   play(tab, slips: [:rivals_only])
   answer_with(tab, [])
-  expect tab.has_text(css(".trap-note"), "You didn’t repeat it.")
+  expect tab.has_text(css(".trap-reveal"), "You didn’t repeat it.")
   expect tab.has_text(css("blockquote"), "sold more than the whole market.")
-  expect tab.has_text(css(".trap-note p:last-child"), "had only part of the market.")
+  expect tab.has_text(css(".trap-reveal p:last-child"), "had only part of the market.")
   expect tab.texts(css(".watch-list small")) == ["Made once · 1 of 2 shaped tables passed"]
 
   tab.click("Next")
@@ -48,8 +48,8 @@ test "a shaped table isn't passed by getting it wrong in another way" {
 
 fn expect_not_counted(tab: BrowserTab, reason: Str, passed: Int) {
   expect tab.texts(css(".watch-list small")) == ["Made once · {passed} of 2 shaped tables passed"]
-  expect tab.has_text(css(".trap-note"), "this table didn’t count, because {reason}.")
-  expect not tab.has_text(css(".trap-note"), "You didn’t repeat it")
+  expect tab.has_text(css(".trap-reveal"), "this table didn’t count, because {reason}.")
+  expect not tab.has_text(css(".trap-reveal"), "You didn’t repeat it")
 }
 
 // Goes through the ordinary table that comes between two shaped ones.
@@ -88,7 +88,7 @@ test "the right figure on a shaped table counts only with the right cells and ve
 
   go_to_next_trap(tab)
   answer_with(tab, [])
-  expect tab.has_text(css(".trap-note"), "You didn’t repeat it.")
+  expect tab.has_text(css(".trap-reveal"), "You didn’t repeat it.")
   expect tab.texts(css(".watch-list small")) == ["Made once · cleared"]
 }
 
@@ -110,14 +110,14 @@ test "a trap that's avoided says what the slip would have given" {
   [own, rivals] = [".role-used span", ".role-base span"].filter_map(
     cell => tab.texts(css(cell))[0].to_int()
   ) else panic("both are numbers")
-  expect tab.has_text(css(".trap-note"), "It would have given −{rivals - own}.0%,")
+  expect tab.has_text(css(".trap-reveal"), "It would have given −{rivals - own}.0%,")
 }
 
-test "a figure that a second slip moved isn't said to carry the trap's conclusion" {
+test "a figure that a second slip moved isn't said to carry the trap's takeaway" {
   tab = open_on(:growth)
   play(tab, slips: [:wrong_end])
   answer_with(tab, [:wrong_end, :backwards])
-  expect tab.has_text(css(".trap-note"), "By itself, that slip would have given −")
+  expect tab.has_text(css(".trap-reveal"), "By itself, that slip would have given −")
 }
 
 test "agreeing with a draft that wasn't multiplied by 100 is making that slip again" {
@@ -129,7 +129,7 @@ test "agreeing with a draft that wasn't multiplied by 100 is making that slip ag
   expect tab.texts(css(".claim strong")) == ["1%"]
   pick_needed(tab)
   check(tab, "1", verdict: :stands)
-  expect tab.has_text(css(".trap-note"), "It caught you again.")
+  expect tab.has_text(css(".trap-reveal"), "It caught you again.")
   expect tab.texts(css(".just-tried small")) == ["Made 2 times · 0 of 2 shaped tables passed"]
 }
 
@@ -141,7 +141,7 @@ test "a slip on the tenth table outlasts the report and a reload" {
   tab.click("Start round 2")
   tab.reload()
   answer_with(tab, [])
-  expect tab.has_text(css(".trap-note"), "You didn’t repeat it.")
+  expect tab.has_text(css(".trap-reveal"), "You didn’t repeat it.")
   expect tab.texts(css(".watch-list li > *"))
     == ["Not multiplied by 100", "Made once · 1 of 2 shaped tables passed"]
 }

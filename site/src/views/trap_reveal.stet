@@ -5,16 +5,16 @@ import ../rules/exercise { Marks }
 import ../rules/score { Answered }
 import ../rules/slip { Slip }
 import ../rules/trap { outcome_of }
-import ../words/conclusion { conclusion }
 import ../words/sentence { short_text }
+import ../words/takeaway { takeaway }
 
-pub view TrapNote(answer: Answered, slip: Slip) {
+pub view TrapReveal(answer: Answered, slip: Slip) {
   exercise = answer.exercise
   outcome = outcome_of(slip, exercise) else return
   slipped = short_text(outcome.figure, exercise.question.measure)
   marks = answer.marks()
 
-  <section class="trap-note">
+  <section class="trap-reveal">
     <h3 class="eyebrow">
       <Icon name={icons.crosshair}/>" This table was shaped around a slip of yours"
     </h3>
@@ -30,8 +30,8 @@ pub view TrapNote(answer: Answered, slip: Slip) {
         "By itself, that slip would have given {slipped}, telling the reader that"
       }
     </p>
-    <blockquote>"{conclusion(exercise, outcome.line, outcome.is_above)}."</blockquote>
-    <p>"In fact, {conclusion(exercise, outcome.line, not outcome.is_above)}."</p>
+    <blockquote>"{takeaway(exercise, outcome.line, outcome.is_above)}."</blockquote>
+    <p>"In fact, {takeaway(exercise, outcome.line, not outcome.is_above)}."</p>
   </section>
 }
 

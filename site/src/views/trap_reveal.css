@@ -1,4 +1,4 @@
-.trap-note {
+.trap-reveal {
   display: grid;
   gap: 0.3rem;
   padding: 1rem 1.25rem;
@@ -7,7 +7,7 @@
   color: #f3f0e8;
 }
 
-.trap-note h3 { color: #a9c8e6 }
+.trap-reveal h3 { color: #a9c8e6 }
 p { margin: 0 }
 
 blockquote {

@@ -4,42 +4,40 @@ import ../rules/question { Measure }
 import ../rules/slip { Slip, slips_for }
 import ../rules/trap { invent_trap, measure_to_expose, outcome_of }
 
-fn false_conclusion(slip: Slip, measure: Measure) -> Text {
+fn false_takeaway(slip: Slip, measure: Measure) -> Text {
   var rng = random.new(6)
   exercise = invent_trap(edit rng, slip, measure) else panic("there's no trap")
   outcome = outcome_of(slip, exercise) else panic("it has no value")
   names = Names.of(exercise)
-  conclusion(exercise, outcome.line, outcome.is_above)
+  takeaway(exercise, outcome.line, outcome.is_above)
     .replace(names.firm, "A")
     .replace(names.other, "B")
 }
 
-test "each kind of trap leads to its own false conclusion" {
-  expect false_conclusion(:rivals_only, :share) == "A sold more than the whole market"
-  expect false_conclusion(:averaged, :combined_share)
+test "each kind of trap leads to its own false takeaway" {
+  expect false_takeaway(:rivals_only, :share) == "A sold more than the whole market"
+  expect false_takeaway(:averaged, :combined_share)
     == "A and B together had less than half of the market"
-  expect false_conclusion(:wrong_end, :growth) == "A’s sales fell to less than nothing"
-  expect false_conclusion(:ratio_for_change, :combined_growth) == "their combined sales rose"
-  expect false_conclusion(:points_for_percent, :share_growth) == "A’s share fell short of doubling"
-  expect false_conclusion(:percent_for_points, :share_points)
-    == "A gained more than the whole market"
-  expect false_conclusion(:level_for_change, :share_points) == "A gained ground"
-  expect false_conclusion(:unscaled, :share_points) == "A barely moved"
-  expect false_conclusion(:percent_for_points, :combined_points)
+  expect false_takeaway(:wrong_end, :growth) == "A’s sales fell to less than nothing"
+  expect false_takeaway(:ratio_for_change, :combined_growth) == "their combined sales rose"
+  expect false_takeaway(:points_for_percent, :share_growth) == "A’s share fell short of doubling"
+  expect false_takeaway(:percent_for_points, :share_points) == "A gained more than the whole market"
+  expect false_takeaway(:level_for_change, :share_points) == "A gained ground"
+  expect false_takeaway(:unscaled, :share_points) == "A barely moved"
+  expect false_takeaway(:percent_for_points, :combined_points)
     == "the pair gained more than the whole market"
-  expect false_conclusion(:wrong_end, :comparison) == "A sold less than nothing"
-  expect false_conclusion(:ratio_for_change, :comparison) == "A sold more than B"
-  expect false_conclusion(:points_for_percent, :takeover)
+  expect false_takeaway(:wrong_end, :comparison) == "A sold less than nothing"
+  expect false_takeaway(:ratio_for_change, :comparison) == "A sold more than B"
+  expect false_takeaway(:points_for_percent, :takeover)
     == "the deal would fall short of doubling A’s share"
-  expect false_conclusion(:ratio_for_change, :takeover)
-    == "the deal would more than double A’s share"
-  expect false_conclusion(:percent_for_points, :takeover_points)
+  expect false_takeaway(:ratio_for_change, :takeover) == "the deal would more than double A’s share"
+  expect false_takeaway(:percent_for_points, :takeover_points)
     == "the deal would add more than the whole market"
-  expect false_conclusion(:level_for_change, :takeover_points)
+  expect false_takeaway(:level_for_change, :takeover_points)
     == "the deal would add over a tenth of the market"
 }
 
-// Reads a conclusion as a reader would, and says whether this figure bears it out.
+// Reads a takeaway as a reader would, and says whether this figure bears it out.
 fn is_borne_out(words: Str, exact: Fraction) -> Bool {
   figure = exact.numerator.divide_to_float(exact.denominator) else panic("it's too large")
   readings: List<(Text, Bool)> = [
@@ -76,9 +74,9 @@ test "on every trap, what the slip says is false, and what's said in fact is tru
         else panic("there's no trap for {slip.name}")
       outcome = outcome_of(slip, exercise) else panic("it has no value")
       answer = exercise.question.answer(exercise.market)
-      misled = conclusion(exercise, outcome.line, outcome.is_above)
+      misled = takeaway(exercise, outcome.line, outcome.is_above)
       expect is_borne_out(misled, outcome.figure.value()) and not is_borne_out(misled, answer)
-      expect is_borne_out(conclusion(exercise, outcome.line, not outcome.is_above), answer)
+      expect is_borne_out(takeaway(exercise, outcome.line, not outcome.is_above), answer)
       expect exercise.right_verdict() == :falls
     }
   }
