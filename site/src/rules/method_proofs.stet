@@ -7,8 +7,33 @@ pub proof fn the_working_comes_to_the_answer(question: Question, market: Market)
     and worked.equals(question.answer(market))
 
   (part, base) = terms(question, market)
-  the_working_has_those_terms(question, market)
+  the_working_has_those_terms(question, market, :percentage)
   prove is_percentage(question.answer(market), part, base) and base > 0
+}
+
+pub proof fn not_multiplying_gives_a_hundredth(question: Question, market: Market) {
+  spec answer = question.answer(market)
+  claim calculation_with(question, [:unscaled]).value(market) is some(worked)
+    and 100 * worked.top() * answer.bottom() == answer.top() * worked.bottom()
+
+  (part, base) = terms(question, market)
+  the_working_has_those_terms(question, market, :fraction)
+  prove is_percentage(question.answer(market), part, base) and base > 0
+}
+
+// One proof serves for a working that's multiplied by 100, and for one that isn't.
+type Scale = percentage | fraction
+
+spec fn working(question: Question, scale: Scale) -> Calculation {
+  if scale == :percentage {
+    right_calculation(question)
+  } else {
+    calculation_with(question, [:unscaled])
+  }
+}
+
+spec fn divided(part: Calculation, base: Calculation, scale: Scale) -> Calculation {
+  if scale == :percentage { :percent(part, base) } else { :quotient(part, base) }
 }
 
 // The answer is the first of these as a percentage of the second.
@@ -32,81 +57,40 @@ spec fn terms(question: Question, market: Market) -> (Int, Int) {
   }
 }
 
-spec fn comes_to(calculation: Calculation, market: Market, part: Int, base: Int) -> Bool {
-  meaning(calculation, market) is some(ratio) and ratio.top * base == 100 * part * ratio.bottom
+spec fn comes_to(
+  calculation: Calculation,
+  market: Market,
+  part_and_base: (Int, Int),
+  scale: Scale,
+) -> Bool {
+  (part, base) = part_and_base
+  times = if scale == :percentage { 100 } else { 1 }
+  meaning(calculation, market) is some(ratio) and ratio.top * base == times * part * ratio.bottom
 }
 
-proof fn the_working_has_those_terms(question: Question, market: Market) {
-  claim comes_to(
-    right_calculation(question),
-    market,
-    terms(question, market).0,
-    terms(question, market).1,
-  ) by {
-    cases question.measure
+proof fn the_working_has_those_terms(question: Question, market: Market, scale: Scale) {
+  claim comes_to(working(question, scale), market, terms(question, market), scale) by {
+    cases question.measure, scale
   }
 
-  if question.measure == :share_growth { a_change_of_share(question, market) }
-  if question.measure == :combined_points { a_change_of_combined_share(question, market) }
+  if question.measure == :share_growth { a_change_of_share(question, market, scale) }
+  if question.measure == :combined_points { a_change_of_combined_share(question, market, scale) }
 }
 
-proof fn a_change_of_share(question: Question, market: Market) {
+proof fn a_change_of_share(question: Question, market: Market, scale: Scale) {
   require question.measure == :share_growth
 
   spec firm = question.firm
-  spec before = Calculation.percent(:cell(:sales(firm, :earlier)), :cell(:total(:earlier)))
-  spec after = Calculation.percent(:cell(:sales(firm, :later)), :cell(:total(:later)))
+  spec before = divided(:cell(:sales(firm, :earlier)), :cell(:total(:earlier)), scale)
+  spec after = divided(:cell(:sales(firm, :later)), :cell(:total(:later)), scale)
   spec from = market.at(:sales(firm, :earlier)) * market.at(:total(:later))
   spec to = market.at(:sales(firm, :later)) * market.at(:total(:earlier))
-  spec change = Calculation.percent(:minus(after, before), before)
-  claim identical(right_calculation(question), change)
-    and terms(question, market) == (to - from, from)
-  claim comes_to(change, market, to - from, from)
+  spec change = divided(:minus(after, before), before, scale)
+  claim identical(working(question, scale), change) and terms(question, market) == (to - from, from)
+  claim comes_to(change, market, (to - from, from), scale) by { cases scale }
 }
 
-pub proof fn not_multiplying_gives_a_hundredth(question: Question, market: Market) {
-  spec answer = question.answer(market)
-  claim calculation_with(question, [:unscaled]).value(market) is some(worked)
-    and 100 * worked.top() * answer.bottom() == answer.top() * worked.bottom()
-
-  (part, base) = terms(question, market)
-  the_fraction_has_those_terms(question, market)
-  prove is_percentage(question.answer(market), part, base) and base > 0
-}
-
-spec fn comes_to_fraction(calculation: Calculation, market: Market, part: Int, base: Int) -> Bool {
-  meaning(calculation, market) is some(ratio) and ratio.top * base == part * ratio.bottom
-}
-
-proof fn the_fraction_has_those_terms(question: Question, market: Market) {
-  claim comes_to_fraction(
-    calculation_with(question, [:unscaled]),
-    market,
-    terms(question, market).0,
-    terms(question, market).1,
-  ) by {
-    cases question.measure
-  }
-
-  if question.measure == :share_growth { a_change_of_fraction(question, market) }
-  if question.measure == :combined_points { a_change_of_combined_share(question, market) }
-}
-
-proof fn a_change_of_fraction(question: Question, market: Market) {
-  require question.measure == :share_growth
-
-  spec firm = question.firm
-  spec before = Calculation.quotient(:cell(:sales(firm, :earlier)), :cell(:total(:earlier)))
-  spec after = Calculation.quotient(:cell(:sales(firm, :later)), :cell(:total(:later)))
-  spec from = market.at(:sales(firm, :earlier)) * market.at(:total(:later))
-  spec to = market.at(:sales(firm, :later)) * market.at(:total(:earlier))
-  spec change = Calculation.quotient(:minus(after, before), before)
-  claim identical(calculation_with(question, [:unscaled]), change)
-    and terms(question, market) == (to - from, from)
-  claim comes_to_fraction(change, market, to - from, from)
-}
-
-proof fn a_change_of_combined_share(question: Question, market: Market) {
+proof fn a_change_of_combined_share(question: Question, market: Market, scale: Scale) {
   require question.measure == :combined_points
 
   spec before = Calculation.plus(
@@ -115,12 +99,10 @@ proof fn a_change_of_combined_share(question: Question, market: Market) {
   )
   spec after =
     Calculation.plus(:cell(:sales(question.firm, :later)), :cell(:sales(question.other, :later)))
-  spec total_before = Calculation.cell(:total(:earlier))
-  spec total = Calculation.cell(:total(:later))
-  spec in_points = Calculation.minus(:percent(after, total), :percent(before, total_before))
-  spec as_fraction = Calculation.minus(:quotient(after, total), :quotient(before, total_before))
-  claim identical(right_calculation(question), in_points)
-  claim identical(calculation_with(question, [:unscaled]), as_fraction)
-  claim comes_to(in_points, market, terms(question, market).0, terms(question, market).1)
-  claim comes_to_fraction(as_fraction, market, terms(question, market).0, terms(question, market).1)
+  spec change = Calculation.minus(
+    divided(after, :cell(:total(:later)), scale),
+    divided(before, :cell(:total(:earlier)), scale),
+  )
+  claim identical(working(question, scale), change)
+  claim comes_to(change, market, terms(question, market), scale) by { cases scale }
 }
