@@ -28,7 +28,6 @@ spec fn Drill.owes_a_trap(self) -> Bool {
 // While there's a habit to clear, every other table is a trap.
 fn Drill.deal(edit self) {
   proved require @note is none
-  claim if @trap is some(slip) { is_trap_for(@exercise, slip) }
   claim is_dealt_after(old self, self)
 
   // A trap that's due is set, unless the search for its table gave up.

@@ -57,8 +57,7 @@ pub fn Exercise.mark(self, attempt: Attempt) -> Marks {
   // The right figure earns the mark for arithmetic, whatever was clicked.
   claim if is_right_figure { result.arithmetic }
 
-  // A wrong figure never gets full marks.
-  claim if result.are_full() { is_right_figure }
+  // Full marks need the right figure itself, and not just the mark for arithmetic.
   claim result.are_full() == (result.cells and is_right_figure and result.verdict != false)
 
   // A wrong figure earns the mark for arithmetic just when it's the right sum on the wrong cells.

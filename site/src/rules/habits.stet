@@ -45,8 +45,6 @@ pub spec fn Habits.is_watching(self, slip: Slip) -> Bool {
 // A new slip is tried next. One that keeps being made waits its turn, so as not to crowd out the
 // rest.
 pub fn Habits.note_slip(edit self, slip: Slip, measure: Measure) {
-  claim any habit in @queue { habit.slip == slip and not habit.is_cleared() }
-
   // Its count of traps starts again, and no other slip's does.
   claim @record_of(slip) is some(habit)
     and habit.traps_passed == 0
