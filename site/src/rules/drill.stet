@@ -24,6 +24,8 @@ import ./work { Work }
 part drill_dealing
 part drill_notes
 
+// The claims write 10 for this, and 4 for a note's sentences, so that they'd catch a wrong
+// constant.
 pub const round_size = 10
 
 // The first two say what a Note's `is_locked` does. work.stet says why there are both.

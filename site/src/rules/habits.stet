@@ -4,7 +4,8 @@ import json { Json }
 import ./question { Measure }
 import ./slip { Slip }
 
-// The first trap is a blank to fill in, and the second is a draft that makes the same slip.
+// The first trap is a blank to fill in, and the second is a draft that makes the same slip. The
+// claims write 2, so that they'd catch a wrong constant.
 pub const traps_to_pass = 2
 
 // `measure` is where the slip was last made, and `traps_passed` counts from then.

@@ -10,7 +10,8 @@ import ./method { calculation_with }
 import ./question { Measure, Question }
 import ./slip { Slip, slips_for }
 
-// A false draft is at least this far out, so that nobody could defend it as a rough figure.
+// A false draft is at least this far out, so that nobody could defend it as a rough figure. The
+// claims write 3, so that they'd catch a wrong constant.
 const least_draft_error = 3
 
 // Every slip but rounding early lands more than 1 from the answer.

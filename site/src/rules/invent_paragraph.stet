@@ -10,6 +10,8 @@ import ./merger { Conclusion, Merger, conclusion_from, points_threshold, reaches
 import ./paragraph { Paragraph, Position, measure_at, sentence_count }
 import ./question { Question }
 
+// The claims write 2 for this, and 40 and 5 for the thresholds, so that they'd catch a wrong
+// constant.
 const most_false_drafts = 2
 
 // The kinds of deal, how many notes in a hundred have each, and about where its figures lie. Some

@@ -3,6 +3,7 @@ import ./fraction { Fraction }
 import ./market { Market, Row }
 import ./question { Measure, Question }
 
+// The claims write the regulator's 40 and 5 for these, so that they'd catch a wrong constant.
 pub const share_threshold = 40
 pub const points_threshold = 5
 

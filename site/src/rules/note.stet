@@ -1,4 +1,5 @@
 // A merger note that's being checked. As in a round, a step at the wrong time does nothing.
+// The claims about its steps write 4 for `sentence_count`, so that they'd catch a wrong constant.
 import json { Json }
 import ./exercise { Attempt, Verdict }
 import ./figure { Figure }

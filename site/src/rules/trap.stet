@@ -12,7 +12,8 @@ import ./method { calculation_with }
 import ./question { Measure, Question }
 import ./slip { Slip, slips_for }
 
-// Each figure is more than this far from the line.
+// Each figure is more than this far from the line. The claims write 5, so that they'd catch a wrong
+// constant.
 const margin = 5
 
 // The rarest shape turns up about once in 500 tables.
