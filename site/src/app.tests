@@ -1,4 +1,4 @@
-import test_tabs { css, open_tab, role, wait }
+import test_tabs { BrowserTab, css, open_tab, role, wait }
 import ./driving {
   answer_with, check, choose_verdict, click_cells, label_of, marks_shown, open_on, open_with, pick,
   pick_for_growth, pick_for_share_growth, play,
@@ -37,6 +37,43 @@ test "a first visit invents a table whose totals add up" {
   for column in 0..2 {
     expect [0, 2, 4, 6, 8].sum(at => numbers[at + column]) == numbers[10 + column]
   }
+}
+
+fn open_readme_example() -> BrowserTab {
+  pasted = """
+    \{"seed": 7, "deck": [], "exercise": \{
+    "question": \{"measure": "growth", "firm": 0, "other": 1},
+    "market": \{"product": "roof tiles", "earlier_year": 2024, "firms": [
+    \{"name": "Alder", "earlier": 176, "later": 310}, \{"name": "Brandt", "earlier": 96, "later": 87},
+    \{"name": "Corvo", "earlier": 240, "later": 281}, \{"name": "Dunmore", "earlier": 190, "later": 204},
+    \{"name": "Elbe", "earlier": 98, "later": 118}]}}}
+    """
+  tab = open_tab("/")
+  tab.store(:local, "drill", pasted)
+  tab.reload()
+  expect tab.texts(css(".claim")) == ["Alder’s sales rose or fell by ___% between 2024 and 2025."]
+  pick_for_growth(tab)
+  tab
+}
+
+test "README.md's right figure and right sum are ready to publish" {
+  tab = open_readme_example()
+  check(tab, each("76.1", "(310 - 176) / 176 * 100"))
+  expect tab.is_visible("Ready to publish")
+}
+
+test "README.md's wrong figure gets the words that it quotes, and then a shaped table" {
+  tab = open_readme_example()
+  check(tab, "43.2")
+  expect marks_shown(tab) == ["Cells: right", "Arithmetic: wrong"]
+  expect tab.texts(css(".marks li"))[1] == "Arithmetic. You gave 43.2%, and the answer is 76.1%."
+  expect tab.texts(css(".wrong-working :is(p, li)")) == [
+    "Measured from the wrong end. Divide by what you start from, or by what follows “than”.",
+    "(310 − 176) ÷ 310 × 100 = 43.225…",
+  ]
+  tab.click("Next")
+  answer_with(tab, [])
+  expect tab.has_text(css("blockquote"), "sales fell to less than nothing.")
 }
 
 test "the base can be changed until it's locked" {
